@@ -1,0 +1,102 @@
+// Who is calling, and which rows they may reach. A statement takes each table from one of these
+// functions, and the library adds the owner's condition, so a handler can't forget it.
+
+import json { Json }
+import keys
+import sql { Row }
+import server/auth
+import server/db { Tx }
+import server/http { SignedIn, Staff }
+import server/row_ids { Id }
+import server/tables
+
+// ## Accounts
+
+// In order of rank, since the library knows a role by its number.
+pub type Role = member | staff
+pub Role is Json
+pub Role is Row
+
+// The first migration adds this account, which is staff.
+const admin_id: Str = "1"
+
+data TokenOwner is Row { id: Int, role: Role }
+
+// The admin's token is a setting. Every other is stored, as its hash.
+pub fn sign_in(request: http.SignInRequest, admin_token: keys.Key) -> auth.SignIn<Text> {
+  proof = auth.verify_key("ADMIN_TOKEN", request.bearer(), admin_token) catch e {
+    return auth.key_unavailable(e)
+  }
+
+  if proof is not none {
+    return auth.by_proof_lookup(proof, _ => :found(copy admin_id, Int(Role.staff)))
+  }
+
+  auth.by_hash(request.bearer(), hash => {
+    owner = Accounts.whole().find_by_token<TokenOwner>("token_hash", hash) else return :unknown
+    :found("{owner.id}", Int(owner.role))
+  })
+}
+
+pub type Accounts {}
+
+Accounts is tables.OfMember {
+  name = "account"
+  member_column = "id"
+}
+
+pub fn accounts_for_staff(staff: Staff<Text>) -> sql.Writable<Accounts, sql.Everyone> {
+  Accounts.whole().for_staff(staff)
+}
+
+// ## Cases and their members
+// Each case is a tenant. Staff manage accounts, and get no way into a case from that.
+
+pub type Case {}
+pub Case is auth.TenantKind { name = "case" }
+
+pub type CaseRole = paralegal | lawyer
+pub CaseRole is Json
+pub CaseRole is Row
+
+pub type Cases {}
+
+Cases is tables.OfTenant {
+  Tenant = Case
+  name = "case_file"
+  tenant_column = "id"
+}
+
+// This allows an `Id<Cases>`. A change that replies with a row's text needs one, so that the reply
+// isn't repeated after the row has been deleted.
+pub Cases is row_ids.Table {
+  Key = Int
+  fn column() -> row_ids.Column { Cases.whole().ids_in("id") }
+}
+
+data Membership is Row { role: CaseRole }
+
+pub type Members {}
+
+Members is tables.OfTenant {
+  Tenant = Case
+  name = "case_member"
+  tenant_column = "case_id"
+  may_cross = ["account_id"]
+}
+
+Members is tables.Admits {
+  Row = Membership
+  member_column = "account_id"
+}
+
+// Adds a case whose only member is its creator, as its lawyer.
+pub fn open_case(edit tx: Tx, creator: SignedIn<Text>, title: Str) -> sql.Rows<Cases> {
+  tables.any_owner_references<Members>()  // Any of the firm's accounts may be put on a case.
+  case = Cases.add_tenant(edit tx, "title = {title}")
+  account_id = creator.id.to_int() else panic("sign_in gives an account's id")
+  tx.execute(
+    "insert into {Members.writable(case)} (account_id, role) values ({account_id}, 'lawyer')"
+  )
+  Cases.readable(case)
+}

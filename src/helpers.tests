@@ -1,0 +1,46 @@
+// Steps that the scenes share. A scene runs the real server beside an empty database, on a
+// simulated network and clock.
+import json
+import keys { FakeKeys }
+import server/db { Schema }
+import server/scenarios { Reply, TestClient, as_user }
+import server/test_db
+import ./database
+import ./main
+
+const admin_token: Str = "the admin's token for tests"
+
+// The test database accepts any client, so its password is empty.
+pub fn test_keys() -> FakeKeys {
+  FakeKeys.with_keys([("DATABASE_URL", "".bytes), ("ADMIN_TOKEN", admin_token.bytes)])
+}
+
+pub fn with_server(scene: fn()) { test_db.run(main.main, database.Migrations.steps, scene) }
+
+fn with_token(name: Str, token: Str) -> TestClient {
+  as_user(name).with_header("authorization", "Bearer {token}")
+}
+
+pub fn admin() -> TestClient { with_token("admin", admin_token) }
+
+pub data Person { id: Int, client: TestClient }
+
+pub fn add_account(name: Str) -> Person {
+  id = created_id(
+    admin().post("/accounts", json.object().put("name", name).put("role", "member").finish())
+  )
+  Person { id, client: with_token(name, admin().post("/accounts/{id}/token", "").text_at("token")) }
+}
+
+pub fn created_id(reply: Reply) -> Int {
+  expect reply.status() == 201
+  reply.int_at("id")
+}
+
+// One person's way into one case. Its methods take paths below the case's own.
+pub data Desk { client: TestClient, path: Text }
+
+pub fn open_case(lawyer: Person, title: Str = "Lee v Acme") -> Desk {
+  id = created_id(lawyer.client.post("/cases", json.object().put("title", title).finish()))
+  Desk { client: lawyer.client, path: "/cases/{id}" }
+}
