@@ -1,14 +1,17 @@
 // Who is calling, and which rows they may reach. A statement takes each table from one of these
 // functions, and the library adds the owner's condition, so a handler can't forget it.
 
+import error
 import json { Json }
 import keys
 import sql { Row }
 import server/auth
 import server/db { Tx }
 import server/http { SignedIn, Staff }
+import server/owned
 import server/row_ids { Id }
 import server/tables
+import server/verbs
 
 // ## Accounts
 
@@ -43,6 +46,10 @@ pub type Accounts {}
 Accounts is tables.OfMember {
   name = "account"
   member_column = "id"
+}
+
+pub fn own_account(caller: SignedIn<Text>) -> sql.Rows<Accounts> {
+  Accounts.readable(caller.owner())
 }
 
 pub fn accounts_for_staff(staff: Staff<Text>) -> sql.Writable<Accounts, sql.Everyone> {
@@ -99,4 +106,44 @@ pub fn open_case(edit tx: Tx, creator: SignedIn<Text>, title: Str) -> sql.Rows<C
     "insert into {Members.writable(case)} (account_id, role) values ({account_id}, 'lawyer')"
   )
   Cases.readable(case)
+}
+
+pub fn own_cases(caller: SignedIn<Text>) -> sql.Rows<Cases> {
+  Cases.readable_in(Members.tenants_of(caller.owner()))
+}
+
+// A caller who is on the case in the path. Anyone else gets 404, as if it didn't exist.
+pub check Member { case: owned.TenantOf<Case>, role: CaseRole }
+
+pub data InCase { case_id: Int }
+
+pub Member is verbs.Caller<Text> {
+  checks = ["member"]
+
+  fn admit(take by: SignedIn<Text>, given: InCase, edit tx: Tx) -> Member {
+    (case, membership) = Members.admit_in(edit tx, by.owner(), "{given.case_id}")
+    Member { case, role: membership.role }
+  }
+
+  fn rank(self) -> Int { Int(@role) }
+}
+
+fn Member.as_lawyer(self) -> owned.TenantOf<Case> {
+  if @role is not :lawyer {
+    fail error.forbidden("Only a lawyer on this case may do that.")
+  }
+
+  @case
+}
+
+pub fn members(member: Member) -> sql.Rows<Members> { Members.readable(member.case) }
+
+pub fn editable_members(member: Member) -> sql.Writable<Members> {
+  Members.writable(member.as_lawyer())
+}
+
+pub data MemberName is Row { id: Int, name: Text }
+
+pub fn member_names(member: Member) -> sql.Rows<MemberName> {
+  Accounts.readable_of_members(Members.members_of(member.case))
 }

@@ -3,17 +3,25 @@ import json { Json }
 import sql { Row }
 import server/auth
 import server/db { Tx }
-import server/http { Created, Staff }
+import server/http { Created, SignedIn, Staff }
 import server/row
 import server/verbs { Verbs }
 import ./access { Role }
 import ./names { Name }
 
 pub fn add_routes(edit router: http.Router<Text>) {
+  router.read("GET /me", show_own_account)
   router.change("POST /accounts", add_account)
 
   // A token is never stored, so a retry can't be sent the same one. It gets a new one.
   router.change("POST /accounts/:id/token", replace_token, key: :ignored)
+}
+
+data Account is Json, Row { id: Int, name: Text, role: Role }
+
+// This gives someone the id that a lawyer needs to put them on a case.
+fn show_own_account(caller: SignedIn<Text>) -> Account {
+  row.required(db.one<Account>("select id, name, role from {access.own_account(caller)}"))
 }
 
 data NewAccount is Json { name: Name, role: Role }

@@ -1,5 +1,6 @@
 // The tables. `stet test` checks every statement in the program against them.
 import server/db
+import server/db_rules
 import server/idempotency_sql
 
 pub type Migrations {}
@@ -35,6 +36,12 @@ pub Migrations is db.Schema {
           primary key (case_id, account_id));
         create index case_member_by_account on case_member (account_id, case_id)
         """,
+    ),
+    db_rules.always(
+      "case_has_lawyer",
+      "case_file",
+      "exists (select 1 from case_member where case_id = case_file.id and role = 'lawyer')",
+      message: "A case has to keep at least one lawyer.",
     ),
   ]
 }

@@ -44,3 +44,15 @@ pub fn open_case(lawyer: Person, title: Str = "Lee v Acme") -> Desk {
   id = created_id(lawyer.client.post("/cases", json.object().put("title", title).finish()))
   Desk { client: lawyer.client, path: "/cases/{id}" }
 }
+
+pub fn Desk.get(self, path: Str) -> Reply { @client.get(@path + path) }
+pub fn Desk.post(self, path: Str, body: Str) -> Reply { @client.post(@path + path, body) }
+pub fn Desk.put(self, path: Str, body: Str = "") -> Reply { @client.put(@path + path, body) }
+pub fn Desk.delete(self, path: Str) -> Reply { @client.delete(@path + path) }
+
+pub fn Desk.used_by(self, person: Person) -> Desk { Desk { client: person.client, path: @path } }
+
+pub fn Desk.add_member(self, person: Person, role: Str = "paralegal") -> Desk {
+  expect @put("/members/{person.id}", json.object().put("role", role).finish()).status() == 204
+  @used_by(person)
+}

@@ -6,9 +6,17 @@ import ./helpers { add_account, open_case, test_keys, with_server }
 with scenarios, Keys, KeyChecks = test_keys()
 
 fn set_up_customer(name: Str) -> Customer {
-  lawyer = add_account(name)
-  _ = open_case(lawyer, "{name} v Acme")
-  Customer { people: [lawyer.client] }
+  lawyer = open_case(add_account(name), "{name} v Acme")
+  paralegal = lawyer.add_member(add_account("{name}'s paralegal"))
+  spare = add_account("{name}'s partner")
+  _ = lawyer.add_member(spare, "lawyer")
+  Customer {
+    people: [lawyer.client, paralegal.client],
+    refused: [(paralegal.client, "PUT DELETE /cases/:case_id/members/*")],
+    leavers: [
+      (spare.client, lawyer.client.new_request("DELETE", "{lawyer.path}/members/{spare.id}", "")),
+    ],
+  }
 }
 
 // This finds each route by itself, and fails if someone can see or change a case that isn't theirs.
@@ -16,6 +24,9 @@ fn set_up_customer(name: Str) -> Customer {
 test "each route keeps cases apart" {
   set_time_limit(5m)
   access_test.run(with_server, set_up_customer, [
+    :outlives_removal("GET /me"),  // Leaving a case doesn't close an account.
+    // The accounts are one firm's, and a lawyer may put any of them on her case.
+    :shared_input("PUT /cases/:case_id/members/:account_id", "account_id"),
     :untested("/accounts/*"),  // Only staff can call these, as accounts.tests shows.
   ])
 }
