@@ -147,3 +147,44 @@ pub data MemberName is Row { id: Int, name: Text }
 pub fn member_names(member: Member) -> sql.Rows<MemberName> {
   Accounts.readable_of_members(Members.members_of(member.case))
 }
+
+// ## What has to be proved
+// Only a lawyer decides this.
+
+pub type Claims {}
+
+Claims is tables.OfTenant {
+  Tenant = Case
+  name = "claim"
+  tenant_column = "case_id"
+}
+
+pub Claims is row_ids.Table {
+  Key = Int
+  fn column() -> row_ids.Column { Claims.whole().ids_in("id") }
+}
+
+pub type Points {}
+
+Points is tables.OfTenant {
+  Tenant = Case
+  name = "point"
+  tenant_column = "case_id"
+  fixed = ["claim_id"]
+}
+
+pub Points is row_ids.Table {
+  Key = Int
+  fn column() -> row_ids.Column { Points.whole().ids_in("id") }
+}
+
+pub fn claims(member: Member) -> sql.Rows<Claims> { Claims.readable(member.case) }
+pub fn points(member: Member) -> sql.Rows<Points> { Points.readable(member.case) }
+
+pub fn editable_claims(member: Member) -> sql.Writable<Claims> {
+  Claims.writable(member.as_lawyer())
+}
+
+pub fn editable_points(member: Member) -> sql.Writable<Points> {
+  Points.writable(member.as_lawyer())
+}

@@ -43,5 +43,27 @@ pub Migrations is db.Schema {
       "exists (select 1 from case_member where case_id = case_file.id and role = 'lawyer')",
       message: "A case has to keep at least one lawyer.",
     ),
+    db.step(
+      "create_claim",
+      """
+        create table claim (
+          id bigserial primary key,
+          case_id bigint not null references case_file,
+          title text not null,
+          name_key text not null,
+          unique (case_id, id),
+          unique (case_id, name_key));
+        create table point (
+          id bigserial primary key,
+          case_id bigint not null,
+          claim_id bigint not null,
+          text text not null,
+          name_key text not null,
+          sources_wanted integer not null check (sources_wanted >= 1),
+          foreign key (case_id, claim_id) references claim (case_id, id) on delete cascade,
+          unique (case_id, id),
+          unique (case_id, claim_id, name_key))
+        """,
+    ),
   ]
 }

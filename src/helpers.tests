@@ -56,3 +56,12 @@ pub fn Desk.add_member(self, person: Person, role: Str = "paralegal") -> Desk {
   expect @put("/members/{person.id}", json.object().put("role", role).finish()).status() == 204
   @used_by(person)
 }
+
+pub fn Desk.add_claim(self, title: Str) -> Int {
+  created_id(@post("/claims", json.object().put("title", title).finish()))
+}
+
+pub fn Desk.add_point(self, claim_id: Int, text: Str, sources_wanted: Int) -> Int {
+  body = json.object().put("text", text).put("sources_wanted", sources_wanted).finish()
+  created_id(@post("/claims/{claim_id}/points", body))
+}

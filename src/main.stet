@@ -11,11 +11,13 @@ import server/http
 import ./access { Role }
 import ./accounts
 import ./cases
+import ./claims
 import ./database
 
 fn add_routes(edit router: http.Router<Text>) {
   accounts.add_routes(edit router)
   cases.add_routes(edit router)
+  claims.add_routes(edit router)
   router.health("/healthz", () => true)
 }
 

@@ -10,9 +10,15 @@ fn set_up_customer(name: Str) -> Customer {
   paralegal = lawyer.add_member(add_account("{name}'s paralegal"))
   spare = add_account("{name}'s partner")
   _ = lawyer.add_member(spare, "lawyer")
+  claim_id = lawyer.add_claim("{name}'s claim")
+  _ = lawyer.add_point(claim_id, "{name}'s point", 2)
   Customer {
     people: [lawyer.client, paralegal.client],
-    refused: [(paralegal.client, "PUT DELETE /cases/:case_id/members/*")],
+    refused: [
+      (paralegal.client, "PUT DELETE /cases/:case_id/members/*"),
+      (paralegal.client, "POST PUT DELETE /cases/:case_id/claims/*"),
+      (paralegal.client, "PUT DELETE /cases/:case_id/points/:id"),
+    ],
     leavers: [
       (spare.client, lawyer.client.new_request("DELETE", "{lawyer.path}/members/{spare.id}", "")),
     ],

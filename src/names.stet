@@ -14,3 +14,24 @@ fn is_speakable(text: Str) -> Bool {
 
 expect is_speakable("Dr. Zoë O'Neil") and is_speakable("王伟") and is_speakable("7")
 expect not is_speakable(each("", " ", "...", "a\nb", "a\rb", "a\u{85}b", "a\u{2028}b", "a\u{0}"))
+
+// Two names have the same key if they differ only in case, spacing, full stops or commas. A
+// listener couldn't tell them apart, and a witness who was entered twice would count as two
+// sources.
+pub fn key(name: Str) -> Text {
+  var visible = ""
+  for c in name.chars {
+    if c is '.' | ',' {
+      visible.push(' ')
+    } else if not unicode.is_default_ignorable(c) {
+      visible.push_char(c)
+    }
+  }
+
+  unicode.name_key(unicode.words(visible).join(" "))
+}
+
+expect key(each("Dr. Ann Lee", " dr  ann\u{a0}LEE. ", "Dr.Ann Lee", "Dr Ann L\u{200b}ee"))
+  == "dr ann lee"
+
+expect key("Exhibit 1.1") != key("Exhibit 11")

@@ -1,0 +1,23 @@
+// A report reads all of a case's claims, points and links at once, so each of those has a limit.
+import error
+import server/db { Tx }
+import server/row
+import ./access { Member }
+
+const max_claims = 200
+const max_points = 2_000
+
+// The member's case is locked until the change ends, so the count can't go stale.
+pub fn check_room_for_claim(edit tx: Tx, member: Member) {
+  count = row.required(tx.one<Int>("select count(*) from {access.claims(member)}"))
+  if count >= max_claims {
+    fail error.conflict("This case has no room for another claim.", code: "full")
+  }
+}
+
+pub fn check_room_for_point(edit tx: Tx, member: Member) {
+  count = row.required(tx.one<Int>("select count(*) from {access.points(member)}"))
+  if count >= max_points {
+    fail error.conflict("This case has no room for another point.", code: "full")
+  }
+}
