@@ -188,3 +188,39 @@ pub fn editable_claims(member: Member) -> sql.Writable<Claims> {
 pub fn editable_points(member: Member) -> sql.Writable<Points> {
   Points.writable(member.as_lawyer())
 }
+
+// ## The evidence
+// Any member may enter it, but only a lawyer says what's excluded.
+
+pub type Witnesses {}
+
+Witnesses is tables.OfTenant {
+  Tenant = Case
+  name = "witness"
+  tenant_column = "case_id"
+}
+
+pub Witnesses is row_ids.Table {
+  Key = Int
+  fn column() -> row_ids.Column { Witnesses.whole().ids_in("id") }
+}
+
+pub type Documents {}
+
+Documents is tables.OfTenant {
+  Tenant = Case
+  name = "document"
+  tenant_column = "case_id"
+}
+
+pub Documents is row_ids.Table {
+  Key = Int
+  fn column() -> row_ids.Column { Documents.whole().ids_in("id") }
+}
+
+pub fn witnesses(member: Member) -> sql.Writable<Witnesses> { Witnesses.writable(member.case) }
+pub fn documents(member: Member) -> sql.Writable<Documents> { Documents.writable(member.case) }
+
+pub fn excludable_documents(member: Member) -> sql.Writable<Documents> {
+  Documents.writable(member.as_lawyer())
+}

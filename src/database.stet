@@ -65,5 +65,25 @@ pub Migrations is db.Schema {
           unique (case_id, claim_id, name_key))
         """,
     ),
+    db.step(
+      "create_witness_and_document",
+      """
+        create table witness (
+          id bigserial primary key,
+          case_id bigint not null references case_file,
+          name text not null,
+          name_key text not null,
+          unique (case_id, id),
+          unique (case_id, name_key));
+        create table document (
+          id bigserial primary key,
+          case_id bigint not null references case_file,
+          title text not null,
+          name_key text not null,
+          is_excluded boolean not null default false,
+          unique (case_id, id),
+          unique (case_id, name_key))
+        """,
+    ),
   ]
 }

@@ -65,3 +65,15 @@ pub fn Desk.add_point(self, claim_id: Int, text: Str, sources_wanted: Int) -> In
   body = json.object().put("text", text).put("sources_wanted", sources_wanted).finish()
   created_id(@post("/claims/{claim_id}/points", body))
 }
+
+pub fn Desk.add_witness(self, name: Str) -> Int {
+  created_id(@post("/witnesses", json.object().put("name", name).finish()))
+}
+
+pub fn Desk.add_document(self, title: Str) -> Int {
+  created_id(@post("/documents", json.object().put("title", title).finish()))
+}
+
+pub fn Desk.exclude(self, document_id: Int) {
+  expect @put("/documents/{document_id}/exclusion").status() == 200
+}

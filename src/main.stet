@@ -13,11 +13,15 @@ import ./accounts
 import ./cases
 import ./claims
 import ./database
+import ./documents
+import ./witnesses
 
 fn add_routes(edit router: http.Router<Text>) {
   accounts.add_routes(edit router)
   cases.add_routes(edit router)
   claims.add_routes(edit router)
+  witnesses.add_routes(edit router)
+  documents.add_routes(edit router)
   router.health("/healthz", () => true)
 }
 

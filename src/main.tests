@@ -12,12 +12,16 @@ fn set_up_customer(name: Str) -> Customer {
   _ = lawyer.add_member(spare, "lawyer")
   claim_id = lawyer.add_claim("{name}'s claim")
   _ = lawyer.add_point(claim_id, "{name}'s point", 2)
+  _ = paralegal.add_witness("{name}'s witness")
+  _ = paralegal.add_document("{name}'s letter")
+  lawyer.exclude(paralegal.add_document("{name}'s memo"))
   Customer {
     people: [lawyer.client, paralegal.client],
     refused: [
       (paralegal.client, "PUT DELETE /cases/:case_id/members/*"),
       (paralegal.client, "POST PUT DELETE /cases/:case_id/claims/*"),
       (paralegal.client, "PUT DELETE /cases/:case_id/points/:id"),
+      (paralegal.client, "PUT DELETE /cases/:case_id/documents/:id/exclusion"),
     ],
     leavers: [
       (spare.client, lawyer.client.new_request("DELETE", "{lawyer.path}/members/{spare.id}", "")),

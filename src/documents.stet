@@ -1,0 +1,70 @@
+// The routes for documents. A title that's already in use is refused by a unique key, with 409.
+import error
+import json { Json }
+import sql { Row }
+import server/db { Page, Tx }
+import server/http { Created }
+import server/row
+import server/row_ids { Id }
+import server/verbs { Verbs }
+import ./access { Documents, Member }
+import ./cases { Paging }
+import ./names { Name }
+
+pub fn add_routes(edit router: http.Router<Text>) {
+  router.query("GET /cases/:case_id/documents", list_documents)
+  router.change("POST /cases/:case_id/documents", add_document)
+  router.change("PUT /cases/:case_id/documents/:id", rename_document)
+  router.change("DELETE /cases/:case_id/documents/:id", delete_document)
+  router.change("PUT /cases/:case_id/documents/:id/exclusion", exclude)
+  router.change("DELETE /cases/:case_id/documents/:id/exclusion", readmit)
+}
+
+data Document is Json, Row { id: Id<Documents>, title: Text, is_excluded: Bool }
+data DocumentInput is Json { title: Name }
+
+fn list_documents(member: Member, edit tx: Tx, paging: Paging) -> Page<Document> {
+  tx.page<Document>(access.documents(member), "id", paging.page())
+}
+
+fn add_document(member: Member, edit tx: Tx, new: DocumentInput) -> Created<Document> {
+  Created(row.required(tx.execute_one<Document>("""
+    insert into {access.documents(member)} (title, name_key) values ({new.title}, {names.key(new.title)})
+    returning *
+    """)))
+}
+
+fn rename_document(member: Member, edit tx: Tx, id: Int, new: DocumentInput) -> Document {
+  documents = changeable_documents(edit tx, member, id)
+  error.found(tx.execute_one<Document>("""
+    update {documents} set title = {new.title}, name_key = {names.key(new.title)}
+    where id = {id} returning *
+    """))
+}
+
+fn delete_document(member: Member, edit tx: Tx, id: Int) {
+  documents = changeable_documents(edit tx, member, id)
+  tx.must_change("delete from {documents} where id = {id}")
+}
+
+// Renaming or deleting an excluded document frees its title, and it could then be entered again as
+// if it had never been excluded. So that takes a lawyer.
+fn changeable_documents(edit tx: Tx, member: Member, id: Int) -> sql.Writable<Documents> {
+  document = error.found(tx.find<Document>(access.documents(member), id))
+  if document.is_excluded { access.excludable_documents(member) } else { access.documents(member) }
+}
+
+fn exclude(member: Member, edit tx: Tx, id: Int) -> Document {
+  set_excluded(edit tx, member, id, true)
+}
+
+fn readmit(member: Member, edit tx: Tx, id: Int) -> Document {
+  set_excluded(edit tx, member, id, false)
+}
+
+fn set_excluded(edit tx: Tx, member: Member, id: Int, is_excluded: Bool) -> Document {
+  error.found(tx.execute_one<Document>("""
+    update {access.excludable_documents(member)} set is_excluded = {is_excluded} where id = {id}
+    returning *
+    """))
+}

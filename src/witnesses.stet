@@ -1,0 +1,44 @@
+// The routes for witnesses. A name that's already in use is refused by a unique key, with 409.
+import error
+import json { Json }
+import sql { Row }
+import server/db { Page, Tx }
+import server/http { Created }
+import server/row
+import server/row_ids { Id }
+import server/verbs { Verbs }
+import ./access { Member, Witnesses }
+import ./cases { Paging }
+import ./names { Name }
+
+pub fn add_routes(edit router: http.Router<Text>) {
+  router.query("GET /cases/:case_id/witnesses", list_witnesses)
+  router.change("POST /cases/:case_id/witnesses", add_witness)
+  router.change("PUT /cases/:case_id/witnesses/:id", rename_witness)
+  router.change("DELETE /cases/:case_id/witnesses/:id", delete_witness)
+}
+
+data Witness is Json, Row { id: Id<Witnesses>, name: Text }
+data WitnessInput is Json { name: Name }
+
+fn list_witnesses(member: Member, edit tx: Tx, paging: Paging) -> Page<Witness> {
+  tx.page<Witness>(access.witnesses(member), "id", paging.page())
+}
+
+fn add_witness(member: Member, edit tx: Tx, new: WitnessInput) -> Created<Witness> {
+  Created(row.required(tx.execute_one<Witness>("""
+    insert into {access.witnesses(member)} (name, name_key) values ({new.name}, {names.key(new.name)})
+    returning *
+    """)))
+}
+
+fn rename_witness(member: Member, edit tx: Tx, id: Int, new: WitnessInput) -> Witness {
+  error.found(tx.execute_one<Witness>("""
+    update {access.witnesses(member)} set name = {new.name}, name_key = {names.key(new.name)}
+    where id = {id} returning *
+    """))
+}
+
+fn delete_witness(member: Member, edit tx: Tx, id: Int) {
+  tx.must_change("delete from {access.witnesses(member)} where id = {id}")
+}
