@@ -218,8 +218,23 @@ pub Documents is row_ids.Table {
   fn column() -> row_ids.Column { Documents.whole().ids_in("id") }
 }
 
+pub type Passages {}
+
+Passages is tables.OfTenant {
+  Tenant = Case
+  name = "passage"
+  tenant_column = "case_id"
+  fixed = ["document_id"]
+}
+
+pub Passages is row_ids.Table {
+  Key = Int
+  fn column() -> row_ids.Column { Passages.whole().ids_in("id") }
+}
+
 pub fn witnesses(member: Member) -> sql.Writable<Witnesses> { Witnesses.writable(member.case) }
 pub fn documents(member: Member) -> sql.Writable<Documents> { Documents.writable(member.case) }
+pub fn passages(member: Member) -> sql.Writable<Passages> { Passages.writable(member.case) }
 
 pub fn excludable_documents(member: Member) -> sql.Writable<Documents> {
   Documents.writable(member.as_lawyer())

@@ -85,5 +85,24 @@ pub Migrations is db.Schema {
           unique (case_id, name_key))
         """,
     ),
+    db.step(
+      "create_passage",
+      """
+        create table passage (
+          id bigserial primary key,
+          case_id bigint not null,
+          document_id bigint not null,
+          witness_id bigint not null,
+          first_page integer not null,
+          last_page integer not null,
+          text text not null,
+          check (1 <= first_page and first_page <= last_page),
+          foreign key (case_id, document_id) references document (case_id, id),
+          foreign key (case_id, witness_id) references witness (case_id, id),
+          unique (case_id, id));
+        create index passage_by_document on passage (case_id, document_id, id);
+        create index passage_by_witness on passage (case_id, witness_id)
+        """,
+    ),
   ]
 }

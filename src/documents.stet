@@ -42,6 +42,7 @@ fn rename_document(member: Member, edit tx: Tx, id: Int, new: DocumentInput) -> 
     """))
 }
 
+// While the document has passages, a foreign key refuses this with 409.
 fn delete_document(member: Member, edit tx: Tx, id: Int) {
   documents = changeable_documents(edit tx, member, id)
   tx.must_change("delete from {documents} where id = {id}")

@@ -77,3 +77,15 @@ pub fn Desk.add_document(self, title: Str) -> Int {
 pub fn Desk.exclude(self, document_id: Int) {
   expect @put("/documents/{document_id}/exclusion").status() == 200
 }
+
+pub fn passage_json(witness_id: Int, page: Int) -> Text {
+  json.object()
+    .put("witness_id", witness_id)
+    .put("first_page", page)
+    .put("text", "I saw it.")
+    .finish()
+}
+
+pub fn Desk.add_passage(self, document_id: Int, witness_id: Int, page: Int) -> Int {
+  created_id(@post("/documents/{document_id}/passages", passage_json(witness_id, page)))
+}

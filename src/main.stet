@@ -14,6 +14,7 @@ import ./cases
 import ./claims
 import ./database
 import ./documents
+import ./passages
 import ./witnesses
 
 fn add_routes(edit router: http.Router<Text>) {
@@ -22,6 +23,7 @@ fn add_routes(edit router: http.Router<Text>) {
   claims.add_routes(edit router)
   witnesses.add_routes(edit router)
   documents.add_routes(edit router)
+  passages.add_routes(edit router)
   router.health("/healthz", () => true)
 }
 
@@ -35,7 +37,7 @@ fn main() {
     fail config.invalid("ADMIN_TOKEN", "it's under 16 bytes, so it could be guessed")
   }
 
-  http_config = http.Config { max_body: 65_536, staff_role: Int(Role.staff) }
+  http_config = http.Config { max_body: 131_072, staff_role: Int(Role.staff) }
 
   // Check the settings first, since a migration can't be undone.
   http_config.validate(host)

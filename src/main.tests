@@ -12,8 +12,10 @@ fn set_up_customer(name: Str) -> Customer {
   _ = lawyer.add_member(spare, "lawyer")
   claim_id = lawyer.add_claim("{name}'s claim")
   _ = lawyer.add_point(claim_id, "{name}'s point", 2)
-  _ = paralegal.add_witness("{name}'s witness")
-  _ = paralegal.add_document("{name}'s letter")
+  witness_id = paralegal.add_witness("{name}'s witness")
+  letter = paralegal.add_document("{name}'s letter")
+  _ = paralegal.add_passage(letter, witness_id, 1)
+  _ = paralegal.add_witness("{name}'s silent witness")
   lawyer.exclude(paralegal.add_document("{name}'s memo"))
   Customer {
     people: [lawyer.client, paralegal.client],

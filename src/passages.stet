@@ -1,0 +1,87 @@
+// The routes for passages. Each is on some pages of one document, and originates with one witness.
+import error
+import json { Json }
+import sql { Row }
+import server/db { Page, Tx }
+import server/http { Created }
+import server/row
+import server/row_ids { Id }
+import server/verbs { Verbs }
+import ./access { Member, Passages }
+import ./cases { Paging }
+
+pub fn add_routes(edit router: http.Router<Text>) {
+  router.query("GET /cases/:case_id/documents/:id/passages", list_passages)
+  router.change("POST /cases/:case_id/documents/:id/passages", add_passage)
+  router.change("PUT /cases/:case_id/passages/:id", replace_passage)
+  router.change("DELETE /cases/:case_id/passages/:id", delete_passage)
+}
+
+pub type PageNumber = Int where 1 <= it <= 999_999_999
+
+type Quotation = Text
+  where not it.is_blank() and it.char_count() <= 10_000, "must have 1 to 10,000 characters"
+
+pub data Passage is Json, Row {
+  id: Id<Passages>,
+  document_id: Int,
+  witness_id: Int,
+  first_page: Int,
+  last_page: Int,
+  text: Text,
+}
+
+data PassageInput is Json {
+  witness_id: Int,
+  first_page: PageNumber,
+  last_page: PageNumber? = none,
+  text: Quotation,
+}
+
+fn PassageInput.checked_last_page(self) -> PageNumber {
+  page = @last_page else @first_page
+  if page < @first_page {
+    fail error.with_field(error.bad_request("can't be before first_page"), "last_page")
+  }
+
+  page
+}
+
+fn check_document(edit tx: Tx, member: Member, id: Int) {
+  _ = error.found(tx.one<Int>("select id from {access.documents(member)} where id = {id}"))
+}
+
+fn check_witness(edit tx: Tx, member: Member, id: Int) {
+  found = tx.one<Int>("select id from {access.witnesses(member)} where id = {id}")
+  _ = error.check_field("witness_id", found, "isn't a witness in this case")
+}
+
+fn list_passages(member: Member, edit tx: Tx, id: Int, paging: Paging) -> Page<Passage> {
+  check_document(edit tx, member, id)
+  tx.page<Passage>(access.passages(member).where("document_id = {id}"), "id", paging.page())
+}
+
+fn add_passage(member: Member, edit tx: Tx, id: Int, new: PassageInput) -> Created<Passage> {
+  check_document(edit tx, member, id)
+  check_witness(edit tx, member, new.witness_id)
+  Created(row.required(tx.execute_one<Passage>("""
+    insert into {access.passages(member)} (document_id, witness_id, first_page, last_page, text)
+    values ({id}, {new.witness_id}, {new.first_page}, {new.checked_last_page()}, {new.text})
+    returning *
+    """)))
+}
+
+// A passage stays in its document, so an edit can't get it past an exclusion.
+fn replace_passage(member: Member, edit tx: Tx, id: Int, new: PassageInput) -> Passage {
+  check_witness(edit tx, member, new.witness_id)
+  error.found(tx.execute_one<Passage>("""
+    update {access.passages(member)}
+    set witness_id = {new.witness_id}, first_page = {new.first_page},
+      last_page = {new.checked_last_page()}, text = {new.text}
+    where id = {id} returning *
+    """))
+}
+
+fn delete_passage(member: Member, edit tx: Tx, id: Int) {
+  tx.must_change("delete from {access.passages(member)} where id = {id}")
+}
