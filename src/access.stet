@@ -232,9 +232,18 @@ pub Passages is row_ids.Table {
   fn column() -> row_ids.Column { Passages.whole().ids_in("id") }
 }
 
+pub type Links {}
+
+Links is tables.OfTenant {
+  Tenant = Case
+  name = "link"
+  tenant_column = "case_id"
+}
+
 pub fn witnesses(member: Member) -> sql.Writable<Witnesses> { Witnesses.writable(member.case) }
 pub fn documents(member: Member) -> sql.Writable<Documents> { Documents.writable(member.case) }
 pub fn passages(member: Member) -> sql.Writable<Passages> { Passages.writable(member.case) }
+pub fn links(member: Member) -> sql.Writable<Links> { Links.writable(member.case) }
 
 pub fn excludable_documents(member: Member) -> sql.Writable<Documents> {
   Documents.writable(member.as_lawyer())

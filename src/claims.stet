@@ -87,6 +87,7 @@ fn replace_point(member: Member, edit tx: Tx, id: Int, new: PointInput) -> Point
     """))
 }
 
+// Its links go with it, and their passages stay.
 fn delete_point(member: Member, edit tx: Tx, id: Int) {
   tx.must_change("delete from {access.editable_points(member)} where id = {id}")
 }

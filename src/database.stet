@@ -104,5 +104,19 @@ pub Migrations is db.Schema {
         create index passage_by_witness on passage (case_id, witness_id)
         """,
     ),
+    db.step(
+      "create_link",
+      """
+        create table link (
+          case_id bigint not null,
+          point_id bigint not null,
+          passage_id bigint not null,
+          stance text not null check (stance in ('supports', 'contradicts')),
+          primary key (case_id, point_id, passage_id),
+          foreign key (case_id, point_id) references point (case_id, id) on delete cascade,
+          foreign key (case_id, passage_id) references passage (case_id, id) on delete cascade);
+        create index link_by_passage on link (case_id, passage_id)
+        """,
+    ),
   ]
 }

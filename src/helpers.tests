@@ -89,3 +89,8 @@ pub fn passage_json(witness_id: Int, page: Int) -> Text {
 pub fn Desk.add_passage(self, document_id: Int, witness_id: Int, page: Int) -> Int {
   created_id(@post("/documents/{document_id}/passages", passage_json(witness_id, page)))
 }
+
+pub fn Desk.link(self, point_id: Int, passage_id: Int, stance: Str = "supports") {
+  body = json.object().put("stance", stance).finish()
+  expect @put("/points/{point_id}/links/{passage_id}", body).status() == 204
+}

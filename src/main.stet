@@ -14,6 +14,7 @@ import ./cases
 import ./claims
 import ./database
 import ./documents
+import ./links
 import ./passages
 import ./witnesses
 
@@ -24,6 +25,7 @@ fn add_routes(edit router: http.Router<Text>) {
   witnesses.add_routes(edit router)
   documents.add_routes(edit router)
   passages.add_routes(edit router)
+  links.add_routes(edit router)
   router.health("/healthz", () => true)
 }
 

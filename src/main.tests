@@ -11,10 +11,10 @@ fn set_up_customer(name: Str) -> Customer {
   spare = add_account("{name}'s partner")
   _ = lawyer.add_member(spare, "lawyer")
   claim_id = lawyer.add_claim("{name}'s claim")
-  _ = lawyer.add_point(claim_id, "{name}'s point", 2)
+  point_id = lawyer.add_point(claim_id, "{name}'s point", 2)
   witness_id = paralegal.add_witness("{name}'s witness")
   letter = paralegal.add_document("{name}'s letter")
-  _ = paralegal.add_passage(letter, witness_id, 1)
+  paralegal.link(point_id, paralegal.add_passage(letter, witness_id, 1))
   _ = paralegal.add_witness("{name}'s silent witness")
   lawyer.exclude(paralegal.add_document("{name}'s memo"))
   Customer {

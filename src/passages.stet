@@ -82,6 +82,7 @@ fn replace_passage(member: Member, edit tx: Tx, id: Int, new: PassageInput) -> P
     """))
 }
 
+// Its links go with it.
 fn delete_passage(member: Member, edit tx: Tx, id: Int) {
   tx.must_change("delete from {access.passages(member)} where id = {id}")
 }

@@ -1,0 +1,70 @@
+// The routes that link a passage to a point, as supporting it or contradicting it.
+import error
+import json { Json }
+import sql { Row }
+import server/db { Page, Tx }
+import server/http
+import server/verbs { Verbs }
+import ./access { Member }
+import ./cases { Paging }
+import ./evidence { Stance }
+import ./quotas
+
+pub fn add_routes(edit router: http.Router<Text>) {
+  router.query("GET /cases/:case_id/points/:id/links", list_links)
+  router.change("PUT /cases/:case_id/points/:id/links/:passage_id", set_link)
+  router.change("DELETE /cases/:case_id/points/:id/links/:passage_id", delete_link)
+}
+
+data LinkedPassage is Json, Row {
+  passage_id: Int,
+  stance: Stance,
+  witness: Text,
+  document: Text,
+  is_excluded: Bool,
+  first_page: Int,
+  last_page: Int,
+  text: Text,
+}
+
+fn check_point(edit tx: Tx, member: Member, id: Int) {
+  _ = error.found(tx.one<Int>("select id from {access.points(member)} where id = {id}"))
+}
+
+fn list_links(member: Member, edit tx: Tx, id: Int, paging: Paging) -> Page<LinkedPassage> {
+  check_point(edit tx, member, id)
+  linked: sql.Rows<LinkedPassage> = """
+    select link.passage_id, link.stance, witness.name as witness, document.title as document,
+      document.is_excluded, passage.first_page, passage.last_page, passage.text
+    from {access.links(member)}
+    join {access.passages(member)} on passage.id = link.passage_id
+    join {access.witnesses(member)} on witness.id = passage.witness_id
+    join {access.documents(member)} on document.id = passage.document_id
+    where link.point_id = {id}
+    """
+  tx.page<LinkedPassage>(linked, "passage_id", paging.page())
+}
+
+data LinkInput is Json { stance: Stance }
+
+// A passage has one stance on a point, so linking it again replaces that, even in a full case.
+fn set_link(member: Member, edit tx: Tx, id: Int, passage_id: Int, new: LinkInput) {
+  links = access.links(member)
+  changed = tx.execute_and_count(
+    "update {links} set stance = {new.stance} where point_id = {id} and passage_id = {passage_id}"
+  )
+  if changed > 0 { return }
+
+  check_point(edit tx, member, id)
+  _ = error.found(tx.one<Int>("select id from {access.passages(member)} where id = {passage_id}"))
+  quotas.check_room_for_link(edit tx, member)
+  tx.execute(
+    "insert into {links} (point_id, passage_id, stance) values ({id}, {passage_id}, {new.stance})"
+  )
+}
+
+fn delete_link(member: Member, edit tx: Tx, id: Int, passage_id: Int) {
+  tx.must_change(
+    "delete from {access.links(member)} where point_id = {id} and passage_id = {passage_id}"
+  )
+}
