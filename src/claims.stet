@@ -10,6 +10,7 @@ import server/row_ids { Id }
 import server/verbs { Verbs }
 import ./access { Claims, Member, Points }
 import ./cases { Paging }
+import ./evidence { SourceCount }
 import ./names { Name }
 import ./quotas
 
@@ -58,8 +59,6 @@ fn delete_claim(member: Member, edit tx: Tx, id: Int) {
 }
 
 // ## Points
-
-type SourceCount = Int where 1 <= it <= 1_000
 
 data Point is Json, Row { id: Id<Points>, claim_id: Int, text: Text, sources_wanted: Int }
 data PointInput is Json { text: Name, sources_wanted: SourceCount }

@@ -5,3 +5,76 @@ import sql { Row }
 pub type Stance = supports | contradicts
 pub Stance is Json
 pub Stance is Row
+
+// A witness, a document, a point or a claim, with the words that a finding calls it by.
+pub data Named { id: Int, name: Text }
+
+// A passage, as it bears on one point.
+pub data Link {
+  stance: Stance,
+  witness: Named,
+  document: Named,
+  is_excluded: Bool,
+  first_page: Int,
+  last_page: Int,
+}
+
+pub type SourceCount = Int where 1 <= it <= 1_000
+
+pub data Point { subject: Named, sources_wanted: SourceCount, links: List<Link> }
+pub data Claim { subject: Named, points: List<Point> }
+
+// Whether this witness supports the point, in evidence that hasn't been excluded.
+pub spec fn is_source(point: Point, witness_id: Int) -> Bool {
+  any link in point.links {
+    link.witness.id == witness_id and link.stance == :supports and not link.is_excluded
+  }
+}
+
+pub spec fn has_no_source(point: Point) -> Bool {
+  every link in point.links { link.stance != :supports or link.is_excluded }
+}
+
+pub fn Point.support(self) -> List<Link> {
+  claim every link in result {
+    @links.has(link) and link.stance == :supports and not link.is_excluded
+  }
+
+  claim every link in @links {
+    if link.stance == :supports and not link.is_excluded { result.has(link) }
+  }
+
+  @links.filter(link => link.stance == :supports and not link.is_excluded)
+}
+
+// Returns the id of each witness who supports the point.
+pub fn Point.sources(self) -> Set<Int> {
+  claim every witness_id: Int { result.has(witness_id) == is_source(self, witness_id) }
+
+  Set.of(@support().map(link => link.witness.id))
+}
+
+pub type Standing = unsupported | too_few_sources | enough_sources
+
+pub fn Point.standing(self) -> Standing {
+  claim (result == :unsupported) == has_no_source(self)
+  claim (result == :enough_sources) == (@sources().size >= @sources_wanted)
+
+  // One witness never corroborates themselves, however often they're quoted.
+  claim if result == :enough_sources and @sources_wanted > 1 {
+    any a in @links {
+      any b in @links {
+        a.witness.id != b.witness.id and not a.is_excluded and not b.is_excluded
+      }
+    }
+  }
+
+  count = @sources().size
+  if count == 0 {
+    :unsupported
+  } else if count < @sources_wanted {
+    :too_few_sources
+  } else {
+    :enough_sources
+  }
+}
