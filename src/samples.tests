@@ -1,5 +1,5 @@
 // Short ways to write evidence in a test.
-import ./evidence { Link, Named, Point, SourceCount }
+import ./evidence { Claim, Link, Named, Point, SourceCount }
 
 pub table Witness | full_name: Str {
   lee             | "Ann Lee"
@@ -26,4 +26,8 @@ pub fn excluded(take link: Link) -> Link { Link { ..link, is_excluded: true } }
 
 pub fn point(text: Str, sources_wanted: SourceCount, take links: List<Link>) -> Point {
   Point { subject: Named { id: text.size, name: text }, sources_wanted, links }
+}
+
+pub fn breach(take points: List<Point>) -> Claim {
+  Claim { subject: Named { id: 1, name: "Breach" }, points }
 }

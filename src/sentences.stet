@@ -1,0 +1,34 @@
+// The words of a finding. They have no symbols or abbreviations for a voice to stumble over.
+import ./english
+import ./evidence { Link, Named }
+import ./findings { Finding }
+import ./references
+
+pub fn of(finding: Finding) -> Text {
+  claim result.ends_with(".")
+
+  about = quoted(finding.about)
+  pages = references.spoken(references.to(finding.cited))
+  words = match finding.fact {
+    :no_points => "The claim {about} lists no points to prove, so it has no evidence"
+    :unsupported(point) if finding.cited.is_empty() =>
+      "{in_claim(finding, point)} has no support in any document"
+    :unsupported(point) =>
+      "{in_claim(finding, point)} has no support, because its evidence at {pages} is excluded"
+    :too_few_sources(tally) => "{in_claim(finding, tally.point)} has only {tally.found} of the {tally.wanted} sources wanted, from {witnesses(finding.cited)} at {pages}"
+  }
+
+  words + "."
+}
+
+fn quoted(subject: Named) -> Text { "\"{english.inside_sentence(subject.name)}\"" }
+
+fn in_claim(finding: Finding, point: Named) -> Text {
+  "In {quoted(finding.about)}, the point {quoted(point)}"
+}
+
+// Names each witness once.
+fn witnesses(links: [Link]) -> Text {
+  distinct_witnesses = Set.of(links.map(link => link.witness))
+  english.list(distinct_witnesses.map(witness => copy english.inside_sentence(witness.name)))
+}

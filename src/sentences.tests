@@ -1,0 +1,28 @@
+import ./evidence { Point }
+import ./samples { breach, contradicts, excluded, point, supports }
+
+fn gaps(points: List<Point>) -> List<Text> { findings.gaps([breach(points)]).map(of) }
+
+expect gaps([]) == [`The claim "Breach" lists no points to prove, so it has no evidence.`]
+expect gaps([point("Late", 2, [supports(:lee, 1, 1), supports(:cho, 1, 2)])]).is_empty()
+
+test "an unsupported point cites the evidence that it lost to an exclusion" {
+  expect gaps([point("It was late.", 1, []), point("Signed", 1, [excluded(supports(:lee, 3, 7))])])
+    == [
+      `In "Breach", the point "It was late" has no support in any document.`,
+      `In "Breach", the point "Signed" has no support, because its evidence at page 7 of Exhibit 3 is excluded.`,
+    ]
+}
+
+test "a point with too few sources names each once, and cites only what still supports it" {
+  late = point("Late", 3, [
+    supports(:lee, 1, 1),
+    supports(:roe, 1, 5),
+    supports(:lee, 2, 8),
+    excluded(supports(:cho, 3, 1)),
+  ])
+  expect gaps([late]) == [
+    `In "Breach", the point "Late" has only 2 of the 3 sources wanted, from Ann Lee and Dr. Roe `
+      + `at pages 1 and 5 of Exhibit 1, and page 8 of Exhibit 2.`,
+  ]
+}
