@@ -1,10 +1,30 @@
 // What there is to say about a case's evidence. sentences.stet puts it into words.
+import json { Json }
 import ./evidence { Claim, Link, Named, Point, has_no_source }
 
 // A point's sources, beside how many the lawyer wants.
 pub data Tally { point: Named, found: Int, wanted: Int }
 
 pub type Fact = no_points | unsupported(Named) | too_few_sources(Tally)
+
+pub type Kind = no_points | unsupported | too_few_sources
+pub Kind is Json
+
+pub fn Fact.kind(self) -> Kind {
+  match self {
+    :no_points => :no_points
+    :unsupported(_) => :unsupported
+    :too_few_sources(_) => :too_few_sources
+  }
+}
+
+pub fn Fact.points(self) -> List<Named> {
+  match self {
+    :no_points => []
+    :unsupported(point) => [point]
+    :too_few_sources(tally) => [tally.point]
+  }
+}
 
 // One fact about a claim, with the passages that show it.
 pub data Finding { about: Named, fact: Fact, cited: List<Link> }

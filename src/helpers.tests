@@ -52,6 +52,10 @@ pub fn Desk.delete(self, path: Str) -> Reply { @client.delete(@path + path) }
 
 pub fn Desk.used_by(self, person: Person) -> Desk { Desk { client: person.client, path: @path } }
 
+pub fn Desk.wanting_json(self) -> Desk {
+  Desk { client: @client.with_header("accept", "application/json"), path: @path }
+}
+
 pub fn Desk.add_member(self, person: Person, role: Str = "paralegal") -> Desk {
   expect @put("/members/{person.id}", json.object().put("role", role).finish()).status() == 204
   @used_by(person)

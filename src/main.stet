@@ -10,6 +10,7 @@ import server/db { Db, Tx }
 import server/http
 import ./access { Role }
 import ./accounts
+import ./briefings
 import ./cases
 import ./claims
 import ./database
@@ -26,6 +27,7 @@ fn add_routes(edit router: http.Router<Text>) {
   documents.add_routes(edit router)
   passages.add_routes(edit router)
   links.add_routes(edit router)
+  briefings.add_routes(edit router)
   router.health("/healthz", () => true)
 }
 

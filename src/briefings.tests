@@ -1,0 +1,46 @@
+import keys
+import server/scenarios
+import ./helpers { Desk, add_account, open_case, test_keys, with_server }
+
+with scenarios, Keys, keys.KeyChecks = test_keys()
+
+fn heard(desk: Desk, path: Str) -> List<Text> { desk.get(path).body.lines().map(line => copy line) }
+
+test "the gaps follow the evidence as it's linked, excluded and readmitted" {
+  with_server(() => {
+    desk = open_case(add_account("ann"))
+    expect heard(desk, "/gaps") == ["0 findings follow because this case has no claims yet."]
+
+    late = desk.add_point(desk.add_claim("Breach"), "Late", 2)
+    memo = desk.add_document("Memo")
+    desk.link(late, desk.add_passage(memo, desk.add_witness("Lee"), 4))
+    desk.link(late, desk.add_passage(memo, desk.add_witness("Cho"), 9))
+    expect heard(desk, "/gaps") == ["0 findings follow on the gaps in the evidence."]
+
+    desk.exclude(memo)
+    expect heard(desk, "/gaps") == [
+      "1 finding follows on the gaps in the evidence.",
+      `In "Breach", the point "Late" has no support, because its evidence at pages 4 and 9 of Memo is excluded.`,
+    ]
+
+    expect desk.delete("/documents/{memo}/exclusion").status() == 200
+    expect heard(desk, "/gaps") == ["0 findings follow on the gaps in the evidence."]
+  })
+}
+
+test "a client that asks for JSON gets each sentence with its references" {
+  with_server(() => {
+    desk = open_case(add_account("ann"))
+    late = desk.add_point(desk.add_claim("Breach"), "Late", 2)
+    memo = desk.add_document("Memo")
+    desk.link(late, desk.add_passage(memo, desk.add_witness("Lee"), 4))
+    desk.exclude(memo)
+
+    reply = desk.wanting_json().get("/gaps")
+    expect heard(desk, "/gaps") == [reply.text_at("opening"), reply.text_at("findings.0.sentence")]
+    expect reply.int_at("count") == 1 and reply.text_at("findings.0.kind") == "unsupported"
+    expect reply.json_at("findings.0.point_ids") == "[{late}]"
+    expect reply.json_at("findings.0.references")
+      == `[{"document_id":1,"document":"Memo","first_page":4,"last_page":4}]`
+  })
+}

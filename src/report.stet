@@ -1,0 +1,51 @@
+// A list of findings, as it's sent.
+import json { Json }
+import ./findings { Finding, Kind }
+import ./references { Reference }
+import ./sentences
+
+pub data Entry is Json {
+  sentence: Text,
+  kind: Kind,
+  claim_id: Int,
+  point_ids: List<Int>,
+  references: List<Reference>,
+}
+
+pub type Report {
+  pub readonly opening: Text,
+  pub readonly count: Int,
+  pub readonly findings: List<Entry>,
+}
+  claim @count == @findings.size
+  claim @opening.starts_with("{@findings.size} finding")
+
+pub Report is Json
+
+// `topic` ends the opening sentence, as in "on the gaps in the evidence".
+pub fn Report.new(topic: Str, found: [Finding]) -> Report {
+  claim result.count == found.size
+
+  count = found.size
+  verb = if count == 1 { " follows" } else { "s follow" }
+  Report { opening: "{count} finding{verb} {topic}.", count, findings: found.map(entry) }
+}
+
+fn entry(finding: Finding) -> Entry {
+  Entry {
+    sentence: sentences.of(finding),
+    kind: finding.fact.kind(),
+    claim_id: finding.about.id,
+    point_ids: finding.fact.points().map(point => point.id),
+    references: references.to(finding.cited),
+  }
+}
+
+// Each sentence has a line, since that's the unit that a screen reader steps by.
+pub fn Report.lines(self) -> Text {
+  var text = "{@opening}\n"
+  for finding in @findings { text.add("{finding.sentence}\n") }
+  text
+}
+
+expect Report("on this", []).lines() == "0 findings follow on this.\n"
