@@ -15,7 +15,7 @@ pub fn add_routes(edit router: http.Router<Text>) {
 fn read_gaps(member: Member, edit tx: Tx, request: http.Request) -> http.Response {
   claims = case_file.load(edit tx, member)
   topic = if claims.is_empty() { no_claims } else { "on the gaps in the evidence" }
-  respond(request, Report(topic, findings.gaps(claims)))
+  respond(request, Report(topic, claims.flat_map(findings.gaps)))
 }
 
 // Without this, an empty case would sound like one with no weak spots.

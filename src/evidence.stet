@@ -78,3 +78,20 @@ pub fn Point.standing(self) -> Standing {
     :enough_sources
   }
 }
+
+pub spec fn rests_on(point: Point, witness_id: Int) -> Bool {
+  is_source(point, witness_id) and every link in point.links {
+    link.witness.id == witness_id or link.stance != :supports or link.is_excluded
+  }
+}
+
+// Returns the witness without whom the point would have no support, if there is one.
+pub fn Point.sole_witness(self) -> Named? {
+  claim every witness_id: Int {
+    rests_on(self, witness_id) == (result is some(witness) and witness.id == witness_id)
+  }
+
+  support = @support()
+  first = try support.first()
+  if support.all(link => link.witness.id == first.witness.id) { first.witness } else { none }
+}

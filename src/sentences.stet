@@ -1,7 +1,7 @@
 // The words of a finding. They have no symbols or abbreviations for a voice to stumble over.
 import ./english
 import ./evidence { Link, Named }
-import ./findings { Finding }
+import ./findings { Finding, Reliance }
 import ./references
 
 pub fn of(finding: Finding) -> Text {
@@ -16,6 +16,7 @@ pub fn of(finding: Finding) -> Text {
     :unsupported(point) =>
       "{in_claim(finding, point)} has no support, because its evidence at {pages} is excluded"
     :too_few_sources(tally) => "{in_claim(finding, tally.point)} has only {tally.found} of the {tally.wanted} sources wanted, from {witnesses(finding.cited)} at {pages}"
+    :one_witness(reliance) => "The claim {about} depends on {only_source(reliance)}, at {pages}"
   }
 
   words + "."
@@ -25,6 +26,12 @@ fn quoted(subject: Named) -> Text { "\"{english.inside_sentence(subject.name)}\"
 
 fn in_claim(finding: Finding, point: Named) -> Text {
   "In {quoted(finding.about)}, the point {quoted(point)}"
+}
+
+fn only_source(reliance: Reliance) -> Text {
+  noun = if reliance.points.size == 1 { "point" } else { "points" }
+  witness = english.inside_sentence(reliance.witness.name)
+  "one witness, {witness}, for the {noun} {english.list(reliance.points.map(quoted))}"
 }
 
 // Names each witness once.

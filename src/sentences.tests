@@ -1,7 +1,7 @@
 import ./evidence { Point }
 import ./samples { breach, contradicts, excluded, point, supports }
 
-fn gaps(points: List<Point>) -> List<Text> { findings.gaps([breach(points)]).map(of) }
+fn gaps(points: List<Point>) -> List<Text> { findings.gaps(breach(points)).map(of) }
 
 expect gaps([]) == [`The claim "Breach" lists no points to prove, so it has no evidence.`]
 expect gaps([point("Late", 2, [supports(:lee, 1, 1), supports(:cho, 1, 2)])]).is_empty()
@@ -25,4 +25,18 @@ test "a point with too few sources names each once, and cites only what still su
     `In "Breach", the point "Late" has only 2 of the 3 sources wanted, from Ann Lee and Dr. Roe `
       + `at pages 1 and 5 of Exhibit 1, and page 8 of Exhibit 2.`,
   ]
+}
+
+test "a claim depends on each witness who is the only source for one of its points" {
+  expect gaps([
+    point("Signed", 1, [supports(:lee, 1, 1), supports(:lee, 2, 3)]),
+    point("Paid", 1, [supports(:cho, 3, 2), excluded(supports(:roe, 4, 1))]),
+    point("Late", 1, [supports(:lee, 1, 2)]),
+    point("Damaged", 1, [supports(:lee, 1, 9), supports(:roe, 5, 1)]),
+  ])
+    == [
+      `The claim "Breach" depends on one witness, Ann Lee, for the points "Signed" and "Late", `
+        + `at pages 1 to 2 of Exhibit 1, and page 3 of Exhibit 2.`,
+      `The claim "Breach" depends on one witness, Min Cho, for the point "Paid", at page 2 of Exhibit 3.`,
+    ]
 }
