@@ -8,9 +8,14 @@ pub data Tally { point: Named, found: Int, wanted: Int }
 // The points that have one witness as their only source.
 pub data Reliance { witness: Named, points: List<Named> }
 
-pub type Fact = no_points | unsupported(Named) | too_few_sources(Tally) | one_witness(Reliance)
+pub type Fact =
+  | no_points
+  | unsupported(Named)
+  | too_few_sources(Tally)
+  | one_witness(Reliance)
+  | contradicted(Named)
 
-pub type Kind = no_points | unsupported | too_few_sources | one_witness
+pub type Kind = no_points | unsupported | too_few_sources | one_witness | contradicted
 pub Kind is Json
 
 pub fn Fact.kind(self) -> Kind {
@@ -19,13 +24,14 @@ pub fn Fact.kind(self) -> Kind {
     :unsupported(_) => :unsupported
     :too_few_sources(_) => :too_few_sources
     :one_witness(_) => :one_witness
+    :contradicted(_) => :contradicted
   }
 }
 
 pub fn Fact.points(self) -> List<Named> {
   match self {
     :no_points => []
-    :unsupported(point) => [point]
+    :unsupported(point) | :contradicted(point) => [point]
     :too_few_sources(tally) => [tally.point]
     :one_witness(reliance) => reliance.points
   }
@@ -69,7 +75,10 @@ pub fn gaps(of: Claim) -> List<Finding> {
     return [Finding { about: of.subject, fact: :no_points, cited: [] }]
   }
 
-  unsupported_points(of) + points_short_of_sources(of) + reliances(of.subject, of.points)
+  unsupported_points(of)
+    + points_short_of_sources(of)
+    + reliances(of.subject, of.points)
+    + of.points.flat_map(point => contradictions(of.subject, point))
 }
 
 // What's cited is all excluded. It explains why a point that had evidence now has no support.
@@ -117,4 +126,12 @@ fn reliances(about: Named, points: [Point]) -> List<Finding> {
       cited: resting.flat_map(point => point.support()),
     }
   })
+}
+
+// Each contradicting witness gets a finding, which keeps the sentences short.
+fn contradictions(about: Named, point: Point) -> List<Finding> {
+  against = point.links.filter(link => link.stance == :contradicts and not link.is_excluded)
+  against
+    .group_by(link => link.witness.id)
+    .map((_, cited) => Finding { about, fact: :contradicted(point.subject), cited })
 }

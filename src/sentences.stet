@@ -17,6 +17,8 @@ pub fn of(finding: Finding) -> Text {
       "{in_claim(finding, point)} has no support, because its evidence at {pages} is excluded"
     :too_few_sources(tally) => "{in_claim(finding, tally.point)} has only {tally.found} of the {tally.wanted} sources wanted, from {witnesses(finding.cited)} at {pages}"
     :one_witness(reliance) => "The claim {about} depends on {only_source(reliance)}, at {pages}"
+    :contradicted(point) =>
+      "{in_claim(finding, point)} is contradicted by {witnesses(finding.cited)} at {pages}"
   }
 
   words + "."

@@ -40,3 +40,18 @@ test "a claim depends on each witness who is the only source for one of its poin
       `The claim "Breach" depends on one witness, Min Cho, for the point "Paid", at page 2 of Exhibit 3.`,
     ]
 }
+
+test "each witness who contradicts a point is reported, unless that evidence is excluded" {
+  late = point("Late", 2, [
+    supports(:lee, 1, 1),
+    supports(:cho, 2, 1),
+    contradicts(:lee, 3, 4),
+    contradicts(:roe, 3, 6),
+    contradicts(:lee, 3, 9),
+    excluded(contradicts(:cho, 4, 1)),
+  ])
+  expect gaps([late]) == [
+    `In "Breach", the point "Late" is contradicted by Ann Lee at pages 4 and 9 of Exhibit 3.`,
+    `In "Breach", the point "Late" is contradicted by Dr. Roe at page 6 of Exhibit 3.`,
+  ]
+}
