@@ -1,6 +1,6 @@
 // What there is to say about a case's evidence. sentences.stet puts it into words.
 import json { Json }
-import ./evidence { Claim, Link, Named, Point, has_no_source }
+import ./evidence { Claim, Link, Named, Point, has_no_source, rests_on }
 
 // A point's sources, beside how many the lawyer wants.
 pub data Tally { point: Named, found: Int, wanted: Int }
@@ -52,6 +52,48 @@ spec fn states_reliance(findings: [Finding], witness: Named, point: Named) -> Bo
   }
 }
 
+// There are no false alarms, and excluded evidence is only cited to say why a point has no support.
+spec fn are_sound(of: Claim, findings: [Finding]) -> Bool {
+  every finding in findings { is_sound(of, finding) }
+}
+
+spec fn is_sound(of: Claim, finding: Finding) -> Bool {
+  finding.about == of.subject
+    and is_true_of(of, finding.fact)
+    and (finding.fact is :unsupported(_) or every link in finding.cited { not link.is_excluded })
+}
+
+spec fn is_true_of(of: Claim, fact: Fact) -> Bool {
+  match fact {
+    :no_points => of.points.is_empty()
+    :unsupported(subject) => any point in of.points {
+      point.subject == subject and has_no_source(point)
+    }
+    :too_few_sources(said) => any point in of.points {
+      point.subject == said.point
+        and said.found == point.sources().size
+        and said.wanted == point.sources_wanted
+        and said.found < said.wanted
+    }
+    :one_witness(reliance) => is_true_reliance(of.points, reliance)
+    :contradicted(subject) => any point in of.points {
+      point.subject == subject and is_contradicted(point)
+    }
+  }
+}
+
+spec fn is_true_reliance(points: [Point], reliance: Reliance) -> Bool {
+  not reliance.points.is_empty() and every subject in reliance.points {
+    any point in points {
+      point.subject == subject and rests_on(point, reliance.witness.id)
+    }
+  }
+}
+
+spec fn is_contradicted(point: Point) -> Bool {
+  any link in point.links { link.stance == :contradicts and not link.is_excluded }
+}
+
 // Returns a claim's weak spots, with the gravest kinds first.
 pub fn gaps(of: Claim) -> List<Finding> {
   // No point goes unreported while it has no support, or less than the lawyer wants.
@@ -70,19 +112,19 @@ pub fn gaps(of: Claim) -> List<Finding> {
     if point.sole_witness() is some(witness) { states_reliance(result, witness, point.subject) }
   }
 
+  claim are_sound(of, result)
+
   // Nothing else would be said of such a claim, so it would sound as if it had no gaps.
   if of.points.is_empty() {
     return [Finding { about: of.subject, fact: :no_points, cited: [] }]
   }
 
-  unsupported_points(of)
-    + points_short_of_sources(of)
-    + reliances(of.subject, of.points)
-    + of.points.flat_map(point => contradictions(of.subject, point))
+  unsupported_points(of) + points_short_of_sources(of) + reliances(of) + contradictions(of)
 }
 
 // What's cited is all excluded. It explains why a point that had evidence now has no support.
 fn unsupported_points(of: Claim) -> List<Finding> {
+  claim are_sound(of, result)
   claim every point in of.points {
     if has_no_source(point) { states(result, :unsupported(point.subject)) }
   }
@@ -95,6 +137,7 @@ fn unsupported_points(of: Claim) -> List<Finding> {
 }
 
 fn points_short_of_sources(of: Claim) -> List<Finding> {
+  claim are_sound(of, result)
   claim every point in of.points {
     if 0 < point.sources().size < point.sources_wanted {
       states(result, :too_few_sources(tally(point)))
@@ -113,25 +156,40 @@ fn tally(point: Point) -> Tally {
 }
 
 // A claim needs all of its points, so it depends on any witness who is the only source for one.
-fn reliances(about: Named, points: [Point]) -> List<Finding> {
-  claim every point in points {
+fn reliances(of: Claim) -> List<Finding> {
+  claim are_sound(of, result)
+  claim every point in of.points {
     if point.sole_witness() is some(witness) { states_reliance(result, witness, point.subject) }
   }
 
-  points.group_by(point => point.sole_witness()).filter_map((sole_witness, resting) => {
-    reliance = Reliance { witness: try sole_witness, points: resting.map(point => point.subject) }
-    Finding {
-      about,
-      fact: :one_witness(reliance),
-      cited: resting.flat_map(point => point.support()),
-    }
-  })
+  by_witness = of.points.group_by(point => point.sole_witness())
+  by_witness.filter_map((witness, resting) => reliance_on(of, try witness, resting))
+}
+
+fn reliance_on(of: Claim, witness: Named, resting: [Point]) -> Finding {
+  claim result.fact is :one_witness(reliance)
+    and reliance.witness == witness
+    and every point in resting { reliance.points.has(point.subject) }
+  claim if not resting.is_empty()
+      and every point in resting { of.points.has(point) and rests_on(point, witness.id) } {
+    is_sound(of, result)
+  }
+
+  Finding {
+    about: of.subject,
+    fact: :one_witness(Reliance { witness, points: resting.map(point => point.subject) }),
+    cited: resting.flat_map(point => point.support()),
+  }
 }
 
 // Each contradicting witness gets a finding, which keeps the sentences short.
-fn contradictions(about: Named, point: Point) -> List<Finding> {
-  against = point.links.filter(link => link.stance == :contradicts and not link.is_excluded)
-  against
-    .group_by(link => link.witness.id)
-    .map((_, cited) => Finding { about, fact: :contradicted(point.subject), cited })
+fn contradictions(of: Claim) -> List<Finding> {
+  claim are_sound(of, result)
+
+  of.points.flat_map(point => {
+    against = point.links.filter(link => link.stance == :contradicts and not link.is_excluded)
+    against
+      .group_by(link => link.witness.id)
+      .map((_, cited) => Finding { about: of.subject, fact: :contradicted(point.subject), cited })
+  })
 }
