@@ -1,15 +1,20 @@
 // The routes that read out findings.
+import error
 import json
+import sql { Row }
 import server/db { Tx }
 import server/http
 import server/verbs { Verbs }
 import ./access { Member }
 import ./case_file
+import ./english
 import ./findings
 import ./report { Report }
+import ./what_if
 
 pub fn add_routes(edit router: http.Router<Text>) {
   router.query("GET /cases/:case_id/gaps", read_gaps)
+  router.query("GET /cases/:case_id/documents/:id/if-excluded", read_losses)
 }
 
 fn read_gaps(member: Member, edit tx: Tx, request: http.Request) -> http.Response {
@@ -20,6 +25,23 @@ fn read_gaps(member: Member, edit tx: Tx, request: http.Request) -> http.Respons
 
 // Without this, an empty case would sound like one with no weak spots.
 const no_claims: Str = "because this case has no claims yet"
+
+data Document is Row { title: Text, is_excluded: Bool }
+
+fn read_losses(member: Member, edit tx: Tx, request: http.Request, id: Int) -> http.Response {
+  document = error.found(
+    tx.one<Document>("select title, is_excluded from {access.documents(member)} where id = {id}")
+  )
+  title = english.inside_sentence(document.title)
+  topic = if document.is_excluded {
+    "because {title} is already excluded"
+  } else {
+    "on what would fail without {title}"
+  }
+
+  losses = case_file.load(edit tx, member).flat_map(each => what_if.losses(each, id))
+  respond(request, Report(topic, losses))
+}
 
 // Plain text is the default, since a screen reader would read JSON's punctuation aloud.
 fn respond(request: http.Request, report: Report) -> http.Response {

@@ -44,3 +44,25 @@ test "a client that asks for JSON gets each sentence with its references" {
       == `[{"document_id":1,"document":"Memo","first_page":4,"last_page":4}]`
   })
 }
+
+test "asking what would fail without a document changes nothing" {
+  with_server(() => {
+    desk = open_case(add_account("ann"))
+    late = desk.add_point(desk.add_claim("Breach"), "Late", 1)
+    memo = desk.add_document("Memo")
+    desk.link(late, desk.add_passage(memo, desk.add_witness("Lee"), 4))
+
+    gaps = heard(desk, "/gaps")
+    expect heard(desk, "/documents/{memo}/if-excluded") == [
+      "2 findings follow on what would fail without Memo.",
+      `The claim "Breach" would fail without page 4 of Memo.`,
+      `In "Breach", the point "Late" would have no support without page 4 of Memo.`,
+    ]
+    expect heard(desk, "/gaps") == gaps
+
+    desk.exclude(memo)
+    expect heard(desk, "/documents/{memo}/if-excluded")
+      == ["0 findings follow because Memo is already excluded."]
+    expect desk.get("/documents/9/if-excluded").status() == 404
+  })
+}

@@ -95,3 +95,20 @@ pub fn Point.sole_witness(self) -> Named? {
   first = try support.first()
   if support.all(link => link.witness.id == first.witness.id) { first.witness } else { none }
 }
+
+// Returns the point as it would be if this document were excluded too.
+pub fn Point.without(self, document_id: Int) -> Point {
+  claim result.subject == @subject and result.sources_wanted == @sources_wanted
+  claim every witness_id: Int {
+    is_source(result, witness_id) == any link in @support() {
+      link.witness.id == witness_id and link.document.id != document_id
+    }
+  }
+
+  links = @links.map(link => Link {
+    ..link,
+    is_excluded: link.is_excluded or link.document.id == document_id,
+  })
+
+  Point { subject: @subject, sources_wanted: @sources_wanted, links }
+}

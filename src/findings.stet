@@ -14,8 +14,22 @@ pub type Fact =
   | too_few_sources(Tally)
   | one_witness(Reliance)
   | contradicted(Named)
+  | would_fail
+  | would_be_unsupported(Named)
+  | would_have_too_few_sources(Tally)
+  | would_depend_on_one_witness(Reliance)
 
-pub type Kind = no_points | unsupported | too_few_sources | one_witness | contradicted
+pub type Kind =
+  | no_points
+  | unsupported
+  | too_few_sources
+  | one_witness
+  | contradicted
+  | would_fail
+  | would_be_unsupported
+  | would_have_too_few_sources
+  | would_depend_on_one_witness
+
 pub Kind is Json
 
 pub fn Fact.kind(self) -> Kind {
@@ -25,22 +39,26 @@ pub fn Fact.kind(self) -> Kind {
     :too_few_sources(_) => :too_few_sources
     :one_witness(_) => :one_witness
     :contradicted(_) => :contradicted
+    :would_fail => :would_fail
+    :would_be_unsupported(_) => :would_be_unsupported
+    :would_have_too_few_sources(_) => :would_have_too_few_sources
+    :would_depend_on_one_witness(_) => :would_depend_on_one_witness
   }
 }
 
 pub fn Fact.points(self) -> List<Named> {
   match self {
-    :no_points => []
-    :unsupported(point) | :contradicted(point) => [point]
-    :too_few_sources(tally) => [tally.point]
-    :one_witness(reliance) => reliance.points
+    :no_points | :would_fail => []
+    :unsupported(point) | :contradicted(point) | :would_be_unsupported(point) => [point]
+    :too_few_sources(tally) | :would_have_too_few_sources(tally) => [tally.point]
+    :one_witness(reliance) | :would_depend_on_one_witness(reliance) => reliance.points
   }
 }
 
 // One fact about a claim, with the passages that show it.
 pub data Finding { about: Named, fact: Fact, cited: List<Link> }
 
-spec fn states(findings: [Finding], fact: Fact) -> Bool {
+pub spec fn states(findings: [Finding], fact: Fact) -> Bool {
   any finding in findings { finding.fact == fact }
 }
 
@@ -79,6 +97,7 @@ spec fn is_true_of(of: Claim, fact: Fact) -> Bool {
     :contradicted(subject) => any point in of.points {
       point.subject == subject and is_contradicted(point)
     }
+    else => false
   }
 }
 
@@ -151,12 +170,12 @@ fn points_short_of_sources(of: Claim) -> List<Finding> {
   })
 }
 
-fn tally(point: Point) -> Tally {
+pub fn tally(point: Point) -> Tally {
   Tally { point: point.subject, found: point.sources().size, wanted: point.sources_wanted }
 }
 
 // A claim needs all of its points, so it depends on any witness who is the only source for one.
-fn reliances(of: Claim) -> List<Finding> {
+pub fn reliances(of: Claim) -> List<Finding> {
   claim are_sound(of, result)
   claim every point in of.points {
     if point.sole_witness() is some(witness) { states_reliance(result, witness, point.subject) }

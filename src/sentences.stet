@@ -1,7 +1,7 @@
 // The words of a finding. They have no symbols or abbreviations for a voice to stumble over.
 import ./english
 import ./evidence { Link, Named }
-import ./findings { Finding, Reliance }
+import ./findings { Finding, Reliance, Tally }
 import ./references
 
 pub fn of(finding: Finding) -> Text {
@@ -15,10 +15,17 @@ pub fn of(finding: Finding) -> Text {
       "{in_claim(finding, point)} has no support in any document"
     :unsupported(point) =>
       "{in_claim(finding, point)} has no support, because its evidence at {pages} is excluded"
-    :too_few_sources(tally) => "{in_claim(finding, tally.point)} has only {tally.found} of the {tally.wanted} sources wanted, from {witnesses(finding.cited)} at {pages}"
+    :too_few_sources(tally) => "{in_claim(finding, tally.point)} has {shortfall(tally)}, from {witnesses(finding.cited)} at {pages}"
     :one_witness(reliance) => "The claim {about} depends on {only_source(reliance)}, at {pages}"
     :contradicted(point) =>
       "{in_claim(finding, point)} is contradicted by {witnesses(finding.cited)} at {pages}"
+    :would_fail => "The claim {about} would fail without {pages}"
+    :would_be_unsupported(point) =>
+      "{in_claim(finding, point)} would have no support without {pages}"
+    :would_have_too_few_sources(tally) =>
+      "{in_claim(finding, tally.point)} would have {shortfall(tally)} without {pages}"
+    :would_depend_on_one_witness(reliance) =>
+      "The claim {about} would depend on {only_source(reliance)}, at {pages}"
   }
 
   words + "."
@@ -29,6 +36,8 @@ fn quoted(subject: Named) -> Text { "\"{english.inside_sentence(subject.name)}\"
 fn in_claim(finding: Finding, point: Named) -> Text {
   "In {quoted(finding.about)}, the point {quoted(point)}"
 }
+
+fn shortfall(tally: Tally) -> Text { "only {tally.found} of the {tally.wanted} sources wanted" }
 
 fn only_source(reliance: Reliance) -> Text {
   noun = if reliance.points.size == 1 { "point" } else { "points" }
