@@ -8,23 +8,42 @@ import server/verbs { Verbs }
 import ./access { Member }
 import ./case_file
 import ./english
+import ./evidence { Claim }
 import ./findings
 import ./report { Report }
+import ./sentences
 import ./what_if
 
 pub fn add_routes(edit router: http.Router<Text>) {
   router.query("GET /cases/:case_id/gaps", read_gaps)
+  router.query("GET /cases/:case_id/chart", read_chart)
   router.query("GET /cases/:case_id/documents/:id/if-excluded", read_losses)
 }
 
-fn read_gaps(member: Member, edit tx: Tx, request: http.Request) -> http.Response {
-  claims = case_file.load(edit tx, member)
-  topic = if claims.is_empty() { no_claims } else { "on the gaps in the evidence" }
+// A long case is easier to hear one claim at a time.
+data Scope is http.Query { claim_id: Int? = none }
+
+fn read_gaps(member: Member, edit tx: Tx, request: http.Request, scope: Scope) -> http.Response {
+  (claims, topic) = scope.select(case_file.load(edit tx, member), "the gaps in the evidence")
   respond(request, Report(topic, claims.flat_map(findings.gaps)))
 }
 
-// Without this, an empty case would sound like one with no weak spots.
-const no_claims: Str = "because this case has no claims yet"
+fn read_chart(member: Member, edit tx: Tx, request: http.Request, scope: Scope) -> http.Response {
+  (claims, topic) = scope.select(case_file.load(edit tx, member), "the evidence")
+  respond(request, Report(topic, claims.flat_map(findings.chart)))
+}
+
+// Returns the claims that were asked about, and the words that end the opening sentence.
+fn Scope.select(self, take claims: List<Claim>, subject: Str) -> (List<Claim>, Text) {
+  if @claim_id is some(id) {
+    chosen = error.found(claims.first_where(each => each.subject.id == id))
+    return ([chosen], "on {subject} for {sentences.quoted(chosen.subject)}")
+  }
+
+  // Without this, an empty case would sound like one with no weak spots.
+  if claims.is_empty() { return (claims, "because this case has no claims yet") }
+  (claims, "on {subject}")
+}
 
 data Document is Row { title: Text, is_excluded: Bool }
 

@@ -66,3 +66,27 @@ test "asking what would fail without a document changes nothing" {
     expect desk.get("/documents/9/if-excluded").status() == 404
   })
 }
+
+test "the chart has every point in order, and can be heard one claim at a time" {
+  with_server(() => {
+    desk = open_case(add_account("ann"))
+    (breach, fraud) = (desk.add_claim("Breach"), desk.add_claim("Fraud"))
+    (signed, _) = (desk.add_point(breach, "Signed", 1), desk.add_point(breach, "Late", 2))
+    memo = desk.add_document("Memo")
+    desk.link(signed, desk.add_passage(memo, desk.add_witness("Lee"), 4))
+    desk.link(signed, desk.add_passage(memo, desk.add_witness("Cho"), 6), "contradicts")
+
+    expect heard(desk, "/chart") == [
+      "4 findings follow on the evidence.",
+      `In "Breach", the point "Signed" has enough support, from Lee at page 4 of Memo.`,
+      `In "Breach", the point "Signed" is contradicted by Cho at page 6 of Memo.`,
+      `In "Breach", the point "Late" has no support in any document.`,
+      `The claim "Fraud" lists no points to prove, so it has no evidence.`,
+    ]
+    expect heard(desk, "/chart?claim_id={breach}")[0]
+      == `3 findings follow on the evidence for "Breach".`
+    expect heard(desk, "/gaps?claim_id={fraud}")[0]
+      == `1 finding follows on the gaps in the evidence for "Fraud".`
+    expect desk.get("/gaps?claim_id=9").status() == 404
+  })
+}

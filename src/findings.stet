@@ -12,6 +12,7 @@ pub type Fact =
   | no_points
   | unsupported(Named)
   | too_few_sources(Tally)
+  | enough_sources(Tally)
   | one_witness(Reliance)
   | contradicted(Named)
   | would_fail
@@ -23,6 +24,7 @@ pub type Kind =
   | no_points
   | unsupported
   | too_few_sources
+  | enough_sources
   | one_witness
   | contradicted
   | would_fail
@@ -37,6 +39,7 @@ pub fn Fact.kind(self) -> Kind {
     :no_points => :no_points
     :unsupported(_) => :unsupported
     :too_few_sources(_) => :too_few_sources
+    :enough_sources(_) => :enough_sources
     :one_witness(_) => :one_witness
     :contradicted(_) => :contradicted
     :would_fail => :would_fail
@@ -50,7 +53,9 @@ pub fn Fact.points(self) -> List<Named> {
   match self {
     :no_points | :would_fail => []
     :unsupported(point) | :contradicted(point) | :would_be_unsupported(point) => [point]
-    :too_few_sources(tally) | :would_have_too_few_sources(tally) => [tally.point]
+    :too_few_sources(tally) | :enough_sources(tally) | :would_have_too_few_sources(tally) => [
+      tally.point,
+    ]
     :one_witness(reliance) | :would_depend_on_one_witness(reliance) => reliance.points
   }
 }
@@ -133,26 +138,50 @@ pub fn gaps(of: Claim) -> List<Finding> {
 
   claim are_sound(of, result)
 
-  // Nothing else would be said of such a claim, so it would sound as if it had no gaps.
-  if of.points.is_empty() {
-    return [Finding { about: of.subject, fact: :no_points, cited: [] }]
-  }
+  if of.points.is_empty() { return [no_points(of)] }
 
-  unsupported_points(of) + points_short_of_sources(of) + reliances(of) + contradictions(of)
+  unsupported_points(of) + points_short_of_sources(of) + reliances(of) + contradicted_points(of)
 }
 
-// What's cited is all excluded. It explains why a point that had evidence now has no support.
+// Returns a claim's part of the wall chart: each point in order, strong or weak, and what's against
+// it.
+pub fn chart(of: Claim) -> List<Finding> {
+  if of.points.is_empty() { return [no_points(of)] }
+  of.points.flat_map(point => [describe(of, point)] + contradictions(of, point))
+}
+
+// Nothing else would be said of such a claim, so it would sound as if it had no gaps.
+fn no_points(of: Claim) -> Finding { Finding { about: of.subject, fact: :no_points, cited: [] } }
+
+fn describe(of: Claim, point: Point) -> Finding {
+  about = of.subject
+  match point.standing() {
+    // What's cited is all excluded. It explains why a point that had evidence now has no support.
+    :unsupported => Finding {
+      about,
+      fact: :unsupported(point.subject),
+      cited: point.links.filter(link => link.stance == :supports),
+    }
+    :too_few_sources => Finding {
+      about,
+      fact: :too_few_sources(tally(point)),
+      cited: point.support(),
+    }
+    :enough_sources => Finding {
+      about,
+      fact: :enough_sources(tally(point)),
+      cited: point.support(),
+    }
+  }
+}
+
 fn unsupported_points(of: Claim) -> List<Finding> {
   claim are_sound(of, result)
   claim every point in of.points {
     if has_no_source(point) { states(result, :unsupported(point.subject)) }
   }
 
-  of.points.filter(point => point.standing() == :unsupported).map(point => Finding {
-    about: of.subject,
-    fact: :unsupported(point.subject),
-    cited: point.links.filter(link => link.stance == :supports),
-  })
+  of.points.filter(point => point.standing() == :unsupported).map(point => describe(of, point))
 }
 
 fn points_short_of_sources(of: Claim) -> List<Finding> {
@@ -163,11 +192,7 @@ fn points_short_of_sources(of: Claim) -> List<Finding> {
     }
   }
 
-  of.points.filter(point => point.standing() == :too_few_sources).map(point => Finding {
-    about: of.subject,
-    fact: :too_few_sources(tally(point)),
-    cited: point.support(),
-  })
+  of.points.filter(point => point.standing() == :too_few_sources).map(point => describe(of, point))
 }
 
 pub fn tally(point: Point) -> Tally {
@@ -201,14 +226,18 @@ fn reliance_on(of: Claim, witness: Named, resting: [Point]) -> Finding {
   }
 }
 
-// Each contradicting witness gets a finding, which keeps the sentences short.
-fn contradictions(of: Claim) -> List<Finding> {
+fn contradicted_points(of: Claim) -> List<Finding> {
   claim are_sound(of, result)
 
-  of.points.flat_map(point => {
-    against = point.links.filter(link => link.stance == :contradicts and not link.is_excluded)
-    against
-      .group_by(link => link.witness.id)
-      .map((_, cited) => Finding { about: of.subject, fact: :contradicted(point.subject), cited })
-  })
+  of.points.flat_map(point => contradictions(of, point))
+}
+
+// Each contradicting witness gets a finding, which keeps the sentences short.
+fn contradictions(of: Claim, point: Point) -> List<Finding> {
+  claim if of.points.has(point) { are_sound(of, result) }
+
+  against = point.links.filter(link => link.stance == :contradicts and not link.is_excluded)
+  against
+    .group_by(link => link.witness.id)
+    .map((_, cited) => Finding { about: of.subject, fact: :contradicted(point.subject), cited })
 }

@@ -16,6 +16,7 @@ pub fn of(finding: Finding) -> Text {
     :unsupported(point) =>
       "{in_claim(finding, point)} has no support, because its evidence at {pages} is excluded"
     :too_few_sources(tally) => "{in_claim(finding, tally.point)} has {shortfall(tally)}, from {witnesses(finding.cited)} at {pages}"
+    :enough_sources(tally) => "{in_claim(finding, tally.point)} has enough support, from {witnesses(finding.cited)} at {pages}"
     :one_witness(reliance) => "The claim {about} depends on {only_source(reliance)}, at {pages}"
     :contradicted(point) =>
       "{in_claim(finding, point)} is contradicted by {witnesses(finding.cited)} at {pages}"
@@ -31,7 +32,7 @@ pub fn of(finding: Finding) -> Text {
   words + "."
 }
 
-fn quoted(subject: Named) -> Text { "\"{english.inside_sentence(subject.name)}\"" }
+pub fn quoted(subject: Named) -> Text { "\"{english.inside_sentence(subject.name)}\"" }
 
 fn in_claim(finding: Finding, point: Named) -> Text {
   "In {quoted(finding.about)}, the point {quoted(point)}"
