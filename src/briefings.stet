@@ -2,7 +2,7 @@
 import error
 import json
 import sql { Row }
-import server/db { Tx }
+import server/db
 import server/http
 import server/verbs { Verbs }
 import ./access { Member }
@@ -14,23 +14,28 @@ import ./report { Report }
 import ./sentences
 import ./what_if
 
+// Reading the largest case from the database takes more than a request's usual share of a core,
+// and its report can come to 100 MB.
 pub fn add_routes(edit router: http.Router<Text>) {
-  router.query("GET /cases/:case_id/gaps", read_gaps)
-  router.query("GET /cases/:case_id/chart", read_chart)
-  router.query("GET /cases/:case_id/documents/:id/if-excluded", read_losses)
+  router.with(http.Options { cpu: 5s, memory: 1 << 30 }, group => {
+    group.read("GET /cases/:case_id/gaps", read_gaps)
+    group.read("GET /cases/:case_id/chart", read_chart)
+    group.read("GET /cases/:case_id/documents/:id/if-excluded", read_losses)
+  })
 }
 
 // A long case is easier to hear one claim at a time.
 data Scope is http.Query { claim_id: Int? = none }
 
-fn read_gaps(member: Member, edit tx: Tx, request: http.Request, scope: Scope) -> http.Response {
-  (claims, topic) = scope.select(case_file.load(edit tx, member), "the gaps in the evidence")
-  respond(request, Report(topic, claims.flat_map(findings.gaps)))
+fn read_gaps(member: Member, request: http.Request, scope: Scope) -> http.Response {
+  (claims, topic) =
+    scope.select(db.snapshot(tx => case_file.load(edit tx, member)), "the gaps in the evidence")
+  respond(request, () => Report(topic, claims.flat_map(findings.gaps)))
 }
 
-fn read_chart(member: Member, edit tx: Tx, request: http.Request, scope: Scope) -> http.Response {
-  (claims, topic) = scope.select(case_file.load(edit tx, member), "the evidence")
-  respond(request, Report(topic, claims.flat_map(findings.chart)))
+fn read_chart(member: Member, request: http.Request, scope: Scope) -> http.Response {
+  (claims, topic) = scope.select(db.snapshot(tx => case_file.load(edit tx, member)), "the evidence")
+  respond(request, () => Report(topic, claims.flat_map(findings.chart)))
 }
 
 // Returns the claims that were asked about, and the words that end the opening sentence.
@@ -47,10 +52,13 @@ fn Scope.select(self, take claims: List<Claim>, subject: Str) -> (List<Claim>, T
 
 data Document is Row { title: Text, is_excluded: Bool }
 
-fn read_losses(member: Member, edit tx: Tx, request: http.Request, id: Int) -> http.Response {
-  document = error.found(
-    tx.one<Document>("select title, is_excluded from {access.documents(member)} where id = {id}")
-  )
+fn read_losses(member: Member, request: http.Request, id: Int) -> http.Response {
+  (document, claims) = db.snapshot(tx => {
+    found =
+      tx.one<Document>("select title, is_excluded from {access.documents(member)} where id = {id}")
+    (error.found(found), case_file.load(edit tx, member))
+  })
+
   title = english.inside_sentence(document.title)
   topic = if document.is_excluded {
     "because {title} is already excluded"
@@ -58,15 +66,15 @@ fn read_losses(member: Member, edit tx: Tx, request: http.Request, id: Int) -> h
     "on what would fail without {title}"
   }
 
-  losses = case_file.load(edit tx, member).flat_map(each => what_if.losses(each, id))
-  respond(request, Report(topic, losses))
+  respond(request, () => Report(topic, claims.flat_map(each => what_if.losses(each, id))))
 }
 
-// Plain text is the default, since a screen reader would read JSON's punctuation aloud.
-fn respond(request: http.Request, report: Report) -> http.Response {
+// Plain text is the default, since a screen reader would read JSON's punctuation aloud. The report
+// is made in `compute`, so that a large one doesn't hold up other requests.
+fn respond(request: http.Request, make_report: pure fn() -> Report) -> http.Response {
   response = match request.accepts(["text/plain", "application/json"]) {
-    "application/json" => http.json(200, json.encode(report))
-    else => http.text(200, report.lines())
+    "application/json" => http.json(200, request.compute(() => json.encode(make_report())))
+    else => http.text(200, request.compute(() => make_report().lines()))
   }
 
   response.header("vary", "accept")

@@ -19,8 +19,8 @@ data LinkRow is Row {
   last_page: Int,
 }
 
-// Returns the claims and their points in the order that they were added. A query's transaction is
-// one snapshot, so the three reads agree even while others are editing the case.
+// Returns the claims and their points in the order that they were added. Call this in a snapshot,
+// so that the three reads agree even while others are editing the case.
 pub fn load(edit tx: Tx, member: Member) -> List<Claim> {
   var points = points_by_claim(edit tx, member)
   rows = tx.all<ClaimRow>("select id, title from {access.claims(member)} order by id")
