@@ -2,9 +2,11 @@
 import json { Json }
 import keys
 import server/scenarios
+import ./evidence { Claim, Named, Point }
+import ./findings { Finding }
 import ./helpers { Desk, add_account, open_case, test_keys, with_server }
-
-with scenarios, Keys, keys.KeyChecks = test_keys()
+import ./report { Report }
+import ./what_if
 
 // A case has three each of points, witnesses and documents, and these are their ids.
 type Id = Int where 1 <= it <= 3
@@ -142,10 +144,13 @@ data Entry {
 
 data Answer is Json { findings: List<Entry> }
 
-// This also checks that the spoken form has the same findings, after their count.
 fn ask(desk: Desk, path: Str) -> List<Summary> {
-  entries = json.decode<Answer>(desk.wanting_json().get(path).body).findings
-  spoken = desk.get(path).body
+  summarize(desk.wanting_json().get(path).body, desk.get(path).body)
+}
+
+// This also checks that the spoken form has the same findings, after their count.
+fn summarize(as_json: Str, spoken: Str) -> List<Summary> {
+  entries = json.decode<Answer>(as_json).findings
   lines = spoken.lines()
   expect lines[0].starts_with("{entries.size} finding") and lines.size == entries.size + 1
 
@@ -188,7 +193,7 @@ fn enter(case: Case) -> Desk {
 
 test "the server agrees with the model as each document is asked about, and then excluded" (
   case: Case,
-) {
+) with scenarios, Keys, keys.KeyChecks = test_keys() {
   set_time_limit(5m)
   with_server(() => {
     desk = enter(case)
@@ -202,4 +207,43 @@ test "the server agrees with the model as each document is asked about, and then
 
     expect ask(desk, "/gaps") == case.gaps(excluded)
   })
+}
+
+fn named(noun: Str, id: Int) -> Named { Named { id, name: "{noun} {id}" } }
+
+fn Case.as_point(self, id: Int, excluded: [Int]) -> Point {
+  var links = List<evidence.Link>()
+  for index, link in @links {
+    if link.point != id { continue }
+    links.push(evidence.Link {
+      stance: if link.stance == :contradicts { :contradicts } else { :supports },
+      witness: named("Witness", link.witness),
+      document: named("Exhibit", link.document),
+      is_excluded: excluded.has(link.document),
+      first_page: index + 1,
+      last_page: index + 1,
+    })
+  }
+
+  Point { subject: named("Point", id), sources_wanted: @wanted[id - 1], links }
+}
+
+fn reported(found: [Finding]) -> List<Summary> {
+  report = Report("on this", found)
+  summarize(json.encode(report), report.lines())
+}
+
+// With no server to start, this gets through far more cases than the test above.
+test "the rules agree with the model" (case: Case, excluded: Id?) {
+  before: List<Int> = if excluded is some(id) { [id] } else { [] }
+  claims = [1, 2].map(id => Claim {
+    subject: named("Claim", id),
+    points: points_of(id).map(point => case.as_point(point, before)),
+  })
+
+  expect reported(claims.flat_map(findings.gaps)) == case.gaps(before)
+  for document in ids {
+    expect reported(claims.flat_map(each => what_if.losses(each, document)))
+      == case.losses(before, document)
+  }
 }

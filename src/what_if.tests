@@ -32,3 +32,9 @@ test "a claim that's already short isn't said to fail, but its further losses ar
     point("Late", 2, [supports(:lee, 1, 2), excluded(supports(:lee, 2, 1))]),
   ]) == [`In "Breach", the point "Late" would have no support without page 2 of Exhibit 1.`]
 }
+
+test "a point that would keep the one source it needs is still reported as resting on them" {
+  expect without_exhibit_1([point("Late", 1, [supports(:lee, 1, 2), supports(:cho, 2, 3)])]) == [
+    `The claim "Breach" would depend on one witness, Min Cho, for the point "Late", at page 3 of Exhibit 2.`,
+  ]
+}
