@@ -1,5 +1,6 @@
 import keys
-import server/scenarios
+import tasks
+import server/scenarios { kill, start }
 import ./helpers { Desk, add_account, open_case, test_keys, with_server }
 
 with scenarios, Keys, keys.KeyChecks = test_keys()
@@ -88,5 +89,26 @@ test "the chart has every point in order, and can be heard one claim at a time" 
     expect heard(desk, "/gaps?claim_id={fraud}")[0]
       == `1 finding follows on the gaps in the evidence for "Fraud".`
     expect desk.get("/gaps?claim_id=9").status() == 404
+  })
+}
+
+test "a report that races an exclusion is wholly before or after it, and the exclusion lasts" {
+  with_server(() => {
+    desk = open_case(add_account("ann"))
+    (breach, memo) = (desk.add_claim("Breach"), desk.add_document("Memo"))
+    passage = desk.add_passage(memo, desk.add_witness("Lee"), 4)
+    for text in ["Signed", "Late"] { desk.link(desk.add_point(breach, text, 1), passage) }
+
+    before = heard(desk, "/gaps")
+    during = tasks.map_index(4, i => {
+      if i == 1 { desk.exclude(memo) }
+      heard(desk, "/gaps")
+    })
+
+    kill()
+    start([])
+    after = heard(desk, "/gaps")
+    expect after[0] == "2 findings follow on the gaps in the evidence." and during[1] == after
+    expect during.all(lines => lines == before or lines == after)
   })
 }

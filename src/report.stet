@@ -43,6 +43,8 @@ fn entry(finding: Finding) -> Entry {
 
 // Each sentence has a line, since that's the unit that a screen reader steps by.
 pub fn Report.lines(self) -> Text {
+  claim result.starts_with(@opening)
+
   var text = "{@opening}\n"
   for finding in @findings { text.add("{finding.sentence}\n") }
   text
