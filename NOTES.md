@@ -17,3 +17,16 @@ SPEC.md leaves these open. Each has the answer that the program follows until th
 4. Asking what would fail without a document changes nothing, and the answer is what excluding it would really do.
 5. Every finding is one complete sentence with its documents and pages, and every list begins with exactly how many findings follow.
 6. Only a case's members see or change it, and only its lawyers decide what has to be proved, what's excluded and who's a member.
+
+## Other rules
+- Findings come a claim at a time, in the order that claims were added. A claim's gaps are its unsupported points, then those with too few sources, then the witnesses it depends on, then contradictions.
+- An excluded passage contradicts nothing, just as it supports nothing.
+- Asking about a document reports only what would get worse. A claim that's already short of sources isn't said to fail, though its points' further losses are reported.
+- A report on a case with no claims, or about a document that's already excluded, says so in its opening sentence.
+- Names that differ only in case, spacing, full stops or commas are the same name, and a second gets 409. That goes for a case's witnesses, documents and claims, and for a claim's points. Other spellings, such as "A. Lee" and "Ann Lee", are two witnesses, so move the passages to one of them.
+- A name is read as it was typed, without its closing punctuation.
+- A passage has one witness, and one stance on each point. It can't be moved to another document.
+- Only a lawyer may rename or delete an excluded document.
+- Deleting a claim deletes its points, and deleting a point or a passage deletes its links. A document or a witness can't be deleted while it has passages. A case can't be deleted.
+- The accounts are one firm's: a lawyer may put any of them on her case, and they don't have to accept. Staff can't read a case that they aren't on, but they can issue any account's token.
+- A case holds up to 200 claims, 2,000 points and 20,000 links, and one more gets 409. A name is one line of up to 200 characters, a passage has up to 10,000, a page is a number from 1 to 999,999,999, and a point can want from 1 to 1,000 sources.
