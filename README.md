@@ -32,12 +32,12 @@ Maya opens a case, which makes her its lawyer, and enters a point and a passage.
 
 The last two answer:
 
-> 2 findings follow on the gaps in the evidence.
-> In "Breach of contract", the point "The goods were late" has only 1 of the 2 sources wanted, from Ann Lee at page 12 of Exhibit 4.
-> The claim "Breach of contract" depends on one witness, Ann Lee, for the point "The goods were late", at page 12 of Exhibit 4.
+    2 findings follow on the gaps in the evidence.
+    In "Breach of contract", the point "The goods were late" has only 1 of the 2 sources wanted, from Ann Lee at page 12 of Exhibit 4.
+    The claim "Breach of contract" depends on one witness, Ann Lee, for the point "The goods were late", at page 12 of Exhibit 4.
 
-> 1 finding follows on what would fail without Exhibit 4.
-> In "Breach of contract", the point "The goods were late" would have no support without page 12 of Exhibit 4.
+    1 finding follows on what would fail without Exhibit 4.
+    In "Breach of contract", the point "The goods were late" would have no support without page 12 of Exhibit 4.
 
 ## Reports
 These are below /cases/ID. Each is plain text with one sentence on a line. With `Accept: application/json`, each sentence also has its kind, ids and references.

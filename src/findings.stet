@@ -196,6 +196,9 @@ fn points_short_of_sources(of: Claim) -> List<Finding> {
 }
 
 pub fn tally(point: Point) -> Tally {
+  claim result.point == point.subject and result.wanted == point.sources_wanted
+  claim result.found == point.sources().size
+
   Tally { point: point.subject, found: point.sources().size, wanted: point.sources_wanted }
 }
 
