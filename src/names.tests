@@ -1,10 +1,14 @@
 import json
 import keys
+import random { Rng }
 import sql
+import tasks
+import unicode
 import server/db { Schema }
 import server/scenarios
 import server/test_db
 import ./database
+import ./english
 import ./helpers { Desk, add_account, admin, open_case, passage_json, test_keys, with_server }
 import ./main
 
@@ -73,6 +77,25 @@ test "a claim is compared with its case's claims, and a point with its claim's p
     expect lawyer.post("/claims", titled("UCC warranty")).status() == 409
     expect lawyer.post("/claims/{warranty}/points", point("It was made in the US")).status() == 409
     expect lawyer.post("/claims/{fraud}/points", point("It was made in the US")).status() == 201
+  })
+}
+
+test "when several people give one name to entries at once, only one entry gets it" {
+  with_server(() => {
+    lawyer = open_case(add_account("ann"))
+    desks = [lawyer, lawyer.add_member(add_account("bo"))]
+    ids = [lawyer.add_witness("Lee"), lawyer.add_witness("Cho")]
+    names = ["J.R. Ewing", "JR Ewing", "JREwing", "J R Ewing;"]
+    statuses = tasks.map_index(4, i => {
+      if i < 2 {
+        desks[i].post("/witnesses", named(names[i])).status()
+      } else {
+        desks[i - 2].put("/witnesses/{ids[i - 2]}", named(names[i])).status()
+      }
+    })
+
+    expect statuses.sorted() is [200 | 201, 409, 409, 409]
+    expect lawyer.get("/witnesses").body.count("Ewing") == 1
   })
 }
 
@@ -147,5 +170,143 @@ test "a name that's saved twice can be kept or merged, but not entered a third t
     expect lawyer.delete("/witnesses/2").status() == 204
     expect lawyer.post("/witnesses", named("JR Ewing")).status() == 409
     expect lawyer.put("/witnesses/1", named("JR Ewing")).status() == 200
+  })
+}
+
+// ## Any spelling of any name
+
+// No two of these are the same name. They leave out all that makes no difference, and have a space
+// only where it keeps two numbers apart.
+const bare_names: List<Text> = [
+  "jrewing", "jewing", "uccwarranty", "madeintheus", "o'neil", "oneil", "oneil'", "zoë", "zoe",
+  "annlee", "ann-lee", "ann;lee", "?annlee", "exhibit12", "exhibit1 2", "exhibit1:2", "exhibit1a2",
+  "王伟", "مستند١٢", "مستند١ ٢", "مستند1 ٢",
+]
+
+const spacing: List<Text> = [" ", ".", ",", ". ", ", ", "  ", "\u{a0}", "\u{3000}"]
+const apostrophes: List<Text> = ["'", "’", "‘", "ʼ"]
+const endings: List<Text> = ["", "", ".", "!", "?", ",", ";", ":", " ?! ", ";\u{200b}"]
+
+fn pick(edit rng: Rng, choices: [Text]) -> Text { rng.choice(choices) else panic("no choices") }
+
+// Writes a name in one of the ways that leave it the same.
+fn spell(edit rng: Rng, bare_name: Str) -> Text {
+  var spelled = "", follows_digit = false
+  for c in unicode.nfd(bare_name).chars {
+    is_inside_number = follows_digit and unicode.is_digit(c)
+    if not is_inside_number and rng.chance(0.3) { spelled.add(pick(edit rng, spacing)) }
+    if rng.chance(0.1) { spelled.add("\u{200b}") }
+    spelled.add(match c {
+      ' ' => pick(edit rng, spacing)
+      '\'' => pick(edit rng, apostrophes)
+      else => pick(edit rng, ["{c}", unicode.upper("{c}")])
+    })
+
+    follows_digit = unicode.is_digit(c)
+  }
+
+  spelled.add(pick(edit rng, endings))
+  if rng.chance(0.5) { unicode.nfc(spelled) } else { spelled }
+}
+
+table NameList | path: Str          | entry_path: Str | field: Str {
+  witnesses    | "/witnesses"       | "/witnesses"    | "name"
+  documents    | "/documents"       | "/documents"    | "title"
+  claims       | "/claims"          | "/claims"       | "title"
+  points       | "/claims/1/points" | "/points"       | "text"
+}
+
+fn NameList.body(self, name: Str) -> Text {
+  match self {
+    :witnesses => named(name)
+    :documents | :claims => titled(name)
+    :points => point(name)
+  }
+}
+
+data Entry { id: Int, bare_name: Text, typed: Text }
+
+fn NameList.saved_entries(self) -> List<Entry> {
+  (bare_name, first, second) = match self {
+    :witnesses => ("jrewing", "J.R. Ewing", "JR Ewing")
+    :documents => ("exhibit12", "Exhibit 12", "Exhibit12")
+    :claims => ("uccwarranty", "U.C.C. warranty", "UCC warranty")
+    :points => ("madeintheus", "Made in the U.S.", "Made in the US")
+  }
+
+  [Entry { id: 1, bare_name, typed: first }, Entry { id: 2, bare_name, typed: second }]
+}
+
+// Adds or renames an entry at random, both on the server and in `entries`.
+fn try_a_name(edit rng: Rng, lawyer: Desk, list: NameList, edit entries: List<Entry>) {
+  at = rng.below(entries.size)
+  entry = copy entries[at]
+  bare_name = if rng.chance(0.2) { copy entry.bare_name } else { pick(edit rng, bare_names) }
+  typed = spell(edit rng, bare_name)
+
+  if rng.chance(0.5) {
+    is_taken = entries.any(other => other.bare_name == bare_name)
+    reply = lawyer.post(list.path, list.body(typed))
+    expect reply.status() == if is_taken { 409 } else { 201 }
+    if not is_taken {
+      entries.push(Entry { id: reply.int_at("id"), bare_name, typed })
+    }
+  } else {
+    is_taken = typed != entry.typed
+      and entries.any(other => other.id != entry.id and other.bare_name == bare_name)
+    reply = lawyer.put("{list.entry_path}/{entry.id}", list.body(typed))
+    expect reply.status() == if is_taken { 409 } else { 200 }
+    if not is_taken { entries[at] = Entry { id: entry.id, bare_name, typed } }
+  }
+}
+
+test "a name is refused exactly when another entry has it, however either is spelled" (seed: u64) {
+  set_time_limit(5m)
+  with_saved_case(saved_twins, lawyer => {
+    var rng = random.new(seed)
+    for list in NameList.all {
+      var entries = list.saved_entries()
+      for _ in 0..25 { try_a_name(edit rng, lawyer, list, edit entries) }
+
+      listed = lawyer.get(list.path)
+      expect listed.int_at("items.size") == entries.size
+      for index, entry in entries {
+        expect listed.text_at("items.{index}.{list.field}") == entry.typed
+      }
+    }
+  })
+}
+
+// The endings are taken from how findings are worded, so that the two can't drift apart.
+test "an ending makes another name only if findings read it out" {
+  with_server(() => {
+    lawyer = open_case(add_account("ann"))
+    _ = lawyer.add_witness("Ana Ortiz")
+    for code in 0..0x3100 {
+      c = Char.of(u32(code)) else continue
+      if c.is_unsafe_to_print() { continue }
+      name = "Ana Ortiz{c}"
+      if english.inside_sentence(name) == "Ana Ortiz" {
+        expect lawyer.post("/witnesses", named(name)).status() == 409
+      } else if code < 128 and not c.is_digit() and not unicode.is_letter(c) {
+        expect lawyer.post("/witnesses", named(name)).status() == 201
+      }
+    }
+  })
+}
+
+test "spacing keeps two numbers apart in every script" {
+  set_time_limit(2m)
+  with_server(() => {
+    lawyer = open_case(add_account("ann"))
+    ranges = unicode.category_ranges("Nd") else panic("Nd is the category of digits")
+    for range in ranges.chunks(2) {
+      [first, last] = range.map(code => Char.of(u32(code)) else panic("not a character")) else {
+        panic("a range has two ends")
+      }
+
+      _ = lawyer.add_document("Exhibit {first}{last}")
+      expect lawyer.post("/documents", titled("Exhibit {first}.{last}")).status() == 201
+    }
   })
 }
