@@ -17,13 +17,17 @@ SPEC.md leaves these open. Each has the answer that the program follows until th
 4. Asking what would fail without a document changes nothing, and the answer is what excluding it would really do.
 5. Every finding is one complete sentence with its documents and pages, and every list begins with exactly how many findings follow.
 6. Only a case's members see or change it, and only its lawyers decide what has to be proved, what's excluded and who's a member.
+7. Nobody can add or rename an entry so that it has the same name as another in its list.
+8. Every case that's already saved still opens, with the same findings.
 
 ## Other rules
 - Findings come a claim at a time, in the order that claims were added. A claim's gaps are its unsupported points, then those with too few sources, then the witnesses it depends on, then contradictions.
 - An excluded passage contradicts nothing, just as it supports nothing.
 - Asking about a document reports only what would get worse. A claim that's already short of sources isn't said to fail, though its points' further losses are reported.
 - A report on a case with no claims, or about a document that's already excluded, says so in its opening sentence.
-- Names that differ only in case, spacing, full stops or commas are the same name, and a second gets 409. That goes for a case's witnesses, documents and claims, and for a claim's points. Other spellings, such as "A. Lee" and "Ann Lee", are two witnesses, so move the passages to one of them.
+- Two names are the same if they differ only in case, invisible characters, how an accent is encoded, a straight or a curly apostrophe (' ’ ‘ ʼ), closing punctuation (. , ! ? ; :), or spaces, full stops and commas, present or absent. Between two digits of any script, those last still keep numbers apart, so "Exhibit 1.1" is "Exhibit 1 1" but isn't "Exhibit 11".
+- Adding or renaming to a name that's in the list gets 409, and changes nothing. The lists are a case's witnesses, its documents and its claims, and each claim's points. An entry may be renamed to another spelling of its own name.
+- Where a saved list already holds the same name twice, both entries stay, and an edit that leaves the name exactly as it is works. Respelling either gets 409 until the other is renamed or deleted.
 - A name is read as it was typed, without its closing punctuation.
 - A passage has one witness, and one stance on each point. It can't be moved to another document.
 - Only a lawyer may rename or delete an excluded document.

@@ -3,7 +3,7 @@
 A case file service that matches evidence to the points a claim must prove, and describes the weak spots in short sentences suited to listening. A lawyer lists each claim's points and how many independent sources she wants. Paralegals link passages that support or contradict them. She can then hear the gaps, the whole chart, or what would fail without a document.
 
 ## Running it
-It needs Postgres 14 or later. `stet release` builds it, as out/main.
+It needs Postgres 14 or later, and a database in UTF8. `stet release` builds it, as out/main.
 
     export ADMIN_TOKEN=$(openssl rand -hex 16)
     DATABASE_URL=postgres://localhost/evidence out/main &
@@ -67,7 +67,9 @@ The rest are below /cases/ID. All of its members may read them.
 | Any member | `/documents/ID/passages` | `/passages/ID` | `witness_id`, `text`, `first_page`, and `last_page` if it runs on |
 | Any member | `/points/ID/links` (GET only) | `/points/ID/links/PASSAGE_ID` | `stance`: supports or contradicts |
 
-NOTES.md has the limits, and what was decided where SPEC.md is silent.
+A name that's already in its list gets 409, even with other capitals, spaces, full stops, commas, apostrophes or closing punctuation, so "JR Ewing" can't join "J.R. Ewing". Other spellings, such as "A. Lee" and "Ann Lee", are two witnesses and count as two sources. So are two spellings of one name that a case already holds. To merge them, move the passages to one, and delete the other.
+
+NOTES.md has the exact rule for names, the limits, and what was decided where SPEC.md is silent.
 
 ## What's proved, and what's tested
 Proved, for any claim and evidence once they've been read from the database:
@@ -82,7 +84,8 @@ Only tested:
 
 - Reading the case from the database, the wording, one line for each finding, which passages a finding cites, that no contradiction is missed, the chart, and the rest of the answer about a document. Most of that is compared with an independent model on generated cases, through the server too.
 - That asking about a document changes nothing, and matches what excluding it then does.
+- Which names are the same, on generated spellings in all four lists, and that a saved case which holds a name twice keeps its findings.
 - Who may see and change a case, and what happens when people act at the same time.
 - The largest case that the limits allow, on the built server. Its reports took under 2 seconds each, and the server about 400 MB.
 
-The database checks on every write that a case keeps a lawyer, that no witness's name is entered twice, and that a link stays inside its case.
+The database checks on every write that a case keeps a lawyer, that a new or changed name isn't already in its list, and that a link stays inside its case.

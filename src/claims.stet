@@ -1,5 +1,5 @@
 // The routes for claims, and for the points that each has to establish. A name that's already in
-// use is refused by a unique key, with 409.
+// use is refused by the database, with 409.
 import error
 import json { Json }
 import sql { Row }

@@ -118,5 +118,115 @@ pub Migrations is db.Schema {
         create index link_by_passage on link (case_id, passage_id)
         """,
     ),
+    // Two names are the same if their bare names are equal. A name_key (src/names.stet) is in lower
+    // case, with one space for each run of spacing, full stops and commas. This takes off its
+    // closing punctuation, straightens its apostrophes, and drops each space that isn't between two
+    // digits. Those are Unicode 17's digits, listed because what \d matches depends on the locale.
+    db.step(
+      "create_bare_name",
+      """
+        create function bare_name(name_key text) returns text language plpgsql immutable as $$
+        declare
+          digit constant text :=
+            '[0-9\\u0660-\\u0669\\u06F0-\\u06F9\\u07C0-\\u07C9\\u0966-\\u096F\\u09E6-\\u09EF'
+            '\\u0A66-\\u0A6F\\u0AE6-\\u0AEF\\u0B66-\\u0B6F\\u0BE6-\\u0BEF\\u0C66-\\u0C6F'
+            '\\u0CE6-\\u0CEF\\u0D66-\\u0D6F\\u0DE6-\\u0DEF\\u0E50-\\u0E59\\u0ED0-\\u0ED9'
+            '\\u0F20-\\u0F29\\u1040-\\u1049\\u1090-\\u1099\\u17E0-\\u17E9\\u1810-\\u1819'
+            '\\u1946-\\u194F\\u19D0-\\u19D9\\u1A80-\\u1A89\\u1A90-\\u1A99\\u1B50-\\u1B59'
+            '\\u1BB0-\\u1BB9\\u1C40-\\u1C49\\u1C50-\\u1C59\\uA620-\\uA629\\uA8D0-\\uA8D9'
+            '\\uA900-\\uA909\\uA9D0-\\uA9D9\\uA9F0-\\uA9F9\\uAA50-\\uAA59\\uABF0-\\uABF9'
+            '\\uFF10-\\uFF19\\U000104A0-\\U000104A9\\U00010D30-\\U00010D39\\U00010D40-\\U00010D49'
+            '\\U00011066-\\U0001106F\\U000110F0-\\U000110F9\\U00011136-\\U0001113F'
+            '\\U000111D0-\\U000111D9\\U000112F0-\\U000112F9\\U00011450-\\U00011459'
+            '\\U000114D0-\\U000114D9\\U00011650-\\U00011659\\U000116C0-\\U000116C9'
+            '\\U000116D0-\\U000116E3\\U00011730-\\U00011739\\U000118E0-\\U000118E9'
+            '\\U00011950-\\U00011959\\U00011BF0-\\U00011BF9\\U00011C50-\\U00011C59'
+            '\\U00011D50-\\U00011D59\\U00011DA0-\\U00011DA9\\U00011DE0-\\U00011DE9'
+            '\\U00011F50-\\U00011F59\\U00016130-\\U00016139\\U00016A60-\\U00016A69'
+            '\\U00016AC0-\\U00016AC9\\U00016B50-\\U00016B59\\U00016D70-\\U00016D79'
+            '\\U0001CCF0-\\U0001CCF9\\U0001D7CE-\\U0001D7FF\\U0001E140-\\U0001E149'
+            '\\U0001E2F0-\\U0001E2F9\\U0001E4F0-\\U0001E4F9\\U0001E5F1-\\U0001E5FA'
+            '\\U0001E950-\\U0001E959\\U0001FBF0-\\U0001FBF9]';
+          bare text := name_key;
+        begin
+          bare := rtrim(bare, ' !?;:');
+          bare := regexp_replace(bare, '’|‘|ʼ', '''', 'g');
+          bare := regexp_replace(bare, '(?<!' || digit || ') | (?!' || digit || ')', '', 'g');
+          -- A dropped space can join an accent to its letter. Only a UTF8 database can normalize.
+          if getdatabaseencoding() = 'UTF8' then bare := normalize(bare, nfc); end if;
+          return bare;
+        end $$
+        """,
+    ),
+    // This works like a unique key on bare names, and is refused in the same way, with 409. But it
+    // only judges a name that's new or changed, since a saved case may hold the same one twice. It
+    // relies on a case's writes taking turns (src/main.stet).
+    db.step(
+      "create_refuse_same_name",
+      """
+        create function refuse_same_name() returns trigger language plpgsql as $$
+        declare
+          list_column constant text := tg_argv[0];
+          name_column constant text := tg_argv[1];
+          is_taken boolean;
+        begin
+          if tg_op = 'UPDATE' and to_jsonb(new) -> name_column = to_jsonb(old) -> name_column then
+            return new;
+          end if;
+
+          execute format(
+            'select exists (select 1 from %1$I where %2$I = ($1).%2$I and id <> ($1).id
+               and bare_name(name_key) = $2)',
+            tg_table_name, list_column)
+          into is_taken using new, bare_name(new.name_key);
+          if is_taken then raise unique_violation; end if;
+          return new;
+        end $$
+        """,
+    ),
+    db.step(
+      "index_witness_by_bare_name",
+      "create index concurrently if not exists witness_by_bare_name on witness (case_id, bare_name(name_key))",
+    ),
+    db.step(
+      "refuse_same_witness_name",
+      """
+        create trigger refuse_same_name before insert or update of name on witness
+        for each row execute function refuse_same_name('case_id', 'name')
+        """,
+    ),
+    db.step(
+      "index_document_by_bare_name",
+      "create index concurrently if not exists document_by_bare_name on document (case_id, bare_name(name_key))",
+    ),
+    db.step(
+      "refuse_same_document_name",
+      """
+        create trigger refuse_same_name before insert or update of title on document
+        for each row execute function refuse_same_name('case_id', 'title')
+        """,
+    ),
+    db.step(
+      "index_claim_by_bare_name",
+      "create index concurrently if not exists claim_by_bare_name on claim (case_id, bare_name(name_key))",
+    ),
+    db.step(
+      "refuse_same_claim_name",
+      """
+        create trigger refuse_same_name before insert or update of title on claim
+        for each row execute function refuse_same_name('case_id', 'title')
+        """,
+    ),
+    db.step(
+      "index_point_by_bare_name",
+      "create index concurrently if not exists point_by_bare_name on point (claim_id, bare_name(name_key))",
+    ),
+    db.step(
+      "refuse_same_point_name",
+      """
+        create trigger refuse_same_name before insert or update of text on point
+        for each row execute function refuse_same_name('claim_id', 'text')
+        """,
+    ),
   ]
 }

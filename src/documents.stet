@@ -1,4 +1,4 @@
-// The routes for documents. A title that's already in use is refused by a unique key, with 409.
+// The routes for documents. A title that's already in use is refused by the database, with 409.
 import error
 import json { Json }
 import sql { Row }

@@ -20,6 +20,7 @@ expect list(["a"]) == "a"
   and list(["a", "b", "c"]) == "a, b and c"
 
 // Returns a name without its closing punctuation, at which a voice would end the sentence early.
+// Names that differ only in that are the same, so `bare_name` in src/database.stet drops it too.
 pub fn inside_sentence(name: Str) -> Str {
   (kept, _) = unicode.split_suffix_where(
     unicode.trim(name),

@@ -15,9 +15,12 @@ fn is_speakable(text: Str) -> Bool {
 expect is_speakable("Dr. Zoë O'Neil") and is_speakable("王伟") and is_speakable("7")
 expect not is_speakable(each("", " ", "...", "a\nb", "a\rb", "a\u{85}b", "a\u{2028}b", "a\u{0}"))
 
-// Two names have the same key if they differ only in case, spacing, full stops or commas. A
-// listener couldn't tell them apart, and a witness who was entered twice would count as two
-// sources.
+// Returns the name_key that is saved with a name. It evens out case, accent encodings and invisible
+// characters, and has one space for each run of spacing, full stops and commas.
+//
+// Names with different keys can still be the same name. The database decides that, by `bare_name`
+// in src/database.stet, and refuses the second. Saved keys are never recomputed, so a change to
+// which names are the same belongs there.
 pub fn key(name: Str) -> Text {
   var visible = ""
   for c in name.chars {

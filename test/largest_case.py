@@ -83,7 +83,22 @@ def check_limits():
     passage = {"witness_id": 1, "first_page": 999_999_999, "text": "\U00020000" * 10_000}
     expect_status(201, "POST", "/cases/1/documents/1/passages", passage)
     expect_status(201, "POST", "/cases/1/witnesses", {"name": "\U00020000" * 200})
+    expect_status(201, "POST", "/cases/1/witnesses", {"name": "\U00020000." * 100})
+    expect_status(409, "POST", "/cases/1/witnesses", {"name": "\U00020000" * 100})
     expect_status(400, "POST", "/cases/1/witnesses", {"name": "a" * 201})
+
+
+def check_renames():
+    longest, respelled = "\U00020001 " * 100, "\U00020001" * 100
+    for entries, field, rest in [
+        ("witnesses", "name", {}),
+        ("documents", "title", {}),
+        ("claims", "title", {}),
+        ("points", "text", {"sources_wanted": 10}),
+    ]:
+        other = CLAIMS + 1 if entries == "points" else 2  # It's in the same list as entry 1.
+        expect_status(200, "PUT", f"/cases/1/{entries}/1", {field: longest, **rest})
+        expect_status(409, "PUT", f"/cases/1/{entries}/{other}", {field: respelled, **rest})
 
 
 def check_reports():
@@ -109,6 +124,7 @@ try:
     fill_case()
     check_limits()
     check_reports()
+    check_renames()
 finally:
     server.terminate()
     server.wait()
