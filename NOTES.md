@@ -1,14 +1,7 @@
 # Notes
 
 ## Open questions
-SPEC.md leaves these open. Each has the answer that the program follows until the owner says otherwise.
-
-- **When does a claim "depend on one witness"?** When that witness is the only source for at least one of its points, since a claim has to establish every point. That holds even if the lawyer asked for just one source.
-- **Who is the witness for a record, such as a bank statement?** Every passage has to name a witness, so for a record it's whoever made it or will vouch for it. Counting a passage with no witness as a source of its own could overstate a case.
-- **What does it mean to "fail"?** A point fails when it has fewer independent sources than the lawyer wants, and a claim fails when one of its points does. A contradiction is reported, but cancels no support: weighing it is her job.
-- **What does a finding cite if there's no evidence?** Nothing. It says that no document supports the point, or that the claim has no points.
-- **What if a finding has too many references to be short?** It keeps them all, grouped by document, with neighboring pages read as a range.
-- **Can part of a document be excluded?** No, only a whole one. A passage that's struck out can be unlinked or deleted.
+None.
 
 ## Rules that must always hold
 1. A witness counts as one source for a point, however many passages and documents repeat them.
@@ -21,6 +14,12 @@ SPEC.md leaves these open. Each has the answer that the program follows until th
 8. Every case that's already saved still opens, with the same findings.
 
 ## Other rules
+- A claim depends on one witness when that witness is the only source for at least one of its points, since a claim has to establish every point. That holds even if the lawyer asked for just one source.
+- Every passage has to name a witness. For a record, such as a bank statement, that's whoever made it or will vouch for it.
+- A point fails when it has fewer independent sources than the lawyer wants, and a claim fails when one of its points does. A contradiction is reported, but cancels no support: weighing it is her job.
+- A finding with no evidence cites nothing. It says that no document supports the point, or that the claim has no points.
+- A finding keeps all of its references, however many, grouped by document, with neighboring pages read as a range.
+- Only a whole document can be excluded. A passage that's struck out can be unlinked or deleted.
 - Findings come a claim at a time, in the order that claims were added. A claim's gaps are its unsupported points, then those with too few sources, then the witnesses it depends on, then contradictions.
 - An excluded passage contradicts nothing, just as it supports nothing.
 - Asking about a document reports only what would get worse. A claim that's already short of sources isn't said to fail, though its points' further losses are reported.
