@@ -24,6 +24,8 @@ pub type SourceCount = Int where 1 <= it <= 1_000
 pub data Point { subject: Named, sources_wanted: SourceCount, links: List<Link> }
 pub data Claim { subject: Named, points: List<Point> }
 
+pub spec fn is_support(link: Link) -> Bool { link.stance == :supports and not link.is_excluded }
+
 // Whether this witness supports the point, in evidence that hasn't been excluded.
 pub spec fn is_source(point: Point, witness_id: Int) -> Bool {
   any link in point.links {
@@ -89,6 +91,10 @@ pub spec fn rests_on(point: Point, witness_id: Int) -> Bool {
 pub fn Point.sole_witness(self) -> Named? {
   claim every witness_id: Int {
     rests_on(self, witness_id) == (result is some(witness) and witness.id == witness_id)
+  }
+
+  claim if result is some(witness) {
+    any link in @links { is_support(link) and link.witness == witness }
   }
 
   support = @support()

@@ -1,6 +1,7 @@
 // What there is to say about a case's evidence. sentences.stet puts it into words.
 import json { Json }
-import ./evidence { Claim, Link, Named, Point, has_no_source, rests_on }
+import ./evidence { Claim, Link, Named, Point, has_no_source }
+import ./meaning { are_sound, is_sound }
 
 // A point's sources, beside how many the lawyer wants.
 pub data Tally { point: Named, found: Int, wanted: Int }
@@ -75,49 +76,6 @@ spec fn states_reliance(findings: [Finding], witness: Named, point: Named) -> Bo
   }
 }
 
-// There are no false alarms, and excluded evidence is only cited to say why a point has no support.
-spec fn are_sound(of: Claim, findings: [Finding]) -> Bool {
-  every finding in findings { is_sound(of, finding) }
-}
-
-spec fn is_sound(of: Claim, finding: Finding) -> Bool {
-  finding.about == of.subject
-    and is_true_of(of, finding.fact)
-    and (finding.fact is :unsupported(_) or every link in finding.cited { not link.is_excluded })
-}
-
-spec fn is_true_of(of: Claim, fact: Fact) -> Bool {
-  match fact {
-    :no_points => of.points.is_empty()
-    :unsupported(subject) => any point in of.points {
-      point.subject == subject and has_no_source(point)
-    }
-    :too_few_sources(said) => any point in of.points {
-      point.subject == said.point
-        and said.found == point.sources().size
-        and said.wanted == point.sources_wanted
-        and said.found < said.wanted
-    }
-    :one_witness(reliance) => is_true_reliance(of.points, reliance)
-    :contradicted(subject) => any point in of.points {
-      point.subject == subject and is_contradicted(point)
-    }
-    else => false
-  }
-}
-
-spec fn is_true_reliance(points: [Point], reliance: Reliance) -> Bool {
-  not reliance.points.is_empty() and every subject in reliance.points {
-    any point in points {
-      point.subject == subject and rests_on(point, reliance.witness.id)
-    }
-  }
-}
-
-spec fn is_contradicted(point: Point) -> Bool {
-  any link in point.links { link.stance == :contradicts and not link.is_excluded }
-}
-
 // Returns a claim's weak spots, with the gravest kinds first.
 pub fn gaps(of: Claim) -> List<Finding> {
   // No point goes unreported while it has no support, or less than the lawyer wants.
@@ -136,7 +94,18 @@ pub fn gaps(of: Claim) -> List<Finding> {
     if point.sole_witness() is some(witness) { states_reliance(result, witness, point.subject) }
   }
 
+  // There are no false alarms, and each finding cites exactly the passages that show it.
   claim are_sound(of, result)
+
+  // Excluded evidence is only cited to say why a point has no support.
+  claim every finding in result {
+    finding.fact is :unsupported(_) or every link in finding.cited { not link.is_excluded }
+  }
+
+  // She's told where to look, unless there's no evidence to look at.
+  claim every finding in result {
+    finding.fact is :no_points | :unsupported(_) or not finding.cited.is_empty()
+  }
 
   if of.points.is_empty() { return [no_points(of)] }
 
@@ -210,6 +179,11 @@ pub fn reliances(of: Claim) -> List<Finding> {
   }
 
   by_witness = of.points.group_by(point => point.sole_witness())
+  prove every witness, resting in by_witness {
+    not resting.is_empty()
+      and every point in resting { of.points.has(point) and point.sole_witness() == witness }
+  }
+
   by_witness.filter_map((witness, resting) => reliance_on(of, try witness, resting))
 }
 
@@ -217,8 +191,9 @@ fn reliance_on(of: Claim, witness: Named, resting: [Point]) -> Finding {
   claim result.fact is :one_witness(reliance)
     and reliance.witness == witness
     and every point in resting { reliance.points.has(point.subject) }
-  claim if not resting.is_empty()
-      and every point in resting { of.points.has(point) and rests_on(point, witness.id) } {
+  claim if not resting.is_empty() and every point in resting {
+    of.points.has(point) and point.sole_witness() == some(witness)
+  } {
     is_sound(of, result)
   }
 
