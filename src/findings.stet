@@ -1,7 +1,7 @@
 // What there is to say about a case's evidence. sentences.stet puts it into words.
 import json { Json }
 import ./evidence { Claim, Link, Named, Point, has_no_source }
-import ./meaning { are_sound, is_sound }
+import ./meaning { are_sound, is_against, is_sound }
 
 // A point's sources, beside how many the lawyer wants.
 pub data Tally { point: Named, found: Int, wanted: Int }
@@ -76,6 +76,18 @@ spec fn states_reliance(findings: [Finding], witness: Named, point: Named) -> Bo
   }
 }
 
+spec fn states_contradiction(findings: [Finding], point: Named, link: Link) -> Bool {
+  any finding in findings {
+    finding.fact == :contradicted(point) and finding.cited.has(link)
+  }
+}
+
+spec fn states_contradictions(findings: [Finding], point: Point) -> Bool {
+  every link in point.links {
+    if is_against(link) { states_contradiction(findings, point.subject, link) }
+  }
+}
+
 // Returns a claim's weak spots, with the gravest kinds first.
 pub fn gaps(of: Claim) -> List<Finding> {
   // No point goes unreported while it has no support, or less than the lawyer wants.
@@ -93,6 +105,10 @@ pub fn gaps(of: Claim) -> List<Finding> {
   claim every point in of.points {
     if point.sole_witness() is some(witness) { states_reliance(result, witness, point.subject) }
   }
+
+  // Nor does a passage that contradicts a point, or a claim that has no points.
+  claim every point in of.points { states_contradictions(result, point) }
+  claim if of.points.is_empty() { states(result, :no_points) }
 
   // There are no false alarms, and each finding cites exactly the passages that show it.
   claim are_sound(of, result)
@@ -206,6 +222,7 @@ fn reliance_on(of: Claim, witness: Named, resting: [Point]) -> Finding {
 
 fn contradicted_points(of: Claim) -> List<Finding> {
   claim are_sound(of, result)
+  claim every point in of.points { states_contradictions(result, point) }
 
   of.points.flat_map(point => contradictions(of, point))
 }
@@ -213,6 +230,7 @@ fn contradicted_points(of: Claim) -> List<Finding> {
 // Each contradicting witness gets a finding, which keeps the sentences short.
 fn contradictions(of: Claim, point: Point) -> List<Finding> {
   claim if of.points.has(point) { are_sound(of, result) }
+  claim states_contradictions(result, point)
 
   against = point.links.filter(link => link.stance == :contradicts and not link.is_excluded)
   against
