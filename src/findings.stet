@@ -1,7 +1,9 @@
 // What there is to say about a case's evidence. sentences.stet puts it into words.
 import json { Json }
 import ./evidence { Claim, Link, Named, Point, has_no_source }
-import ./meaning { are_sound, is_against, is_sound }
+import ./meaning {
+  are_sound, has_distinct_points, has_no_repeat, is_against, is_sound, names_points_once,
+}
 
 // A point's sources, beside how many the lawyer wants.
 pub data Tally { point: Named, found: Int, wanted: Int }
@@ -88,6 +90,15 @@ spec fn states_contradictions(findings: [Finding], point: Point) -> Bool {
   }
 }
 
+spec fn gravity(fact: Fact) -> Int {
+  match fact {
+    :unsupported(_) => 3
+    :too_few_sources(_) => 2
+    :one_witness(_) => 1
+    else => 0
+  }
+}
+
 // Returns a claim's weak spots, with the gravest kinds first.
 pub fn gaps(of: Claim) -> List<Finding> {
   // No point goes unreported while it has no support, or less than the lawyer wants.
@@ -121,6 +132,17 @@ pub fn gaps(of: Claim) -> List<Finding> {
   // She's told where to look, unless there's no evidence to look at.
   claim every finding in result {
     finding.fact is :no_points | :unsupported(_) or not finding.cited.is_empty()
+  }
+
+  // Nothing is said twice.
+  claim if has_distinct_points(of) { has_no_repeat(result) }
+  claim if has_distinct_points(of) {
+    every finding in result { names_points_once(finding.fact) }
+  }
+
+  // The gravest kinds come first.
+  claim every later in 0..result.size {
+    every earlier in 0..later { gravity(result[earlier].fact) >= gravity(result[later].fact) }
   }
 
   if of.points.is_empty() { return [no_points(of)] }
@@ -162,6 +184,8 @@ fn describe(of: Claim, point: Point) -> Finding {
 
 fn unsupported_points(of: Claim) -> List<Finding> {
   claim are_sound(of, result)
+  claim every finding in result { finding.fact is :unsupported(_) }
+  claim if has_distinct_points(of) { has_no_repeat(result) }
   claim every point in of.points {
     if has_no_source(point) { states(result, :unsupported(point.subject)) }
   }
@@ -171,6 +195,8 @@ fn unsupported_points(of: Claim) -> List<Finding> {
 
 fn points_short_of_sources(of: Claim) -> List<Finding> {
   claim are_sound(of, result)
+  claim every finding in result { finding.fact is :too_few_sources(_) }
+  claim if has_distinct_points(of) { has_no_repeat(result) }
   claim every point in of.points {
     if 0 < point.sources().size < point.sources_wanted {
       states(result, :too_few_sources(tally(point)))
@@ -190,6 +216,12 @@ pub fn tally(point: Point) -> Tally {
 // A claim needs all of its points, so it depends on any witness who is the only source for one.
 pub fn reliances(of: Claim) -> List<Finding> {
   claim are_sound(of, result)
+  claim every finding in result { finding.fact is :one_witness(_) }
+  claim has_no_repeat(result)
+  claim if has_distinct_points(of) {
+    every finding in result { names_points_once(finding.fact) }
+  }
+
   claim every point in of.points {
     if point.sole_witness() is some(witness) { states_reliance(result, witness, point.subject) }
   }
@@ -198,6 +230,10 @@ pub fn reliances(of: Claim) -> List<Finding> {
   prove every witness, resting in by_witness {
     not resting.is_empty()
       and every point in resting { of.points.has(point) and point.sole_witness() == witness }
+  }
+
+  prove every _, resting in by_witness {
+    if has_distinct_points(of) { resting.all_distinct(point => point.subject.id) }
   }
 
   by_witness.filter_map((witness, resting) => reliance_on(of, try witness, resting))
@@ -213,6 +249,8 @@ fn reliance_on(of: Claim, witness: Named, resting: [Point]) -> Finding {
     is_sound(of, result)
   }
 
+  claim if resting.all_distinct(point => point.subject.id) { names_points_once(result.fact) }
+
   Finding {
     about: of.subject,
     fact: :one_witness(Reliance { witness, points: resting.map(point => point.subject) }),
@@ -222,15 +260,24 @@ fn reliance_on(of: Claim, witness: Named, resting: [Point]) -> Finding {
 
 fn contradicted_points(of: Claim) -> List<Finding> {
   claim are_sound(of, result)
+  claim every finding in result { finding.fact is :contradicted(_) }
+  claim if has_distinct_points(of) { has_no_repeat(result) }
   claim every point in of.points { states_contradictions(result, point) }
 
-  of.points.flat_map(point => contradictions(of, point))
+  found = of.points.flat_map(point => contradictions(of, point))
+  prove if has_distinct_points(of) { has_no_repeat(found) } by {
+    meaning.joined_without_repeat(of.points, point => contradictions(of, point))
+  }
+
+  found
 }
 
 // Each contradicting witness gets a finding, which keeps the sentences short.
 fn contradictions(of: Claim, point: Point) -> List<Finding> {
   claim if of.points.has(point) { are_sound(of, result) }
   claim states_contradictions(result, point)
+  claim every finding in result { finding.fact == :contradicted(point.subject) }
+  claim has_no_repeat(result)
 
   against = point.links.filter(link => link.stance == :contradicts and not link.is_excluded)
   against

@@ -1,6 +1,6 @@
 // What makes a finding true, and which passages it has to cite. Only claims use these definitions.
 import ./evidence { Claim, Link, Point, has_no_source, is_support, rests_on }
-import ./findings { Finding, Reliance, Tally }
+import ./findings { Fact, Finding, Reliance, Tally }
 
 pub spec fn are_sound(of: Claim, findings: [Finding]) -> Bool {
   every finding in findings { is_sound(of, finding) }
@@ -67,4 +67,69 @@ spec fn is_contradiction_of(point: Point, cited: [Link]) -> Bool {
     and every link in point.links {
       if is_against(link) and link.witness.id == cited[0].witness.id { cited.has(link) }
     }
+}
+
+// Whether one finding would repeat the other, whatever numbers, points or passages it adds.
+pub spec fn is_repeat(a: Finding, b: Finding) -> Bool {
+  match a.fact {
+    :one_witness(first) => b.fact is :one_witness(second) and first.witness == second.witness
+    :contradicted(point) => b.fact is :contradicted(other)
+      and point.id == other.id
+      and not a.cited.is_empty()
+      and not b.cited.is_empty()
+      and a.cited[0].witness.id == b.cited[0].witness.id
+    else =>
+      a.fact == b.fact or (rated_point(a.fact) is some(id) and rated_point(b.fact) == some(id))
+  }
+}
+
+// The id of the point whose support this fact measures.
+pub spec fn rated_point(fact: Fact) -> Int? {
+  match fact {
+    :unsupported(point) => point.id
+    :too_few_sources(tally) | :enough_sources(tally) => tally.point.id
+    else => none
+  }
+}
+
+pub spec fn has_no_repeat(findings: [Finding]) -> Bool {
+  every later in 0..findings.size {
+    every earlier in 0..later { not is_repeat(findings[earlier], findings[later]) }
+  }
+}
+
+pub spec fn names_points_once(fact: Fact) -> Bool {
+  if fact is :one_witness(reliance) {
+    reliance.points.all_distinct(point => point.id)
+  } else {
+    true
+  }
+}
+
+// The database's key makes this true of each claim that's loaded.
+pub spec fn has_distinct_points(of: Claim) -> Bool {
+  of.points.all_distinct(point => point.subject.id)
+}
+
+// Lists that are made a point at a time have no repeat if none has one, and no two overlap.
+pub proof fn joined_without_repeat(points: [Point], found: fn(Point) -> List<Finding>) {
+  require every point in points { has_no_repeat(found(point)) }
+  require every later in 0..points.size {
+    every earlier in 0..later {
+      every a in found(points[earlier]) {
+        every b in found(points[later]) { not is_repeat(a, b) }
+      }
+    }
+  }
+
+  claim has_no_repeat(points.flat_map(found))
+
+  if points.last() is some(last) {
+    before = points[..points.size - 1]
+    joined_without_repeat(before, found)
+    prove points.flat_map(found) == before.flat_map(found) + found(last)
+    prove every a in before.flat_map(found) {
+      every b in found(last) { not is_repeat(a, b) }
+    }
+  }
 }
