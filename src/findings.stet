@@ -3,6 +3,7 @@ import json { Json }
 import ./evidence { Claim, Link, Named, Point, has_no_source }
 import ./meaning {
   are_sound, has_distinct_points, has_no_repeat, is_against, is_sound, names_points_once,
+  rated_point,
 }
 
 // A point's sources, beside how many the lawyer wants.
@@ -123,6 +124,7 @@ pub fn gaps(of: Claim) -> List<Finding> {
 
   // There are no false alarms, and each finding cites exactly the passages that show it.
   claim are_sound(of, result)
+  claim every finding in result { finding.fact is not :enough_sources(_) }
 
   // Excluded evidence is only cited to say why a point has no support.
   claim every finding in result {
@@ -153,8 +155,67 @@ pub fn gaps(of: Claim) -> List<Finding> {
 // Returns a claim's part of the wall chart: each point in order, strong or weak, and what's against
 // it.
 pub fn chart(of: Claim) -> List<Finding> {
+  claim are_sound(of, result)
+  claim if has_distinct_points(of) { has_no_repeat(result) }
+
+  // It rates each point once, in order, and leaves out nothing that's against one.
+  claim result.filter_map(finding => rated_point(finding.fact))
+    == of.points.map(point => point.subject.id)
+  claim every point in of.points { states_contradictions(result, point) }
+  claim if of.points.is_empty() { states(result, :no_points) }
+
+  // What's against a point is heard straight after it.
+  claim follows_its_point(result)
+
   if of.points.is_empty() { return [no_points(of)] }
-  of.points.flat_map(point => [describe(of, point)] + contradictions(of, point))
+  found = of.points.flat_map(point => chart_row(of, point))
+  prove if has_distinct_points(of) { has_no_repeat(found) } by {
+    meaning.joined_without_repeat(of.points, point => chart_row(of, point))
+  }
+
+  proof rows_in_order(of.points, point => chart_row(of, point))
+  found
+}
+
+fn chart_row(of: Claim, point: Point) -> List<Finding> {
+  claim if of.points.has(point) { are_sound(of, result) }
+  claim is_row_of(point, result)
+  claim has_no_repeat(result)
+  claim states_contradictions(result, point)
+
+  [describe(of, point)] + contradictions(of, point)
+}
+
+spec fn is_row_of(point: Point, row: [Finding]) -> Bool {
+  not row.is_empty()
+    and rated_point(row[0].fact) == some(point.subject.id)
+    and every at in 1..row.size { row[at].fact == :contradicted(point.subject) }
+}
+
+spec fn follows_its_point(findings: [Finding]) -> Bool {
+  every at, finding in findings {
+    if finding.fact is :contradicted(point) {
+      at > 0
+        and (findings[at - 1].fact == finding.fact
+          or rated_point(findings[at - 1].fact) == some(point.id))
+    }
+  }
+}
+
+proof fn rows_in_order(points: [Point], row: fn(Point) -> List<Finding>) {
+  require every point in points { is_row_of(point, row(point)) }
+  claim points.flat_map(row).filter_map(finding => rated_point(finding.fact))
+    == points.map(point => point.subject.id)
+  claim follows_its_point(points.flat_map(row))
+
+  if points.last() is some(last) {
+    before = points[..points.size - 1]
+    rows_in_order(before, row)
+    prove points.flat_map(row) == before.flat_map(row) + row(last)
+    prove row(last)[1..].filter_map(finding => rated_point(finding.fact)).is_empty()
+    prove row(last) == [row(last)[0]] + row(last)[1..]
+    prove row(last).filter_map(finding => rated_point(finding.fact)) == [last.subject.id]
+  }
 }
 
 // Nothing else would be said of such a claim, so it would sound as if it had no gaps.

@@ -19,6 +19,9 @@ pub spec fn is_sound(of: Claim, finding: Finding) -> Bool {
     :too_few_sources(said) => 0 < said.found < said.wanted and any point in of.points {
       is_tally_of(point, said) and finding.cited == point.links.filter(link => is_support(link))
     }
+    :enough_sources(said) => said.found >= said.wanted and any point in of.points {
+      is_tally_of(point, said) and finding.cited == point.links.filter(link => is_support(link))
+    }
     :one_witness(reliance) => is_true_reliance(of.points, reliance, finding.cited)
     :contradicted(subject) => any point in of.points {
       point.subject == subject and is_contradiction_of(point, finding.cited)
