@@ -111,6 +111,12 @@ pub fn Point.without(self, document_id: Int) -> Point {
     }
   }
 
+  // Nothing changes but that the document's passages are excluded.
+  claim result.links.size == @links.size and every at, link in @links {
+    result.links[at]
+      == if link.document.id == document_id { Link { ..link, is_excluded: true } } else { link }
+  }
+
   links = @links.map(link => Link {
     ..link,
     is_excluded: link.is_excluded or link.document.id == document_id,

@@ -30,14 +30,14 @@ pub spec fn is_sound(of: Claim, finding: Finding) -> Bool {
   }
 }
 
-spec fn is_tally_of(point: Point, said: Tally) -> Bool {
+pub spec fn is_tally_of(point: Point, said: Tally) -> Bool {
   said.point == point.subject
     and said.found == point.sources().size
     and said.wanted == point.sources_wanted
 }
 
 // Each point that's named rests on the witness, and what's cited is those points' support.
-spec fn is_true_reliance(points: [Point], reliance: Reliance, cited: [Link]) -> Bool {
+pub spec fn is_true_reliance(points: [Point], reliance: Reliance, cited: [Link]) -> Bool {
   opaque
   not reliance.points.is_empty()
     and (any link in cited { link.witness == reliance.witness })
