@@ -76,6 +76,8 @@ spec fn is_contradiction_of(point: Point, cited: [Link]) -> Bool {
 pub spec fn is_repeat(a: Finding, b: Finding) -> Bool {
   match a.fact {
     :one_witness(first) => b.fact is :one_witness(second) and first.witness == second.witness
+    :would_depend_on_one_witness(first) =>
+      b.fact is :would_depend_on_one_witness(second) and first.witness == second.witness
     :contradicted(point) => b.fact is :contradicted(other)
       and point.id == other.id
       and not a.cited.is_empty()
@@ -89,8 +91,9 @@ pub spec fn is_repeat(a: Finding, b: Finding) -> Bool {
 // The id of the point whose support this fact measures.
 pub spec fn rated_point(fact: Fact) -> Int? {
   match fact {
-    :unsupported(point) => point.id
-    :too_few_sources(tally) | :enough_sources(tally) => tally.point.id
+    :unsupported(point) | :would_be_unsupported(point) => point.id
+    :too_few_sources(tally) | :enough_sources(tally) | :would_have_too_few_sources(tally) =>
+      tally.point.id
     else => none
   }
 }

@@ -5,7 +5,7 @@ import ./loss_meaning {
   are_true_losses, comes_to_rest_on, has_enough, is_kept, is_lost, is_true_failure,
   is_true_new_reliance,
 }
-import ./meaning
+import ./meaning { has_distinct_points, has_no_repeat }
 
 // Returns only what would get worse, since the gaps that are there already have their own list.
 pub fn losses(of: Claim, document_id: Int) -> List<Finding> {
@@ -31,6 +31,9 @@ pub fn losses(of: Claim, document_id: Int) -> List<Finding> {
 
   // She's always told where to look, and never sent to evidence that's already excluded.
   claim every finding in result { cites_support(finding) }
+
+  // Nothing is said twice.
+  claim if has_distinct_points(of) { has_no_repeat(result) }
 
   claim_failure(of, document_id) + point_failures(of, document_id) + new_reliances(of, document_id)
 }
@@ -96,6 +99,7 @@ fn lost_support(point: Point, document_id: Int) -> List<Link> {
 }
 
 fn claim_failure(of: Claim, document_id: Int) -> List<Finding> {
+  claim result.size <= 1 and every finding in result { finding.fact == :would_fail }
   claim are_true_losses(of, document_id, result)
   claim every finding in result { cites_support(finding) }
   claim states(result, :would_fail) == would_fail(of, document_id)
@@ -134,6 +138,7 @@ fn claim_failure(of: Claim, document_id: Int) -> List<Finding> {
 }
 
 fn point_failures(of: Claim, document_id: Int) -> List<Finding> {
+  claim if has_distinct_points(of) { has_no_repeat(result) }
   claim are_true_losses(of, document_id, result)
   claim every finding in result { cites_support(finding) }
   claim every point in of.points {
@@ -162,6 +167,7 @@ fn point_failures(of: Claim, document_id: Int) -> List<Finding> {
 }
 
 fn new_reliances(of: Claim, document_id: Int) -> List<Finding> {
+  claim has_no_repeat(result)
   claim are_true_losses(of, document_id, result)
   claim every finding in result { cites_support(finding) }
   claim every point in of.points { warns_of_reliance(result, point, document_id) }
