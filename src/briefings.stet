@@ -7,7 +7,7 @@ import server/http
 import server/verbs { Verbs }
 import ./access { Member }
 import ./case_file
-import ./english
+import ./english { Line }
 import ./evidence { Claim }
 import ./findings
 import ./report { Report }
@@ -39,7 +39,7 @@ fn read_chart(member: Member, request: http.Request, scope: Scope) -> http.Respo
 }
 
 // Returns the claims that were asked about, and the words that end the opening sentence.
-fn Scope.select(self, take claims: List<Claim>, subject: Str) -> (List<Claim>, Text) {
+fn Scope.select(self, take claims: List<Claim>, subject: Line) -> (List<Claim>, Line) {
   if @claim_id is some(id) {
     chosen = error.found(claims.first_where(each => each.subject.id == id))
     return ([chosen], "on {subject} for {sentences.quoted(chosen.subject)}")
@@ -59,8 +59,9 @@ fn read_losses(member: Member, request: http.Request, id: Int) -> http.Response 
     (error.found(found), case_file.load(edit tx, member))
   })
 
-  title = english.inside_sentence(document.title)
-  topic = if document.is_excluded {
+  saved_title = english.on_one_line(document.title)
+  title = english.inside_sentence(saved_title)
+  topic: Line = if document.is_excluded {
     "because {title} is already excluded"
   } else {
     "on what would fail without {title}"

@@ -1,7 +1,11 @@
 import keys
 import tasks
+import server/db { Schema }
 import server/scenarios { kill, start }
+import server/test_db
+import ./database
 import ./helpers { Desk, add_account, open_case, test_keys, with_server }
+import ./main
 
 with scenarios, Keys, keys.KeyChecks = test_keys()
 
@@ -110,5 +114,23 @@ test "a report that races an exclusion is wholly before or after it, and the exc
     after = heard(desk, "/gaps")
     expect after[0] == "2 findings follow on the gaps in the evidence." and during[1] == after
     expect during.all(lines => lines == before or lines == after)
+  })
+}
+
+test "a line break that another program saved in a name doesn't add a line to a report" {
+  rows: Sql = """
+    with opened as (insert into case_file (title) values ('Lee v Acme')),
+      seated as (insert into case_member (case_id, account_id, role) values (1, 1, 'lawyer')),
+      claimed as (insert into claim (case_id, title, name_key) values (1, 'Late' || chr(10) || 'goods', 'a'))
+    insert into document (case_id, title, name_key) values (1, 'Old' || chr(10) || 'memo', 'b')
+    """
+  test_db.run(main.main, database.Migrations.steps, inserts: [rows], () => {
+    desk = Desk { client: helpers.admin(), path: "/cases/1" }
+    expect heard(desk, "/gaps") == [
+      "1 finding follows on the gaps in the evidence.",
+      `The claim "Late goods" lists no points to prove, so it has no evidence.`,
+    ]
+    expect heard(desk, "/documents/1/if-excluded")
+      == ["0 findings follow on what would fail without Old memo."]
   })
 }

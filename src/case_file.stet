@@ -2,6 +2,7 @@
 import sql { Row }
 import server/db { Tx }
 import ./access { Member }
+import ./english
 import ./evidence { Claim, Link, Named, Point, SourceCount, Stance }
 
 data ClaimRow is Row { id: Int, title: Text }
@@ -25,10 +26,12 @@ pub fn load(edit tx: Tx, member: Member) -> List<Claim> {
   var points = points_by_claim(edit tx, member)
   rows = tx.all<ClaimRow>("select id, title from {access.claims(member)} order by id")
   rows.map(row => Claim {
-    subject: Named { id: row.id, name: row.title },
+    subject: named(row.id, row.title),
     points: points.swap_remove(row.id) else [],
   })
 }
+
+fn named(id: Int, name: Str) -> Named { Named { id, name: english.on_one_line(name) } }
 
 fn points_by_claim(edit tx: Tx, member: Member) -> Map<Int, List<Point>> {
   var links = links_by_point(edit tx, member), points = Map<Int, List<Point>>()
@@ -37,7 +40,7 @@ fn points_by_claim(edit tx: Tx, member: Member) -> Map<Int, List<Point>> {
   )
   for row in rows {
     points.get_or_insert(row.claim_id, []).push(Point {
-      subject: Named { id: row.id, name: row.text },
+      subject: named(row.id, row.text),
       sources_wanted: row.sources_wanted,
       links: links.swap_remove(row.id) else [],
     })
@@ -62,8 +65,8 @@ fn links_by_point(edit tx: Tx, member: Member) -> Map<Int, List<Link>> {
   for row in rows {
     links.get_or_insert(row.point_id, []).push(Link {
       stance: row.stance,
-      witness: Named { id: row.witness_id, name: row.witness },
-      document: Named { id: row.document_id, name: row.document },
+      witness: named(row.witness_id, row.witness),
+      document: named(row.document_id, row.document),
       is_excluded: row.is_excluded,
       first_page: row.first_page,
       last_page: row.last_page,

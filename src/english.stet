@@ -1,10 +1,29 @@
 // Small pieces of English grammar.
 import unicode
 
+// A report gives each sentence one line, so nothing that goes into a sentence may start another.
+pub type Line = Text where not it.has('\n')
+
+// No route saves a name with a line break. If another program has, its case still has to open, and
+// its reports still have to have as many lines as they say.
+pub fn on_one_line(name: Str) -> Line {
+  claim if not name.has('\n') { result == name }
+
+  if name.has('\n') { name.replace("\n", " ") } else { name }
+}
+
 // Returns "a", "a and b" or "a, b and c".
 pub fn list(items: [Text], last_joint: Str = " and ") -> Text {
+  claim if not last_joint.has('\n') and every item in items { not item.has('\n') } {
+    not result.has('\n')
+  }
+
   var joined = ""
   for index, item in items {
+    invariant if not last_joint.has('\n') and every each in items { not each.has('\n') } {
+      not joined.has('\n')
+    }
+
     if index > 0 {
       joined.add(if index == items.size - 1 { last_joint } else { ", " })
     }
@@ -22,6 +41,8 @@ expect list(["a"]) == "a"
 // Returns a name without its closing punctuation, at which a voice would end the sentence early.
 // Names that differ only in that are the same, so `bare_name` in src/database.stet drops it too.
 pub fn inside_sentence(name: Str) -> Str {
+  claim if not name.has('\n') { not result.has('\n') }
+
   (kept, _) = unicode.split_suffix_where(
     unicode.trim(name),
     c => c.is_space() or c is '.' | '!' | '?' | ',' | ';' | ':',

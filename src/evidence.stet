@@ -1,13 +1,14 @@
 // A case's evidence as plain values, and the rules for what it supports.
 import json { Json }
 import sql { Row }
+import ./english { Line }
 
 pub type Stance = supports | contradicts
 pub Stance is Json
 pub Stance is Row
 
 // A witness, a document, a point or a claim, with the words that a finding calls it by.
-pub data Named { id: Int, name: Text }
+pub data Named { id: Int, name: Line }
 
 // A passage, as it bears on one point.
 pub data Link {

@@ -1,6 +1,6 @@
 // What there is to say about a case's evidence. sentences.stet puts it into words.
 import json { Json }
-import ./evidence { Claim, Link, Named, Point, has_no_source }
+import ./evidence { Claim, Link, Named, Point, has_no_source, is_support }
 import ./meaning {
   are_sound, has_distinct_points, has_no_repeat, is_against, is_sound, names_points_once,
   rated_point,
@@ -301,9 +301,9 @@ pub fn reliances(of: Claim) -> List<Finding> {
 }
 
 fn reliance_on(of: Claim, witness: Named, resting: [Point]) -> Finding {
-  claim result.fact is :one_witness(reliance)
-    and reliance.witness == witness
-    and every point in resting { reliance.points.has(point.subject) }
+  claim result.fact is :one_witness(said)
+    and said.witness == witness
+    and every point in resting { said.points.has(point.subject) }
   claim if not resting.is_empty() and every point in resting {
     of.points.has(point) and point.sole_witness() == some(witness)
   } {
@@ -312,11 +312,23 @@ fn reliance_on(of: Claim, witness: Named, resting: [Point]) -> Finding {
 
   claim if resting.all_distinct(point => point.subject.id) { names_points_once(result.fact) }
 
-  Finding {
-    about: of.subject,
-    fact: :one_witness(Reliance { witness, points: resting.map(point => point.subject) }),
-    cited: resting.flat_map(point => point.support()),
+  reliance = Reliance { witness, points: resting.map(point => point.subject) }
+  cited = resting.flat_map(point => point.support())
+  prove every point in resting {
+    reliance.points.has(point.subject) and every link in point.links {
+      if is_support(link) { cited.has(link) }
+    }
   }
+
+  prove every link in cited {
+    is_support(link) and any point in resting { point.links.has(link) }
+  }
+
+  prove if resting.first() is some(first) and first.sole_witness() == some(witness) {
+    any link in cited { link.witness == witness }
+  }
+
+  Finding { about: of.subject, fact: :one_witness(reliance), cited }
 }
 
 fn contradicted_points(of: Claim) -> List<Finding> {

@@ -1,10 +1,10 @@
 // The documents and pages that a finding cites.
 import json { Json }
-import ./english
+import ./english { Line }
 import ./evidence { Link }
 
 // A run of pages in one document.
-pub data Reference is Json { document_id: Int, document: Text, first_page: Int, last_page: Int }
+pub data Reference is Json { document_id: Int, document: Line, first_page: Int, last_page: Int }
 
 pub spec fn cites(references: [Reference], document_id: Int, page: Int) -> Bool {
   any run in references {
@@ -65,8 +65,12 @@ fn Reference.is_continued_by(self, link: Link) -> Bool {
 
 // Returns words such as "pages 2 to 4 and 9 of Exhibit 1, and page 3 of Exhibit 5".
 pub fn spoken(references: [Reference]) -> Text {
+  claim not result.has('\n')
+
   var phrases = List<Text>()
   for runs in references.chunks_by(run => run.document_id) {
+    invariant every phrase in phrases { not phrase.has('\n') }
+
     phrases.push(spoken_for_one_document(runs))
   }
 
@@ -75,6 +79,8 @@ pub fn spoken(references: [Reference]) -> Text {
 }
 
 fn spoken_for_one_document(runs: [Reference]) -> Text {
+  claim not result.has('\n')
+
   noun = if runs is [only] and only.first_page == only.last_page { "page" } else { "pages" }
   pages = runs.map(run => if run.first_page == run.last_page {
     "{run.first_page}"

@@ -19,12 +19,15 @@ pub type Report {
 }
   claim @count == @findings.size
   claim @opening.starts_with("{@findings.size} finding")
+  claim not @opening.has('\n') and every entry in @findings { not entry.sentence.has('\n') }
 
 pub Report is Json
 
 // `topic` ends the opening sentence, as in "on the gaps in the evidence".
 pub fn Report.new(topic: Str, found: [Finding]) -> Report {
+  proved require not topic.has('\n')
   claim result.count == found.size
+  claim every at, finding in found { result.findings[at].sentence == sentences.of(finding) }
 
   count = found.size
   verb = if count == 1 { " follows" } else { "s follow" }
@@ -45,8 +48,23 @@ fn entry(finding: Finding) -> Entry {
 pub fn Report.lines(self) -> Text {
   claim result.starts_with(@opening)
 
+  // Exactly as many lines follow as the opening says, and each is a finding's sentence.
+  claim result.parts('\n') == [@opening] + @findings.map(entry => entry.sentence) + [""]
+  claim result.ends_with("\n") and result.bytes.count(byte => byte == '\n') == 1 + @count
+
+  proof parts_join(@opening, '\n', "")
   var text = "{@opening}\n"
-  for finding in @findings { text.add("{finding.sentence}\n") }
+  for done, finding in @findings {
+    invariant text.starts_with(@opening) and text.ends_with("\n")
+    invariant text.bytes.count(byte => byte == '\n') == 1 + done
+    invariant text.parts('\n') == [@opening] + @findings[..done].map(entry => entry.sentence) + [""]
+
+    proof parts_join(text.bytes[..text.size - 1], '\n', "")
+    proof parts_join(text.bytes[..text.size - 1], '\n', finding.sentence + "\n")
+    proof parts_join(finding.sentence, '\n', "")
+    text.add("{finding.sentence}\n")
+  }
+
   text
 }
 

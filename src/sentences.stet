@@ -5,7 +5,12 @@ import ./findings { Finding, Reliance, Tally }
 import ./references
 
 pub fn of(finding: Finding) -> Text {
-  claim result.ends_with(".")
+  claim result.ends_with(".") and not result.has('\n')
+
+  // It reads out the references of whatever it cites.
+  claim finding.cited.is_empty()
+    or finding.fact is :no_points
+    or result.contains(references.spoken(references.to(finding.cited)))
 
   about = quoted(finding.about)
   pages = references.spoken(references.to(finding.cited))
@@ -32,15 +37,23 @@ pub fn of(finding: Finding) -> Text {
   words + "."
 }
 
-pub fn quoted(subject: Named) -> Text { "\"{english.inside_sentence(subject.name)}\"" }
+pub fn quoted(subject: Named) -> Text {
+  claim not result.has('\n')
+
+  "\"{english.inside_sentence(subject.name)}\""
+}
 
 fn in_claim(finding: Finding, point: Named) -> Text {
+  claim not result.has('\n')
+
   "In {quoted(finding.about)}, the point {quoted(point)}"
 }
 
 fn shortfall(tally: Tally) -> Text { "only {tally.found} of the {tally.wanted} sources wanted" }
 
 fn only_source(reliance: Reliance) -> Text {
+  claim not result.has('\n')
+
   noun = if reliance.points.size == 1 { "point" } else { "points" }
   witness = english.inside_sentence(reliance.witness.name)
   "one witness, {witness}, for the {noun} {english.list(reliance.points.map(quoted))}"
@@ -48,6 +61,8 @@ fn only_source(reliance: Reliance) -> Text {
 
 // Names each witness once.
 fn witnesses(links: [Link]) -> Text {
+  claim not result.has('\n')
+
   distinct_witnesses = Set.of(links.map(link => link.witness))
   english.list(distinct_witnesses.map(witness => copy english.inside_sentence(witness.name)))
 }
