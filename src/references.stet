@@ -18,6 +18,20 @@ pub spec fn is_on_page(links: [Link], document_id: Int, page: Int) -> Bool {
   }
 }
 
+spec fn is_titled_from(links: [Link], run: Reference) -> Bool {
+  any link in links {
+    link.document.id == run.document_id and link.document.name == run.document
+  }
+}
+
+spec fn are_apart(runs: [Reference]) -> Bool {
+  every at in 1..runs.size {
+    runs[at - 1].document_id < runs[at].document_id
+      or (runs[at - 1].document_id == runs[at].document_id
+        and runs[at - 1].last_page + 1 < runs[at].first_page)
+  }
+}
+
 // Returns the pages that these passages are on, by document and then by page. Pages that overlap or
 // follow each other become one run, which is quicker to listen to.
 pub fn to(links: [Link]) -> List<Reference> {
@@ -25,11 +39,25 @@ pub fn to(links: [Link]) -> List<Reference> {
     cites(result, document_id, page) == is_on_page(links, document_id, page)
   }
 
+  // Each run has its own document's title.
+  claim every run in result { is_titled_from(links, run) }
+
+  // No page is read twice or out of order, and no two runs could have been one.
+  claim are_apart(result)
+
   sorted = links.sorted_by(link => (link.document.id, link.first_page))
   var runs = List<Reference>()
   for done, link in sorted {
     invariant every document_id: Int, page: Int {
       cites(runs, document_id, page) == is_on_page(sorted[..done], document_id, page)
+    }
+
+    invariant every run in runs { is_titled_from(sorted, run) }
+    invariant are_apart(runs)
+    invariant if runs.last() is some(run) {
+      done > 0
+        and run.document_id == sorted[done - 1].document.id
+        and run.first_page <= sorted[done - 1].first_page
     }
 
     add_pages(edit runs, link)

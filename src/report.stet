@@ -1,7 +1,7 @@
 // A list of findings, as it's sent.
 import json { Json }
 import ./findings { Finding, Kind }
-import ./references { Reference }
+import ./references { Reference, cites, is_on_page }
 import ./sentences
 
 pub data Entry is Json {
@@ -28,13 +28,23 @@ pub fn Report.new(topic: Str, found: [Finding]) -> Report {
   proved require not topic.has('\n')
   claim result.count == found.size
   claim every at, finding in found { result.findings[at].sentence == sentences.of(finding) }
+  claim every at, finding in found { is_entry_for(finding, result.findings[at]) }
 
   count = found.size
   verb = if count == 1 { " follows" } else { "s follow" }
   Report { opening: "{count} finding{verb} {topic}.", count, findings: found.map(entry) }
 }
 
+// The entry has the finding's claim, and each page that it cites and no other.
+spec fn is_entry_for(finding: Finding, said: Entry) -> Bool {
+  said.claim_id == finding.about.id and every document_id: Int, page: Int {
+    cites(said.references, document_id, page) == is_on_page(finding.cited, document_id, page)
+  }
+}
+
 fn entry(finding: Finding) -> Entry {
+  claim is_entry_for(finding, result)
+
   Entry {
     sentence: sentences.of(finding),
     kind: finding.fact.kind(),
