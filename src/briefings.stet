@@ -1,4 +1,8 @@
 // The routes that read out findings.
+
+// This has each `Line` that's made here proved to be one, where it would otherwise be checked.
+must only panic explicitly
+
 import error
 import json
 import sql { Row }

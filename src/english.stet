@@ -1,4 +1,8 @@
 // Small pieces of English grammar.
+
+// This has each `Line` that's made here proved to be one, where it would otherwise be checked.
+must only panic explicitly
+
 import unicode
 
 // A report gives each sentence one line, so nothing that goes into a sentence may start another.
