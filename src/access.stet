@@ -139,6 +139,8 @@ fn Member.as_lawyer(self) -> owned.TenantOf<Case> {
 pub fn members(member: Member) -> sql.Rows<Members> { Members.readable(member.case) }
 
 pub fn editable_members(member: Member) -> sql.Writable<Members> {
+  claim succeeds == (member.role == :lawyer)
+
   Members.writable(member.as_lawyer())
 }
 
@@ -182,10 +184,14 @@ pub fn claims(member: Member) -> sql.Rows<Claims> { Claims.readable(member.case)
 pub fn points(member: Member) -> sql.Rows<Points> { Points.readable(member.case) }
 
 pub fn editable_claims(member: Member) -> sql.Writable<Claims> {
+  claim succeeds == (member.role == :lawyer)
+
   Claims.writable(member.as_lawyer())
 }
 
 pub fn editable_points(member: Member) -> sql.Writable<Points> {
+  claim succeeds == (member.role == :lawyer)
+
   Points.writable(member.as_lawyer())
 }
 
@@ -246,5 +252,7 @@ pub fn passages(member: Member) -> sql.Writable<Passages> { Passages.writable(me
 pub fn links(member: Member) -> sql.Writable<Links> { Links.writable(member.case) }
 
 pub fn excludable_documents(member: Member) -> sql.Writable<Documents> {
+  claim succeeds == (member.role == :lawyer)
+
   Documents.writable(member.as_lawyer())
 }

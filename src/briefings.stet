@@ -6,7 +6,7 @@ must only panic explicitly
 import error
 import json
 import sql { Row }
-import server/db
+import server/db { Db }
 import server/http
 import server/verbs { Verbs }
 import ./access { Member }
@@ -57,6 +57,8 @@ fn Scope.select(self, take claims: List<Claim>, subject: Line) -> (List<Claim>, 
 data Document is Row { title: Text, is_excluded: Bool }
 
 fn read_losses(member: Member, request: http.Request, id: Int) -> http.Response {
+  claim never uses Db.write  // Asking changes nothing.
+
   (document, claims) = db.snapshot(tx => {
     found =
       tx.one<Document>("select title, is_excluded from {access.documents(member)} where id = {id}")

@@ -1,6 +1,7 @@
 // Tests of the server as a whole. Each module's own tests are beside it.
 import server/access_test { Customer }
 import server/scenarios
+import server/test_db
 import ./helpers { add_account, open_case, test_keys, with_server }
 
 with scenarios, Keys, KeyChecks = test_keys()
@@ -17,6 +18,7 @@ fn set_up_customer(name: Str) -> Customer {
   paralegal.link(point_id, paralegal.add_passage(letter, witness_id, 1))
   _ = paralegal.add_witness("{name}'s silent witness")
   lawyer.exclude(paralegal.add_document("{name}'s memo"))
+  case_id = lawyer.path.trim_prefix("/cases/")
   Customer {
     people: [lawyer.client, paralegal.client],
     refused: [
@@ -24,6 +26,13 @@ fn set_up_customer(name: Str) -> Customer {
       (paralegal.client, "POST PUT DELETE /cases/:case_id/claims/*"),
       (paralegal.client, "PUT DELETE /cases/:case_id/points/:id"),
       (paralegal.client, "PUT DELETE /cases/:case_id/documents/:id/exclusion"),
+    ],
+    // Unlike the list above, these also cover a route that's added later.
+    never_changes: [
+      ([paralegal.client], "select * from case_member where case_id = {case_id}"),
+      ([paralegal.client], "select * from claim where case_id = {case_id}"),
+      ([paralegal.client], "select * from point where case_id = {case_id}"),
+      ([paralegal.client], "select * from document where case_id = {case_id} and is_excluded"),
     ],
     leavers: [
       (spare.client, lawyer.client.new_request("DELETE", "{lawyer.path}/members/{spare.id}", "")),
@@ -35,10 +44,15 @@ fn set_up_customer(name: Str) -> Customer {
 // If it can't make a request work, send that route one in the set-up.
 test "each route keeps cases apart" {
   set_time_limit(5m)
-  access_test.run(with_server, set_up_customer, [
-    :outlives_removal("GET /me"),  // Leaving a case doesn't close an account.
-    // The accounts are one firm's, and a lawyer may put any of them on her case.
-    :shared_input("PUT /cases/:case_id/members/:account_id", "account_id"),
-    :untested("/accounts/*"),  // Only staff can call these, as accounts.tests shows.
-  ])
+  access_test.run(
+    with_server,
+    set_up_customer,
+    [
+      :outlives_removal("GET /me"),  // Leaving a case doesn't close an account.
+      // The accounts are one firm's, and a lawyer may put any of them on her case.
+      :shared_input("PUT /cases/:case_id/members/:account_id", "account_id"),
+      :untested("/accounts/*"),  // Only staff can call these, as accounts.tests shows.
+    ],
+    read_rows: test_db.rows,
+  )
 }
