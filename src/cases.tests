@@ -29,6 +29,7 @@ test "a case is hidden from someone until they're added, and again once they're 
     (lawyer, bo) = (helpers.open_case(add_account("ann")), add_account("bo"))
     expect lawyer.used_by(bo).get("/members").status() == 404
     expect helpers.admin().get("{lawyer.path}/members").status() == 404
+    expect lawyer.used_by(bo).get("/gaps").body == bo.client.get("/cases/99/gaps").body
     expect bo.client.get("/cases").int_at("items.size") == 0
 
     paralegal = lawyer.add_member(bo)

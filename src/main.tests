@@ -2,7 +2,8 @@
 import server/access_test { Customer }
 import server/scenarios
 import server/test_db
-import ./helpers { add_account, open_case, test_keys, with_server }
+import server/two_worlds
+import ./helpers { Desk, Person, add_account, open_case, test_keys, with_server }
 
 with scenarios, Keys, KeyChecks = test_keys()
 
@@ -55,4 +56,39 @@ test "each route keeps cases apart" {
     ],
     read_rows: test_db.rows,
   )
+}
+
+// The scene is played twice, and fails if the outsider is sent anything different. He is staff, was
+// once on Ann's case, and has a case of his own. Neither secret adds a row, since ids are counted
+// across cases (NOTES.md).
+test "an outsider can't tell what a case holds, even by using the same names in his own" {
+  set_time_limit(5m)
+  two_worlds.run(with_server, worlds => {
+    outsider = Person { id: 1, client: helpers.admin() }
+    (hers, his) = (open_case(add_account("ann")), open_case(outsider, "Roe v Doe"))
+    enter_one_of_each(hers, "Ewing")
+    _ = hers.add_member(outsider, "lawyer")
+    expect hers.delete("/members/{outsider.id}").status() == 204
+
+    _ = worlds.secretly_either(
+      hers.client,
+      [his.client],
+      () => hers.put("/documents/1/exclusion"),
+      () => {
+        for path in ["/claims/1", "/passages/1", "/witnesses/1"] {
+          expect hers.delete(path).status() == 204
+        }
+
+        hers.delete("/documents/1")
+      },
+    )
+
+    enter_one_of_each(his, "Ewing")
+    worlds.also_get(["{his.path}/gaps?claim_id=1", "{his.path}/chart?claim_id=1"])
+  })
+}
+
+fn enter_one_of_each(desk: Desk, name: Str) {
+  point = desk.add_point(desk.add_claim(name), name, 1)
+  desk.link(point, desk.add_passage(desk.add_document(name), desk.add_witness(name), 4))
 }
