@@ -3,7 +3,7 @@ import server/access_test { Customer }
 import server/scenarios
 import server/test_db
 import server/two_worlds
-import ./helpers { Desk, Person, add_account, open_case, test_keys, with_server }
+import ./helpers { Desk, Person, add_account, open_case, passage_json, test_keys, with_server }
 
 with scenarios, Keys, KeyChecks = test_keys()
 
@@ -59,13 +59,13 @@ test "each route keeps cases apart" {
 }
 
 // The scene is played twice, and fails if the outsider is sent anything different. He is staff, was
-// once on Ann's case, and has a case of his own. Neither secret adds a row, since ids are counted
-// across cases (NOTES.md).
+// once on her case, and has a case of his own. Neither secret adds a row, since ids are counted
+// across cases (NOTES.md). Every id and word in the scene is tried in every input, so it has few.
 test "an outsider can't tell what a case holds, even by using the same names in his own" {
-  set_time_limit(5m)
+  set_time_limit(15m)
   two_worlds.run(with_server, worlds => {
     outsider = Person { id: 1, client: helpers.admin() }
-    (hers, his) = (open_case(add_account("ann")), open_case(outsider, "Roe v Doe"))
+    (hers, his) = (open_case(add_account("Ewing"), "Ewing"), open_case(outsider, "Ewing"))
     enter_one_of_each(hers, "Ewing")
     _ = hers.add_member(outsider, "lawyer")
     expect hers.delete("/members/{outsider.id}").status() == 204
@@ -84,11 +84,12 @@ test "an outsider can't tell what a case holds, even by using the same names in 
     )
 
     enter_one_of_each(his, "Ewing")
-    worlds.also_get(["{his.path}/gaps?claim_id=1", "{his.path}/chart?claim_id=1"])
+    _ = his.put("/passages/1", passage_json(2, 1))  // This is her passage, with his witness.
+    _ = his.put("/passages/2", passage_json(1, 1))  // This is his, with hers.
   })
 }
 
 fn enter_one_of_each(desk: Desk, name: Str) {
   point = desk.add_point(desk.add_claim(name), name, 1)
-  desk.link(point, desk.add_passage(desk.add_document(name), desk.add_witness(name), 4))
+  desk.link(point, desk.add_passage(desk.add_document(name), desk.add_witness(name), 1))
 }
