@@ -1,140 +1,26 @@
-// Compares the server with a slow model of the rules, which shares none of its code.
+// A slow model of the reports, down to their words and their order. It shares none of the server's
+// code. agreement.tests compares the two.
 import json { Json }
-import keys
-import server/scenarios
-import ./evidence { Claim, Named, Point }
-import ./findings { Finding }
-import ./helpers { Desk, add_account, open_case, test_keys, with_server }
-import ./report { Report }
-import ./what_if
 
-// A case has three each of points, witnesses and documents, and these are their ids.
-type Id = Int where 1 <= it <= 3
-type Wanted = Int where 1 <= it <= 3
-type Stance = supports | also_supports | contradicts  // Two cases make support the commoner.
+pub data Entity { id: Int, name: Text }
+pub data Point { id: Int, claim_id: Int, name: Text, wanted: Int }
+pub data Passage { id: Int, document_id: Int, witness_id: Int, first_page: Int, last_page: Int }
+pub data Link { point_id: Int, passage_id: Int, supports: Bool }
 
-// Every link has a passage of its own, on the page that's its position in the list, from 1.
-data Link { point: Id, witness: Id, document: Id, stance: Stance }
-type Links = List<Link> where it.size <= 14
-
-data Case { wanted: [Wanted; 3], links: Links }
-
-const ids: List<Int> = [1, 2, 3]
-
-fn points_of(claim_id: Int) -> List<Int> {
-  if claim_id == 1 { [1, 2] } else { [3] }
+// Each list is in the order that its entries were added.
+pub data Case {
+  claims: List<Entity> = [],
+  points: List<Point> = [],
+  witnesses: List<Entity> = [],
+  documents: List<Entity> = [],
+  passages: List<Passage> = [],
+  links: List<Link> = [],
+  excluded: List<Int> = [],
 }
 
-// A finding's kind, claim, points, and each document and page that it cites.
-type Summary = (Text, Int, List<Int>, List<(Int, Int)>)
+pub data Run { document_id: Int, document: Text, first_page: Int, last_page: Int }
 
-fn Case.pages(self, is_cited: fn(Link) -> Bool) -> List<(Int, Int)> {
-  var pages = List<(Int, Int)>()
-  for index, link in @links {
-    if is_cited(link) { pages.push((link.document, index + 1)) }
-  }
-
-  pages.sorted()
-}
-
-fn Link.is_for(self, points: [Int]) -> Bool { points.has(@point) and @stance != :contradicts }
-
-fn Case.sources(self, point: Int, excluded: [Int]) -> List<Int> {
-  ids.filter(witness => @links.any(link => {
-    link.is_for([point]) and link.witness == witness and not excluded.has(link.document)
-  }))
-}
-
-fn Case.holds(self, point: Int, excluded: [Int]) -> Bool {
-  @sources(point, excluded).size >= @wanted[point - 1]
-}
-
-fn Case.support(self, points: [Int], excluded: [Int]) -> List<(Int, Int)> {
-  @pages(link => link.is_for(points) and not excluded.has(link.document))
-}
-
-fn Case.gaps(self, excluded: [Int]) -> List<Summary> {
-  var found = List<Summary>()
-  for claim_id in [1, 2] {
-    for point in points_of(claim_id) {
-      if @sources(point, excluded).is_empty() {
-        found.push(("unsupported", claim_id, [point], @support([point], [])))
-      } else if not @holds(point, excluded) {
-        found.push(("too_few_sources", claim_id, [point], @support([point], excluded)))
-      }
-
-      for witness in ids {
-        against = @pages(link => {
-          link.point == point
-            and link.witness == witness
-            and link.stance == :contradicts
-            and not excluded.has(link.document)
-        })
-
-        if not against.is_empty() { found.push(("contradicted", claim_id, [point], against)) }
-      }
-    }
-
-    for witness in ids {
-      points = points_of(claim_id).filter(point => @sources(point, excluded) == [witness])
-      if not points.is_empty() {
-        found.push(("one_witness", claim_id, points, @support(points, excluded)))
-      }
-    }
-  }
-
-  found.sorted()
-}
-
-fn Case.losses(self, before: [Int], document: Int) -> List<Summary> {
-  after = before + [document]
-  var found = List<Summary>()
-  for claim_id in [1, 2] {
-    weakened =
-      points_of(claim_id).filter(point => @sources(point, after) != @sources(point, before))
-    failing = weakened.filter(point => not @holds(point, after))
-    if points_of(claim_id).all(point => @holds(point, before)) and not failing.is_empty() {
-      found.push(
-        (
-          "would_fail",
-          claim_id,
-          [],
-          @pages(link => link.is_for(failing) and link.document == document),
-        )
-      )
-    }
-
-    for point in failing {
-      kind = if @sources(point, after).is_empty() {
-        "would_be_unsupported"
-      } else {
-        "would_have_too_few_sources"
-      }
-
-      found.push(
-        (
-          kind,
-          claim_id,
-          [point],
-          @pages(link => link.is_for([point]) and link.document == document),
-        )
-      )
-    }
-
-    for witness in ids {
-      points = weakened.filter(point => @sources(point, after) == [witness])
-      if not points.is_empty() {
-        found.push(("would_depend_on_one_witness", claim_id, points, @support(points, after)))
-      }
-    }
-  }
-
-  found.sorted()
-}
-
-data Run { document_id: Int, first_page: Int, last_page: Int }
-
-data Entry {
+pub data Entry is Json {
   sentence: Text,
   kind: Text,
   claim_id: Int,
@@ -142,108 +28,212 @@ data Entry {
   references: List<Run>,
 }
 
-data Answer is Json { findings: List<Entry> }
+// ## The evidence
 
-fn ask(desk: Desk, path: Str) -> List<Summary> {
-  summarize(desk.wanting_json().get(path).body, desk.get(path).body)
+pub fn name_of(entities: [Entity], id: Int) -> Text {
+  entities.first_where(each => each.id == id)?.name else panic("the model has no such entry")
 }
 
-// This also checks that the spoken form has the same findings, after their count.
-fn summarize(as_json: Str, spoken: Str) -> List<Summary> {
-  entries = json.decode<Answer>(as_json).findings
-  lines = spoken.lines()
-  expect lines[0].starts_with("{entries.size} finding") and lines.size == entries.size + 1
+pub fn Case.points_of(self, of: Entity) -> List<Point> {
+  @points.filter(point => point.claim_id == of.id)
+}
 
-  var summaries = List<Summary>()
-  for index, entry in entries {
-    expect lines[index + 1] == entry.sentence and entry.sentence.count(".") == 1
-    var pages = List<(Int, Int)>()
-    for run in entry.references {
-      expect entry.sentence.contains("{run.last_page}")
-        and entry.sentence.contains("of Exhibit {run.document_id}")
-      for page in run.first_page..=run.last_page { pages.push((run.document_id, page)) }
+fn Case.linked(self, point: Point, supports: Bool) -> List<Passage> {
+  @passages
+    .filter(passage => @links.has(Link { point_id: point.id, passage_id: passage.id, supports }))
+    .sorted_by(passage => (passage.document_id, passage.first_page, passage.id))
+}
+
+fn Case.admitted(self, point: Point, supports: Bool) -> List<Passage> {
+  @linked(point, supports).filter(passage => not @excluded.has(passage.document_id))
+}
+
+fn Case.support(self, point: Point) -> List<Passage> { @admitted(point, true) }
+fn Case.sources(self, point: Point) -> List<Int> { witnesses_in(@support(point)) }
+fn Case.holds(self, point: Point) -> Bool { @sources(point).size >= point.wanted }
+
+fn witnesses_in(passages: [Passage]) -> List<Int> {
+  var ids = List<Int>()
+  for passage in passages { ids.push_unique(passage.witness_id) }
+  ids
+}
+
+// ## The words
+
+fn listed(items: [Text], last_joint: Str = " and ") -> Text {
+  if items.size < 2 { return items.join("") }
+  items[..items.size - 1].join(", ") + last_joint + items[items.size - 1]
+}
+
+// This goes through the document a page at a time.
+fn runs_in(document: Entity, cited: [Passage]) -> List<Run> {
+  here = cited.filter(passage => passage.document_id == document.id)
+  var runs = List<Run>()
+  for page in 1..=(here.map(passage => passage.last_page).max() else 0) {
+    if not here.any(passage => passage.first_page <= page <= passage.last_page) { continue }
+    if edit runs.last() is some(run) and run.last_page == page - 1 {
+      run.last_page = page
+    } else {
+      runs.push(Run {
+        document_id: document.id,
+        document: document.name,
+        first_page: page,
+        last_page: page,
+      })
     }
-
-    summaries.push((entry.kind, entry.claim_id, entry.point_ids, pages))
   }
 
-  summaries.sorted()
+  runs
 }
 
-fn enter(case: Case) -> Desk {
-  desk = open_case(add_account("ann"))
-  for claim_id in [1, 2] {
-    expect desk.add_claim("Claim {claim_id}") == claim_id
-    for point in points_of(claim_id) {
-      expect desk.add_point(claim_id, "Point {point}", case.wanted[point - 1]) == point
-    }
-  }
-
-  for id in ids {
-    expect desk.add_witness("Witness {id}") == id and desk.add_document("Exhibit {id}") == id
-  }
-
-  for index, link in case.links {
-    stance = if link.stance == :contradicts { "contradicts" } else { "supports" }
-    desk.link(link.point, desk.add_passage(link.document, link.witness, index + 1), stance)
-  }
-
-  desk
-}
-
-test "the server agrees with the model as each document is asked about, and then excluded" (
-  case: Case,
-) with scenarios, Keys, keys.KeyChecks = test_keys() {
-  set_time_limit(5m)
-  with_server(() => {
-    desk = enter(case)
-    var excluded = List<Int>()
-    for document in ids {
-      expect ask(desk, "/documents/{document}/if-excluded") == case.losses(excluded, document)
-      expect ask(desk, "/gaps") == case.gaps(excluded)
-      desk.exclude(document)
-      excluded.push(document)
-    }
-
-    expect ask(desk, "/gaps") == case.gaps(excluded)
-  })
-}
-
-fn named(noun: Str, id: Int) -> Named { Named { id, name: "{noun} {id}" } }
-
-fn Case.as_point(self, id: Int, excluded: [Int]) -> Point {
-  var links = List<evidence.Link>()
-  for index, link in @links {
-    if link.point != id { continue }
-    links.push(evidence.Link {
-      stance: if link.stance == :contradicts { :contradicts } else { :supports },
-      witness: named("Witness", link.witness),
-      document: named("Exhibit", link.document),
-      is_excluded: excluded.has(link.document),
-      first_page: index + 1,
-      last_page: index + 1,
+fn Case.pages(self, cited: [Passage]) -> Text {
+  var phrases = List<Text>()
+  for document in @documents {
+    numbers = runs_in(document, cited).map(run => {
+      if run.first_page < run.last_page {
+        "{run.first_page} to {run.last_page}"
+      } else {
+        "{run.first_page}"
+      }
     })
+
+    if numbers.is_empty() { continue }
+    noun = if listed(numbers).contains(" ") { "pages" } else { "page" }
+    phrases.push("{noun} {listed(numbers)} of {document.name}")
   }
 
-  Point { subject: named("Point", id), sources_wanted: @wanted[id - 1], links }
+  listed(phrases, ", and ")
 }
 
-fn reported(found: [Finding]) -> List<Summary> {
-  report = Report("on this", found)
-  summarize(json.encode(report), report.lines())
+fn Case.speakers(self, cited: [Passage]) -> Text {
+  listed(witnesses_in(cited).map(id => name_of(@witnesses, id)))
 }
 
-// With no server to start, this gets through far more cases than the test above.
-test "the rules agree with the model" (case: Case, excluded: Id?) {
-  before: List<Int> = if excluded is some(id) { [id] } else { [] }
-  claims = [1, 2].map(id => Claim {
-    subject: named("Claim", id),
-    points: points_of(id).map(point => case.as_point(point, before)),
+fn Case.entry(self, kind: Str, of: Entity, points: [Point], cited: [Passage], words: Str) -> Entry {
+  Entry {
+    sentence: "{words}.",
+    kind,
+    claim_id: of.id,
+    point_ids: points.map(point => point.id),
+    references: @documents.flat_map(document => runs_in(document, cited)),
+  }
+}
+
+fn Case.on_point(self, kind: Str, of: Entity, point: Point, cited: [Passage], words: Str) -> Entry {
+  @entry(kind, of, [point], cited, "In \"{of.name}\", the point \"{point.name}\" {words}")
+}
+
+fn Case.on_claim(
+  self,
+  kind: Str,
+  of: Entity,
+  points: [Point],
+  cited: [Passage],
+  words: Str,
+) -> Entry {
+  @entry(kind, of, points, cited, "The claim \"{of.name}\" {words}")
+}
+
+fn Case.shortfall(self, point: Point) -> Text {
+  "only {@sources(point).size} of the {point.wanted} sources wanted"
+}
+
+// ## The findings
+
+fn Case.rating(self, of: Entity, point: Point) -> Entry {
+  (support, offered) = (@support(point), @linked(point, true))
+  origin = "from {@speakers(support)} at {@pages(support)}"
+  if offered.is_empty() {
+    @on_point("unsupported", of, point, [], "has no support in any document")
+  } else if support.is_empty() {
+    words = "has no support, because its evidence at {@pages(offered)} is excluded"
+    @on_point("unsupported", of, point, offered, words)
+  } else if @holds(point) {
+    @on_point("enough_sources", of, point, support, "has enough support, {origin}")
+  } else {
+    @on_point("too_few_sources", of, point, support, "has {@shortfall(point)}, {origin}")
+  }
+}
+
+fn Case.contradictions(self, of: Entity, point: Point) -> List<Entry> {
+  against = @admitted(point, false)
+  witnesses_in(against).map(id => {
+    cited = against.filter(passage => passage.witness_id == id)
+    @on_point(
+      "contradicted",
+      of,
+      point,
+      cited,
+      "is contradicted by {@speakers(cited)} at {@pages(cited)}",
+    )
   })
+}
 
-  expect reported(claims.flat_map(findings.gaps)) == case.gaps(before)
-  for document in ids {
-    expect reported(claims.flat_map(each => what_if.losses(each, document)))
-      == case.losses(before, document)
+fn Case.reliances(self, kind: Str, verb: Str, of: Entity, among: [Point]) -> List<Entry> {
+  alone = among.filter(point => @sources(point).size == 1)
+  witnesses_in(alone.flat_map(point => @support(point))).map(id => {
+    points = alone.filter(point => @sources(point) == [id])
+    cited = points.flat_map(point => @support(point))
+    noun = if points.size > 1 { "points" } else { "point" }
+    named = listed(points.map(point => "\"{point.name}\""))
+    words = "{verb} on one witness, {@speakers(cited)}, for the {noun} {named}, at {@pages(cited)}"
+    @on_claim(kind, of, points, cited, words)
+  })
+}
+
+fn Case.if_empty(self, of: Entity) -> List<Entry> {
+  if not @points_of(of).is_empty() { return [] }
+  [@on_claim("no_points", of, [], [], "lists no points to prove, so it has no evidence")]
+}
+
+pub fn Case.chart(self) -> List<Entry> {
+  @claims.flat_map(of => {
+    @if_empty(of)
+      + @points_of(of).flat_map(point => [@rating(of, point)] + @contradictions(of, point))
+  })
+}
+
+pub fn Case.gaps(self) -> List<Entry> {
+  @claims.flat_map(of => {
+    points = @points_of(of)
+    ratings = points.map(point => @rating(of, point))
+    @if_empty(of)
+      + ratings.filter(entry => entry.kind == "unsupported")
+      + ratings.filter(entry => entry.kind == "too_few_sources")
+      + @reliances("one_witness", "depends", of, points)
+      + points.flat_map(point => @contradictions(of, point))
+  })
+}
+
+// This really excludes the document, in a copy of the case, and says what got worse.
+pub fn Case.losses(self, document_id: Int) -> List<Entry> {
+  after = Case { ..self, excluded: @excluded + [document_id] }
+  var found = List<Entry>()
+  for of in @claims {
+    weakened = @points_of(of).filter(point => after.sources(point).size < @sources(point).size)
+    failing = weakened.filter(point => not after.holds(point))
+    if @points_of(of).all(point => @holds(point)) and not failing.is_empty() {
+      cited = failing.flat_map(point => @lost(after, point))
+      found.push(@on_claim("would_fail", of, [], cited, "would fail without {@pages(cited)}"))
+    }
+
+    for point in failing {
+      (kind, left) = if after.support(point).is_empty() {
+        ("would_be_unsupported", copy "no support")
+      } else {
+        ("would_have_too_few_sources", after.shortfall(point))
+      }
+
+      cited = @lost(after, point)
+      found.push(@on_point(kind, of, point, cited, "would have {left} without {@pages(cited)}"))
+    }
+
+    found.append(after.reliances("would_depend_on_one_witness", "would depend", of, weakened))
   }
+
+  found
+}
+
+fn Case.lost(self, after: Case, point: Point) -> List<Passage> {
+  @support(point).filter(passage => not after.support(point).has(passage))
 }

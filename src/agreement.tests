@@ -1,0 +1,181 @@
+// Compares the reports with model.tests, on generated cases.
+import json { Json }
+import keys
+import server/scenarios
+import ./evidence { Claim, Named, Point }
+import ./findings { Finding }
+import ./helpers { Desk, add_account, created_id, open_case, test_keys, with_server }
+import ./model { Case, Entity, Entry, Link, Passage, name_of }
+import ./report { Report }
+import ./what_if
+
+// A case has three each of claims, witnesses and documents, and these are their ids.
+type Id = Int where 1 <= it <= 3
+type Stance = supports | also_supports | contradicts  // Two cases make support the commoner.
+
+// The first claim has three points, the second has one, and the third has none.
+type PointId = Int where 1 <= it <= 4
+type Wanted = Int where 1 <= it <= 3
+
+// Passages may overlap, touch or lie apart, and aren't entered in the order of their pages.
+type Page = Int where 1 <= it <= 20
+type MorePages = Int where 0 <= it <= 3
+
+data Quote {
+  point: PointId,
+  witness: Id,
+  document: Id,
+  stance: Stance,
+  page: Page,
+  more_pages: MorePages,
+}
+
+type Quotes = List<Quote> where it.size <= 14
+
+data Sketch { wanted: [Wanted; 4], quotes: Quotes }
+
+fn three(noun: Str) -> List<Entity> { [1, 2, 3].map(id => Entity { id, name: "{noun} {id}" }) }
+
+fn Sketch.case(self) -> Case {
+  var case = Case {
+    claims: three("Claim"),
+    witnesses: three("Witness"),
+    documents: three("Exhibit"),
+  }
+
+  for index, claim_id in [1, 1, 2, 1] {
+    id = index + 1
+    case.points.push(model.Point { id, claim_id, name: "Point {id}", wanted: @wanted[index] })
+  }
+
+  for index, quote in @quotes {
+    case.passages.push(Passage {
+      id: index + 1,
+      document_id: quote.document,
+      witness_id: quote.witness,
+      first_page: quote.page,
+      last_page: quote.page + quote.more_pages,
+    })
+
+    case.links.push(Link {
+      point_id: quote.point,
+      passage_id: index + 1,
+      supports: quote.stance != :contradicts,
+    })
+  }
+
+  case
+}
+
+data Answer is Json { opening: Text, count: Int, findings: List<Entry> }
+
+// This also checks that the spoken form has the same findings, after their count.
+fn entries(as_json: Str, spoken: Str) -> List<Entry> {
+  answer = json.decode<Answer>(as_json)
+  expect answer.count == answer.findings.size
+    and answer.opening.starts_with("{answer.count} finding")
+  expect spoken
+    == answer.opening + "\n" + answer.findings.map(entry => entry.sentence + "\n").join("")
+  answer.findings
+}
+
+// ## Through the server
+
+fn ask(desk: Desk, path: Str) -> List<Entry> {
+  entries(desk.wanting_json().get(path).body, desk.get(path).body)
+}
+
+fn passage_body(passage: Passage) -> Text {
+  json.object()
+    .put("witness_id", passage.witness_id)
+    .put("first_page", passage.first_page)
+    .put("last_page", passage.last_page)
+    .put("text", "I saw it.")
+    .finish()
+}
+
+fn enter_passage(desk: Desk, passage: Passage) -> Int {
+  created_id(desk.post("/documents/{passage.document_id}/passages", passage_body(passage)))
+}
+
+fn enter_link(desk: Desk, link: Link) {
+  desk.link(link.point_id, link.passage_id, if link.supports { "supports" } else { "contradicts" })
+}
+
+fn enter(case: Case) -> Desk {
+  desk = open_case(add_account("ann"))
+  for each in case.claims { expect desk.add_claim(each.name) == each.id }
+  for each in case.points {
+    expect desk.add_point(each.claim_id, each.name, each.wanted) == each.id
+  }
+
+  for each in case.witnesses { expect desk.add_witness(each.name) == each.id }
+  for each in case.documents { expect desk.add_document(each.name) == each.id }
+  for each in case.passages { expect enter_passage(desk, each) == each.id }
+  for each in case.links { enter_link(desk, each) }
+  desk
+}
+
+test "the server agrees with the model as each document is asked about, and then excluded" (
+  sketch: Sketch,
+) with scenarios, Keys, keys.KeyChecks = test_keys() {
+  set_time_limit(5m)
+  with_server(() => {
+    var case = sketch.case()
+    desk = enter(case)
+    for id in [1, 2, 3] {
+      expect ask(desk, "/documents/{id}/if-excluded") == case.losses(id)
+      expect ask(desk, "/gaps") == case.gaps()
+      expect ask(desk, "/chart") == case.chart()
+      desk.exclude(id)
+      case.excluded.push(id)
+    }
+
+    expect ask(desk, "/gaps") == case.gaps()
+  })
+}
+
+// ## Directly
+
+fn named(entities: [Entity], id: Int) -> Named { Named { id, name: name_of(entities, id) } }
+
+// The links are in the order that the database gives them.
+fn as_point(case: Case, point: model.Point) -> Point {
+  var links = List<evidence.Link>()
+  for passage in case.passages.sorted_by(each => (each.document_id, each.first_page)) {
+    link = case.links.first_where(
+      each => each.point_id == point.id and each.passage_id == passage.id
+    ) else continue
+    links.push(evidence.Link {
+      stance: if link.supports { :supports } else { :contradicts },
+      witness: named(case.witnesses, passage.witness_id),
+      document: named(case.documents, passage.document_id),
+      is_excluded: case.excluded.has(passage.document_id),
+      first_page: passage.first_page,
+      last_page: passage.last_page,
+    })
+  }
+
+  Point { subject: Named { id: point.id, name: point.name }, sources_wanted: point.wanted, links }
+}
+
+fn reported(found: [Finding]) -> List<Entry> {
+  report = Report("on this", found)
+  entries(json.encode(report), report.lines())
+}
+
+// With no server to start, this gets through far more cases than the test above.
+test "the rules agree with the model" (sketch: Sketch, excluded: Id?) {
+  var case = sketch.case()
+  if excluded is some(id) { case.excluded.push(id) }
+  claims = case.claims.map(of => Claim {
+    subject: named(case.claims, of.id),
+    points: case.points_of(of).map(point => as_point(case, point)),
+  })
+
+  expect reported(claims.flat_map(findings.gaps)) == case.gaps()
+  expect reported(claims.flat_map(findings.chart)) == case.chart()
+  for id in [1, 2, 3] {
+    expect reported(claims.flat_map(each => what_if.losses(each, id))) == case.losses(id)
+  }
+}
