@@ -81,11 +81,11 @@ fn entries(as_json: Str, spoken: Str) -> List<Entry> {
 
 // ## Through the server
 
-fn ask(desk: Desk, path: Str) -> List<Entry> {
+pub fn ask(desk: Desk, path: Str) -> List<Entry> {
   entries(desk.wanting_json().get(path).body, desk.get(path).body)
 }
 
-fn passage_body(passage: Passage) -> Text {
+pub fn passage_body(passage: Passage) -> Text {
   json.object()
     .put("witness_id", passage.witness_id)
     .put("first_page", passage.first_page)
@@ -94,15 +94,15 @@ fn passage_body(passage: Passage) -> Text {
     .finish()
 }
 
-fn enter_passage(desk: Desk, passage: Passage) -> Int {
+pub fn enter_passage(desk: Desk, passage: Passage) -> Int {
   created_id(desk.post("/documents/{passage.document_id}/passages", passage_body(passage)))
 }
 
-fn enter_link(desk: Desk, link: Link) {
+pub fn enter_link(desk: Desk, link: Link) {
   desk.link(link.point_id, link.passage_id, if link.supports { "supports" } else { "contradicts" })
 }
 
-fn enter(case: Case) -> Desk {
+pub fn enter(case: Case) -> Desk {
   desk = open_case(add_account("ann"))
   for each in case.claims { expect desk.add_claim(each.name) == each.id }
   for each in case.points {
