@@ -231,6 +231,7 @@ Passages is tables.OfTenant {
   name = "passage"
   tenant_column = "case_id"
   fixed = ["document_id"]
+  mentions = ["document_id"]  // Any member may edit a passage, even in an excluded document.
 }
 
 pub Passages is row_ids.Table {
@@ -247,9 +248,14 @@ Links is tables.OfTenant {
 }
 
 pub fn witnesses(member: Member) -> sql.Writable<Witnesses> { Witnesses.writable(member.case) }
-pub fn documents(member: Member) -> sql.Writable<Documents> { Documents.writable(member.case) }
+pub fn documents(member: Member) -> sql.Rows<Documents> { Documents.readable(member.case) }
 pub fn passages(member: Member) -> sql.Writable<Passages> { Passages.writable(member.case) }
 pub fn links(member: Member) -> sql.Writable<Links> { Links.writable(member.case) }
+
+// A statement on these can't reach an excluded document, or exclude one, whichever route sends it.
+pub fn admitted_documents(member: Member) -> sql.Writable<Documents> {
+  Documents.writable(member.case).restrict_to("not is_excluded")
+}
 
 pub fn excludable_documents(member: Member) -> sql.Writable<Documents> {
   claim succeeds == (member.role == :lawyer)

@@ -29,7 +29,7 @@ fn list_documents(member: Member, edit tx: Tx, paging: Paging) -> Page<Document>
 
 fn add_document(member: Member, edit tx: Tx, new: DocumentInput) -> Created<Document> {
   Created(row.required(tx.execute_one<Document>("""
-    insert into {access.documents(member)} (title, name_key) values ({new.title}, {names.key(new.title)})
+    insert into {access.admitted_documents(member)} (title, name_key) values ({new.title}, {names.key(new.title)})
     returning *
     """)))
 }
@@ -52,7 +52,11 @@ fn delete_document(member: Member, edit tx: Tx, id: Int) {
 // if it had never been excluded. So that takes a lawyer.
 fn changeable_documents(edit tx: Tx, member: Member, id: Int) -> sql.Writable<Documents> {
   document = error.found(tx.find<Document>(access.documents(member), id))
-  if document.is_excluded { access.excludable_documents(member) } else { access.documents(member) }
+  if document.is_excluded {
+    access.excludable_documents(member)
+  } else {
+    access.admitted_documents(member)
+  }
 }
 
 fn exclude(member: Member, edit tx: Tx, id: Int) -> Document {
