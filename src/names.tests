@@ -99,6 +99,26 @@ test "when several people give one name to entries at once, only one entry gets 
   })
 }
 
+test "no list takes a name that would be silent or would split a line" {
+  with_server(() => {
+    lawyer = open_case(add_account("ann"))
+    _ = lawyer.add_point(lawyer.add_claim("Breach"), "Late", 1)
+    _ = (lawyer.add_witness("Lee"), lawyer.add_document("Memo"))
+
+    // The last two are letters to Unicode, but have no shape and no sound.
+    for name in ["...", "a\nb", "a\rb", "a\u{2028}b", "\u{3164}", "\u{115f}."] {
+      for (list, entry, body) in [
+        ("/witnesses", "/witnesses/1", named(name)),
+        ("/documents", "/documents/1", titled(name)),
+        ("/claims", "/claims/1", titled(name)),
+        ("/claims/1/points", "/points/1", point(name, 1)),
+      ] {
+        expect lawyer.post(list, body).status() == 400 and lawyer.put(entry, body).status() == 400
+      }
+    }
+  })
+}
+
 // ## Cases that the first release saved
 
 // Starts the server on a database of the first release's, which holds the admin's case with these
