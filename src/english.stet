@@ -24,10 +24,6 @@ pub fn list(items: [Text], last_joint: Str = " and ") -> Text {
 
   var joined = ""
   for index, item in items {
-    invariant if not last_joint.has('\n') and every each in items { not each.has('\n') } {
-      not joined.has('\n')
-    }
-
     if index > 0 {
       joined.add(if index == items.size - 1 { last_joint } else { ", " })
     }

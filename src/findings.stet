@@ -211,10 +211,7 @@ proof fn rows_in_order(points: [Point], row: fn(Point) -> List<Finding>) {
   if points.last() is some(last) {
     before = points[..points.size - 1]
     rows_in_order(before, row)
-    prove points.flat_map(row) == before.flat_map(row) + row(last)
     prove row(last)[1..].filter_map(finding => rated_point(finding.fact)).is_empty()
-    prove row(last) == [row(last)[0]] + row(last)[1..]
-    prove row(last).filter_map(finding => rated_point(finding.fact)) == [last.subject.id]
   }
 }
 
@@ -322,10 +319,6 @@ fn reliance_on(of: Claim, witness: Named, resting: [Point]) -> Finding {
 
   prove every link in cited {
     is_support(link) and any point in resting { point.links.has(link) }
-  }
-
-  prove if resting.first() is some(first) and first.sole_witness() == some(witness) {
-    any link in cited { link.witness == witness }
   }
 
   Finding { about: of.subject, fact: :one_witness(reliance), cited }

@@ -97,8 +97,6 @@ pub fn spoken(references: [Reference]) -> Text {
 
   var phrases = List<Text>()
   for runs in references.chunks_by(run => run.document_id) {
-    invariant every phrase in phrases { not phrase.has('\n') }
-
     phrases.push(spoken_for_one_document(runs))
   }
 

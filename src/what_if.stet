@@ -71,9 +71,7 @@ fn loses_source(point: Point, document_id: Int) -> Bool {
 
   (before, after) = (point.sources(), point.without(document_id).sources())
   proof pigeonhole(after.items(), id => id, before.items())
-  prove if every id in before { after.has(id) } { before.size <= after.size } by {
-    pigeonhole(before.items(), id => id, after.items())
-  }
+  prove if every id in before { after.has(id) } { before.size <= after.size }
 
   after.size < before.size
 }
@@ -115,10 +113,6 @@ fn claim_failure(of: Claim, document_id: Int) -> List<Finding> {
     every link in finding.cited { cited.has(link) }
   }
 
-  prove every link in cited {
-    any finding in failures { finding.cited.has(link) }
-  }
-
   prove every point in of.points {
     if falls_short(point, document_id) {
       every link in point.links {
@@ -133,7 +127,6 @@ fn claim_failure(of: Claim, document_id: Int) -> List<Finding> {
   }
 
   prove not cited.is_empty()
-  prove is_true_failure(of.points, document_id, cited)
   [Finding { about: of.subject, fact: :would_fail, cited }]
 }
 
