@@ -5,7 +5,7 @@ import ./loss_meaning {
   are_true_losses, comes_to_rest_on, has_enough, is_kept, is_lost, is_true_failure,
   is_true_new_reliance,
 }
-import ./meaning { has_distinct_points, has_no_repeat }
+import ./meaning { has_distinct_points, has_no_repeat, rated_point }
 
 // Returns only what would get worse, since the gaps that are there already have their own list.
 pub fn losses(of: Claim, document_id: Int) -> List<Finding> {
@@ -77,10 +77,15 @@ fn loses_source(point: Point, document_id: Int) -> Bool {
 }
 
 fn falls_short(point: Point, document_id: Int) -> Bool {
+  spec left = point.without(document_id).sources().size
+  claim result == (left < point.sources().size and left < point.sources_wanted)
+
   loses_source(point, document_id) and point.without(document_id).standing() != :enough_sources
 }
 
 fn shortfall(point: Point, document_id: Int) -> Fact {
+  claim rated_point(result) == some(point.subject.id)
+
   tally = findings.tally(point.without(document_id))
   if tally.found == 0 {
     :would_be_unsupported(point.subject)
