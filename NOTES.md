@@ -1,7 +1,7 @@
 # Notes
 
 ## Open questions
-None.
+- May someone outside a case tell how much is being entered? Ids count up across all cases, so the gaps between the ids in your own show how many entries of each kind the others have added, though not which case or what they say. For now that's allowed, since the accounts are one firm's and short ids are easy to hear.
 
 ## Rules that must always hold
 1. A witness counts as one source for a point, however many passages and documents repeat them.
@@ -21,15 +21,16 @@ None.
 - A finding keeps all of its references, however many, grouped by document, with neighboring pages read as a range.
 - Only a whole document can be excluded. A passage that's struck out can be unlinked or deleted.
 - Findings come a claim at a time, in the order that claims were added. A claim's gaps are its unsupported points, then those with too few sources, then the witnesses it depends on, then contradictions.
+- Within a kind, findings follow the order of their points. A point's witnesses, and its contradictions, come in the order that each witness first appears, by document and then by page.
 - An excluded passage contradicts nothing, just as it supports nothing.
 - Asking about a document reports only what would get worse. A claim that's already short of sources isn't said to fail, though its points' further losses are reported.
 - A report on a case with no claims, or about a document that's already excluded, says so in its opening sentence.
 - Two names are the same if they differ only in case, invisible characters, how an accent is encoded, a straight or a curly apostrophe (' ’ ‘ ʼ), closing punctuation (. , ! ? ; :), or spaces, full stops and commas, present or absent. Between two digits of any script, those last still keep numbers apart, so "Exhibit 1.1" is "Exhibit 1 1" but isn't "Exhibit 11".
 - Adding or renaming to a name that's in the list gets 409, and changes nothing. The lists are a case's witnesses, its documents and its claims, and each claim's points. An entry may be renamed to another spelling of its own name.
 - Where a saved list already holds the same name twice, both entries stay, and an edit that leaves the name exactly as it is works. Respelling either gets 409 until the other is renamed or deleted.
-- A name is read as it was typed, without its closing punctuation.
+- A name is read as it was typed, without its closing punctuation. If another program has saved a line feed in one, it's read as a space.
 - A passage has one witness, and one stance on each point. It can't be moved to another document.
 - Only a lawyer may rename or delete an excluded document.
 - Deleting a claim deletes its points, and deleting a point or a passage deletes its links. A document or a witness can't be deleted while it has passages. A case can't be deleted.
 - The accounts are one firm's: a lawyer may put any of them on her case, and they don't have to accept. Staff can't read a case that they aren't on, but they can issue any account's token.
-- A case holds up to 200 claims, 2,000 points and 20,000 links, and one more gets 409. A name is one line of up to 200 characters, a passage has up to 10,000, a page is a number from 1 to 999,999,999, and a point can want from 1 to 1,000 sources.
+- A case holds up to 200 claims, 2,000 points and 20,000 links, and one more gets 409. A name is one line of up to 200 characters with a visible letter or a digit in it, a passage has up to 10,000, a page is a number from 1 to 999,999,999, and a point can want from 1 to 1,000 sources.

@@ -74,18 +74,27 @@ NOTES.md has the exact rule for names, the limits, and what was decided where SP
 ## What's proved, and what's tested
 Proved, for any claim and evidence once they've been read from the database:
 
-- A point's sources are exactly the witnesses who support it in evidence that isn't excluded, each counted once.
-- A claim's gaps include each point with no support or too few sources, and each witness who is a point's only source. Every gap is true, and excluded evidence is cited only to say why a point has no support.
-- Asking about a document reports that a claim would fail exactly when all of its points have enough sources now and one then wouldn't. It reports each point that would stop having enough.
-- Joining pages into ranges neither drops a page nor adds one.
-- A report begins with the number of findings that it holds.
+- **Sources.** A point's sources are exactly the witnesses who support it in evidence that isn't excluded, each counted once.
+- **The gaps** include each point with no support or too few sources, each witness who is a point's only source, each contradicting passage that isn't excluded, and a claim that has no points. A claim's gaps come in the order of their kinds.
+- **The chart** rates each point once, in order, and each is followed by all that contradicts it and isn't excluded.
+- **Asking about a document** reports that a claim would fail exactly when all of its points have enough sources now and one then wouldn't. It reports each point that would lose a source and be left short, and each that would come to rest on one witness. It reports nothing that wouldn't get worse.
+- **Every finding** in those three is true, and cites the passages that show it and no others. It cites at least one, unless there's no evidence to cite. Excluded evidence is cited only to say why a point has no support.
+- **No finding is said twice,** given that a claim's points have different ids and a witness has one name. The database's keys see to that.
+- **A finding's references** have exactly the pages that it cites, under their documents' titles and in order, with pages that touch joined into one range.
+- **A report's text** begins with its number of findings, and exactly that many lines follow. Each is one finding's sentence, which ends with a full stop and has the wording of its references in it. A line here ends at a line feed.
+
+src/meaning.stet and src/loss_meaning.stet define what makes a finding true. These proofs are about calls that return, so they don't rule out a request that fails or runs out of memory.
+
+It's also proved that write access to a case's members, claims, points and exclusions is given to a member exactly when their role is lawyer, and the compiler checks that asking about a document sends no write. Finding the caller's role, and that each route uses that access, are only tested.
 
 Only tested:
 
-- Reading the case from the database, the wording, one line for each finding, which passages a finding cites, that no contradiction is missed, the chart, and the rest of the answer about a document. Most of that is compared with an independent model on generated cases, through the server too.
-- That asking about a document changes nothing, and matches what excluding it then does.
+- Reading the case from the database, choosing the claims and the document that were asked about, the wording of sentences and references, the rest of the order, and the rest of the JSON. All three reports are compared word for word with an independent model on generated cases, both directly and through the server, where the case is also put through every kind of edit.
+- That the answer about a document matches what excluding it in the database then does.
 - Which names are the same, on generated spellings in all four lists, and that a saved case which holds a name twice keeps its findings.
-- Who may see and change a case, and what happens when people act at the same time.
+- That a name which is silent, or has any kind of line break, is refused.
+- Who may see and change a case, on every route, and what happens when people act at the same time.
+- That an outsider gets the same replies whether a case's entries exist or not. That leaves out timing and the ids of new entries, which NOTES.md asks about.
 - The largest case that the limits allow, on the built server. Its reports took under 2 seconds each, and the server about 400 MB.
 
-The database checks on every write that a case keeps a lawyer, that a new or changed name isn't already in its list, and that a link stays inside its case.
+The database checks on every write that a case keeps a lawyer, that a new or changed name isn't already in its list, and that a link stays inside its case. A write to a document that doesn't use a lawyer's access is checked as it runs, and can neither touch an excluded document nor exclude one.
