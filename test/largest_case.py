@@ -9,6 +9,7 @@ import urllib.request
 
 TOKEN = "the-admin-token-for-this-script"
 CLAIMS, POINTS, LINKS = 200, 2_000, 20_000
+TABLES = ["case_member", "claim", "point", "witness", "document", "passage", "link"]
 
 
 def call(method, path, body=None, accept="application/json"):
@@ -27,7 +28,9 @@ def expect_status(wanted, method, path, body=None):
     assert status == wanted, (method, path, status, text[:200])
 
 
+# Generic plans keep the foreign keys of these bulk writes quick to check when statistics are stale.
 def sql(statements):
+    statements = "set plan_cache_mode = force_generic_plan;" + statements
     command = ["psql", "-q", "-v", "ON_ERROR_STOP=1", os.environ["DATABASE_URL"]]
     subprocess.run(command, input=statements.encode(), check=True)
 
@@ -43,9 +46,41 @@ def wait_until_serving():
     raise SystemExit("the server didn't start")
 
 
+def empty_database():
+    sql("""
+        begin;
+        truncate claim, witness, document restart identity cascade;
+        delete from case_member;
+        delete from case_file;
+        alter sequence case_file_id_seq restart;
+        commit;
+        """)
+
+
+# Postgres plans a statement from statistics that it only gathers once a tenth of a table has
+# changed. So in a firm that has other cases, it can take a new one to be empty for a long time.
+def gather_statistics_on_older_cases():
+    sql(f"""
+        begin;
+        insert into case_file select c, 'Older' from generate_series(101, 120) c;
+        insert into case_member select c, 1, 'lawyer' from generate_series(101, 120) c;
+        create temporary view entry as select c * 1000 + n as id, c, n
+          from generate_series(101, 120) c, generate_series(1, 500) n order by id;
+        insert into claim select id, c, n, n from entry where n <= 5;
+        insert into point select id, c, c * 1000 + n % 5 + 1, n, n, 2 from entry where n <= 50;
+        insert into witness select id, c, n, n from entry;
+        insert into document select id, c, n, n from entry;
+        insert into passage select id, c, id, id, 1, 1, 'I saw it.' from entry;
+        insert into link select c, c * 1000 + n % 50 + 1, id, 'supports' from entry;
+        commit;
+        analyze {", ".join(TABLES)};
+        """)
+
+
 # This goes straight to the database, since so many requests would take minutes. Each name is 200
 # characters of up to four bytes, and each link has a witness and a document of its own.
 def fill_case():
+    expect_status(201, "POST", "/cases", {"title": "Lee v Acme"})
     name = r"rpad(n::text, 200, U&'\+020000'), n::text"
     sql(f"""
         insert into claim (case_id, title, name_key) select 1, {name} from generate_series(1, {CLAIMS}) n;
@@ -107,24 +142,37 @@ def check_reports():
     expect_findings(2, "documents/1/if-excluded")
 
     # This makes the most findings: one for each link, and one for each point.
-    sql("update link set stance = 'contradicts'")
+    sql("update link set stance = 'contradicts' where case_id = 1")
     expect_findings(LINKS + POINTS, "gaps")
     expect_findings(LINKS + POINTS, "chart")
 
     # This makes the longest finding, which cites every document.
-    sql("update link set stance = 'supports', point_id = 1; update passage set witness_id = 1")
+    sql("update link set stance = 'supports', point_id = 1 where case_id = 1")
+    sql("update passage set witness_id = 1 where case_id = 1")
     expect_findings(POINTS + 1, "gaps")
     expect_findings(0, "documents/1/if-excluded")
+
+
+def check_case():
+    check_limits()
+    check_reports()
+    check_renames()
 
 
 server = subprocess.Popen([os.environ["PROGRAM"]], env={**os.environ, "ADMIN_TOKEN": TOKEN})
 try:
     wait_until_serving()
-    expect_status(201, "POST", "/cases", {"title": "Lee v Acme"})
+    sql("".join(f"alter table {table} set (autovacuum_enabled = false);" for table in TABLES))
+
+    print("With no statistics")
     fill_case()
-    check_limits()
-    check_reports()
-    check_renames()
+    check_case()
+
+    print("With statistics from before the case was opened")
+    empty_database()
+    gather_statistics_on_older_cases()
+    fill_case()
+    check_case()
 finally:
     server.terminate()
     server.wait()
