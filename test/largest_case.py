@@ -1,5 +1,6 @@
 #!/usr/bin/env python3
-"""Fills a case to its limits with the longest names, and asks the built server for every report."""
+"""Fills a case to its limits with the longest names, and has the built server report on it, list it
+and edit it. No request may be slow, whatever Postgres knows about the size of the case."""
 import json
 import os
 import subprocess
@@ -9,6 +10,7 @@ import urllib.request
 
 TOKEN = "the-admin-token-for-this-script"
 CLAIMS, POINTS, LINKS = 200, 2_000, 20_000
+MAX_SECONDS = 15
 TABLES = ["case_member", "claim", "point", "witness", "document", "passage", "link"]
 
 
@@ -17,7 +19,7 @@ def call(method, path, body=None, accept="application/json"):
     headers = {"authorization": f"Bearer {TOKEN}", "content-type": "application/json", "accept": accept}
     request = urllib.request.Request(os.environ["URL"] + path, data, headers, method=method)
     try:
-        with urllib.request.urlopen(request, timeout=60) as reply:
+        with urllib.request.urlopen(request, timeout=MAX_SECONDS) as reply:
             return reply.status, reply.read().decode()
     except urllib.error.HTTPError as refusal:
         return refusal.code, refusal.read().decode()
@@ -57,10 +59,14 @@ def empty_database():
         """)
 
 
+def gather_statistics():
+    sql(f"analyze {', '.join(TABLES)}")
+
+
 # Postgres plans a statement from statistics that it only gathers once a tenth of a table has
 # changed. So in a firm that has other cases, it can take a new one to be empty for a long time.
 def gather_statistics_on_older_cases():
-    sql(f"""
+    sql("""
         begin;
         insert into case_file select c, 'Older' from generate_series(101, 120) c;
         insert into case_member select c, 1, 'lawyer' from generate_series(101, 120) c;
@@ -73,8 +79,8 @@ def gather_statistics_on_older_cases():
         insert into passage select id, c, id, id, 1, 1, 'I saw it.' from entry;
         insert into link select c, c * 1000 + n % 50 + 1, id, 'supports' from entry;
         commit;
-        analyze {", ".join(TABLES)};
         """)
+    gather_statistics()
 
 
 # This goes straight to the database, since so many requests would take minutes. Each name is 200
@@ -153,10 +159,23 @@ def check_reports():
     expect_findings(0, "documents/1/if-excluded")
 
 
+def check_lists():
+    for entries in ["claims", "claims/2/points", "witnesses", "documents", "documents/1/passages", "points/1/links"]:
+        expect_status(200, "GET", f"/cases/1/{entries}")
+
+
+def check_deletions():
+    # The last of these has point 1, and so takes every link with it.
+    for entry in ["points/1/links/3", "passages/2", "witnesses/2", "documents/2", "points/2", "claims/1", "claims/2"]:
+        expect_status(204, "DELETE", f"/cases/1/{entry}")
+
+
 def check_case():
     check_limits()
-    check_reports()
+    check_reports()  # This leaves every link on point 1.
+    check_lists()
     check_renames()
+    check_deletions()
 
 
 server = subprocess.Popen([os.environ["PROGRAM"]], env={**os.environ, "ADMIN_TOKEN": TOKEN})
@@ -172,6 +191,12 @@ try:
     empty_database()
     gather_statistics_on_older_cases()
     fill_case()
+    check_case()
+
+    print("With statistics that are up to date")
+    empty_database()
+    fill_case()
+    gather_statistics()
     check_case()
 finally:
     server.terminate()
