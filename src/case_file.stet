@@ -2,6 +2,7 @@
 import sql { Row }
 import server/db { Tx }
 import ./access { Member }
+import ./database
 import ./english
 import ./evidence { Claim, Link, Named, Point, SourceCount, Stance }
 
@@ -50,6 +51,7 @@ fn points_by_claim(edit tx: Tx, member: Member) -> Map<Int, List<Point>> {
 }
 
 fn links_by_point(edit tx: Tx, member: Member) -> Map<Int, List<Link>> {
+  database.expect_large_joins(edit tx)
   rows = tx.all<LinkRow>("""
     select link.point_id, link.stance, passage.witness_id, witness.name as witness,
       passage.document_id, document.title as document, document.is_excluded,

@@ -3,6 +3,13 @@ import server/db
 import server/db_rules
 import server/idempotency_sql
 
+// Call this before joining a case's tables. Postgres takes a case that's newer than its statistics
+// to be empty, and would read all of one table's rows in it for each row of the other. This has it
+// read each table once, until the transaction ends.
+pub fn expect_large_joins(edit tx: db.Tx) {
+  _ = tx.one<Text>("select set_config('enable_nestloop', 'off', true)")
+}
+
 pub type Migrations {}
 
 // At startup the server runs any of these that it hasn't run before. To change a table, add a step

@@ -7,6 +7,7 @@ import server/http
 import server/verbs { Verbs }
 import ./access { Member }
 import ./cases { Paging }
+import ./database
 import ./evidence { Stance }
 import ./quotas
 
@@ -33,6 +34,7 @@ fn check_point(edit tx: Tx, member: Member, id: Int) {
 
 fn list_links(member: Member, edit tx: Tx, id: Int, paging: Paging) -> Page<LinkedPassage> {
   check_point(edit tx, member, id)
+  database.expect_large_joins(edit tx)
   linked: sql.Rows<LinkedPassage> = """
     select link.passage_id, link.stance, witness.name as witness, document.title as document,
       document.is_excluded, passage.first_page, passage.last_page, passage.text
