@@ -47,6 +47,16 @@ test "initials, a split surname or a curly apostrophe don't make a second witnes
   })
 }
 
+test "a Turkish name in capitals doesn't make a second witness" {
+  with_server(() => {
+    lawyer = open_case(add_account("ann"))
+    for name in ["Ayşe Yılmaz", "Ali Şahin"] { _ = lawyer.add_witness(name) }
+    for name in ["AYŞE YILMAZ", "ALİ ŞAHİN"] {
+      expect lawyer.post("/witnesses", named(name)).status() == 409
+    }
+  })
+}
+
 test "an excluded document can't be entered afresh, but one with another number can" {
   with_server(() => {
     lawyer = open_case(add_account("ann"))
