@@ -210,7 +210,7 @@ test "a name that's saved twice can be kept or merged, but not entered a third t
 const bare_names: List<Text> = [
   "jrewing", "jewing", "uccwarranty", "madeintheus", "o'neil", "oneil", "oneil'", "zoë", "zoe",
   "annlee", "ann-lee", "ann;lee", "?annlee", "exhibit12", "exhibit1 2", "exhibit1:2", "exhibit1a2",
-  "王伟", "مستند١٢", "مستند١ ٢", "مستند1 ٢",
+  "millî", "milli", "王伟", "مستند١٢", "مستند١ ٢", "مستند1 ٢",
 ]
 
 const spacing: List<Text> = [" ", ".", ",", ". ", ", ", "  ", "\u{a0}", "\u{3000}"]
@@ -229,6 +229,7 @@ fn spell(edit rng: Rng, bare_name: Str) -> Text {
     spelled.add(match c {
       ' ' => pick(edit rng, spacing)
       '\'' => pick(edit rng, apostrophes)
+      'i' => pick(edit rng, ["i", "İ", "I", "ı"])  // Turkish pairs the first two, and the last two.
       else => pick(edit rng, ["{c}", unicode.upper("{c}")])
     })
 
@@ -302,6 +303,23 @@ test "a name is refused exactly when another entry has it, however either is spe
       expect listed.int_at("items.size") == entries.size
       for index, entry in entries {
         expect listed.text_at("items.{index}.{list.field}") == entry.typed
+      }
+    }
+  })
+}
+
+test "a name is the same in capitals and in small letters, in every alphabet" {
+  letters = List
+    .filled_by(0x110000, code => Char.of(u32(code)))
+    .filter_map(c => c)
+    .filter(c => unicode.category(c) is :uppercase_letter | :lowercase_letter | :titlecase_letter)
+  with_server(() => {
+    lawyer = open_case(add_account("ann"))
+    for index, run in letters.chunks(50) {
+      name = "{index} " + run.map(c => "{c}").join("")
+      _ = lawyer.add_witness(name)
+      for respelled in [unicode.upper(name), unicode.lower(name)] {
+        expect lawyer.post("/witnesses", named(respelled)).status() == 409
       }
     }
   })
