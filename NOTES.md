@@ -26,6 +26,7 @@
 - Asking about a document reports only what would get worse. A claim that's already short of sources isn't said to fail, though its points' further losses are reported.
 - A report on a case with no claims, or about a document that's already excluded, says so in its opening sentence.
 - Two names are the same if they differ only in case, invisible characters, how an accent is encoded, a straight or a curly apostrophe (' ’ ‘ ʼ), closing punctuation (. , ! ? ; :), or spaces, full stops and commas, present or absent. Between two digits of any script, those last still keep numbers apart, so "Exhibit 1.1" is "Exhibit 1 1" but isn't "Exhibit 11".
+- The letters i, I, ı and İ differ only in case, since Turkish and English pair them differently. So "Kır" and "Kir" are one name, as both are "KIR".
 - Adding or renaming to a name that's in the list gets 409, and changes nothing. The lists are a case's witnesses, its documents and its claims, and each claim's points. An entry may be renamed to another spelling of its own name.
 - Where a saved list already holds the same name twice, both entries stay, and an edit that leaves the name exactly as it is works. Respelling either gets 409 until the other is renamed or deleted.
 - A name is read as it was typed, without its closing punctuation. If another program has saved a line feed in one, it's read as a space.

@@ -125,7 +125,7 @@ pub Migrations is db.Schema {
         create index link_by_passage on link (case_id, passage_id)
         """,
     ),
-    // Two names are the same if their bare names are equal. A name_key (src/names.stet) is in lower
+    // This does most of the work of compared_name, below. A name_key (src/names.stet) is in lower
     // case, with one space for each run of spacing, full stops and commas. This takes off its
     // closing punctuation, straightens its apostrophes, and drops each space that isn't between two
     // digits. Those are Unicode 17's digits, listed because what \d matches depends on the locale.
@@ -235,5 +235,61 @@ pub Migrations is db.Schema {
         for each row execute function refuse_same_name('claim_id', 'text')
         """,
     ),
+    // Two names are the same if their compared names are equal. In Turkish the capital of i is İ,
+    // and I is the capital of ı, so all four have to be one letter. A name_key has İ as i and a
+    // combining dot. The outer bare_name joins an accent to its new letter.
+    db.step(
+      "create_compared_name",
+      """
+        create function compared_name(name_key text) returns text language sql immutable
+        return bare_name(replace(replace(bare_name(name_key), 'ı', 'i'), 'i\u{307}', 'i'))
+        """,
+    ),
+    db.step(
+      "index_witness_by_compared_name",
+      "create index concurrently if not exists witness_by_compared_name on witness (case_id, compared_name(name_key))",
+    ),
+    db.step(
+      "index_document_by_compared_name",
+      "create index concurrently if not exists document_by_compared_name on document (case_id, compared_name(name_key))",
+    ),
+    db.step(
+      "index_claim_by_compared_name",
+      "create index concurrently if not exists claim_by_compared_name on claim (case_id, compared_name(name_key))",
+    ),
+    db.step(
+      "index_point_by_compared_name",
+      "create index concurrently if not exists point_by_compared_name on point (claim_id, compared_name(name_key))",
+    ),
+    db.step(
+      "refuse_same_compared_name",
+      """
+        create or replace function refuse_same_name() returns trigger language plpgsql as $$
+        declare
+          list_column constant text := tg_argv[0];
+          name_column constant text := tg_argv[1];
+          is_taken boolean;
+        begin
+          if tg_op = 'UPDATE' and to_jsonb(new) -> name_column = to_jsonb(old) -> name_column then
+            return new;
+          end if;
+
+          execute format(
+            'select exists (select 1 from %1$I where %2$I = ($1).%2$I and id <> ($1).id
+               and compared_name(name_key) = $2)',
+            tg_table_name, list_column)
+          into is_taken using new, compared_name(new.name_key);
+          if is_taken then raise unique_violation; end if;
+          return new;
+        end $$
+        """,
+    ),
+    db.step("drop_witness_by_bare_name", "drop index concurrently if exists witness_by_bare_name"),
+    db.step(
+      "drop_document_by_bare_name",
+      "drop index concurrently if exists document_by_bare_name",
+    ),
+    db.step("drop_claim_by_bare_name", "drop index concurrently if exists claim_by_bare_name"),
+    db.step("drop_point_by_bare_name", "drop index concurrently if exists point_by_bare_name"),
   ]
 }

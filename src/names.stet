@@ -20,9 +20,9 @@ expect not is_speakable(each("", " ", "...", "a\nb", "a\rb", "a\u{85}b", "a\u{20
 // Returns the name_key that is saved with a name. It evens out case, accent encodings and invisible
 // characters, and has one space for each run of spacing, full stops and commas.
 //
-// Names with different keys can still be the same name. The database decides that, by `bare_name`
-// in src/database.stet, and refuses the second. Saved keys are never recomputed, so a change to
-// which names are the same belongs there.
+// Names with different keys can still be the same name. The database decides that, by
+// `compared_name` in src/database.stet, and refuses the second. Saved keys are never recomputed, so
+// a change to which names are the same belongs there.
 pub fn key(name: Str) -> Text {
   var visible = ""
   for c in name.chars {
