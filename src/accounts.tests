@@ -1,4 +1,5 @@
 import keys
+import tasks
 import server/scenarios { anonymous }
 import ./helpers { admin, test_keys, with_server }
 
@@ -15,5 +16,18 @@ test "only staff add accounts and hand out tokens, and a new token ends the last
     expect ann.client.post("/accounts/{ann.id}/token", "").status() == 403
     expect admin().post("/accounts/{ann.id}/token", "").status() == 201
     expect ann.client.post("/cases", case).status() == 401
+  })
+}
+
+fn works(token: Str) -> Bool {
+  helpers.with_token("someone", token).get("/me").status() == 200
+}
+
+test "a token that's being replaced can't take its account back" {
+  with_server(() => {
+    sam = helpers.add_account("sam", "staff")
+    callers = [admin().with_slow_body(200ms), sam.client.with_slow_body(1s)]
+    replies = tasks.map_index(2, i => callers[i].post("/accounts/{sam.id}/token", `{}`))
+    expect works(replies[0].text_at("token"))
   })
 }

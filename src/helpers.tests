@@ -17,7 +17,7 @@ pub fn test_keys() -> FakeKeys {
 
 pub fn with_server(scene: fn()) { test_db.run(main.main, database.Migrations.steps, scene) }
 
-fn with_token(name: Str, token: Str) -> TestClient {
+pub fn with_token(name: Str, token: Str) -> TestClient {
   as_user(name).with_header("authorization", "Bearer {token}")
 }
 
@@ -25,9 +25,9 @@ pub fn admin() -> TestClient { with_token("admin", admin_token) }
 
 pub data Person { id: Int, client: TestClient }
 
-pub fn add_account(name: Str) -> Person {
+pub fn add_account(name: Str, role: Str = "member") -> Person {
   id = created_id(
-    admin().post("/accounts", json.object().put("name", name).put("role", "member").finish())
+    admin().post("/accounts", json.object().put("name", name).put("role", role).finish())
   )
   Person { id, client: with_token(name, admin().post("/accounts/{id}/token", "").text_at("token")) }
 }
