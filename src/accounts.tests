@@ -31,3 +31,33 @@ test "a token that's being replaced can't take its account back" {
     expect works(replies[0].text_at("token"))
   })
 }
+
+// Makes the calls one at a time, with `first` first. Returns each one's status, and whether the
+// token that it was sent still works after both.
+fn in_turn(first: Int, targets: [Int]) -> List<(Int, Bool)> {
+  second = 1 - first
+  var outcomes: List<(Int, Bool)> = [(201, true), (201, true)]
+  if targets[first] == second {
+    outcomes[second] = (401, false)
+  } else if targets[second] == targets[first] {
+    outcomes[first] = (201, false)
+  }
+
+  outcomes
+}
+
+test "two staff who replace tokens at once get what they would have by taking turns" {
+  set_time_limit(2m)
+  (targets, delays) = ([each(0, 1), each(0, 1)], [200ms, each(200ms, 1s)])
+  with_server(() => {
+    staff = ["sam", "kim"].map(name => helpers.add_account(name, "staff"))
+    replies = simulate(only: [], () => tasks.map_index(2, i => {
+      staff[i].client.with_slow_body(delays[i]).post("/accounts/{staff[targets[i]].id}/token", `{}`)
+    }))
+
+    outcomes = replies.map(
+      reply => (Int(reply.status()), reply.status() == 201 and works(reply.text_at("token")))
+    )
+    expect outcomes == in_turn(0, targets) or outcomes == in_turn(1, targets)
+  })
+}
