@@ -21,24 +21,30 @@ pub Role is Json
 pub Role is Row
 
 // The first migration adds this account, which is staff.
-const admin_id: Str = "1"
+const admin_id = 1
+
+// Who signed in, and by which stored token. The admin's setting has no hash.
+pub type Login { account_id: Int, token_hash: [u8; 32]? }
+
+fn id_of(login: Login) -> Text { "{login.account_id}" }
 
 data TokenOwner is Row { id: Int, role: Role }
 
 // The admin's token is a setting. Every other is stored, as its hash.
-pub fn sign_in(request: http.SignInRequest, admin_token: keys.Key) -> auth.SignIn<Text> {
+pub fn sign_in(request: http.SignInRequest, admin_token: keys.Key) -> auth.SignIn<Login> {
   proof = auth.verify_key("ADMIN_TOKEN", request.bearer(), admin_token) catch e {
     return auth.key_unavailable(e)
   }
 
   if proof is not none {
-    return auth.by_proof_lookup(proof, _ => :found(copy admin_id, Int(Role.staff)))
+    admin = Login { account_id: admin_id, token_hash: none }
+    return auth.by_proof_lookup_with_id<Login>(proof, _ => :found(admin, Int(Role.staff)), id_of)
   }
 
-  auth.by_hash(request.bearer(), hash => {
+  auth.by_hash_with_id<Login>(request.bearer(), hash => {
     owner = Accounts.whole().find_by_token<TokenOwner>("token_hash", hash) else return :unknown
-    :found("{owner.id}", Int(owner.role))
-  })
+    :found(Login { account_id: owner.id, token_hash: hash }, Int(owner.role))
+  }, id_of)
 }
 
 pub type Accounts {}
@@ -48,12 +54,23 @@ Accounts is tables.OfMember {
   member_column = "id"
 }
 
-pub fn own_account(caller: SignedIn<Text>) -> sql.Rows<Accounts> {
+pub fn own_account(caller: SignedIn<Login>) -> sql.Rows<Accounts> {
   Accounts.readable(caller.owner())
 }
 
-pub fn accounts_for_staff(staff: Staff<Text>) -> sql.Writable<Accounts, sql.Everyone> {
-  Accounts.whole().for_staff(staff)
+// A token can be replaced after its request has signed in, and mustn't then issue another. So
+// staff's writes take turns, by locking the admin's row, and each checks its token in its turn.
+pub fn accounts_for_staff(
+  edit tx: Tx,
+  staff: Staff<Login>,
+) -> sql.Writable<Accounts, sql.Everyone> {
+  accounts = Accounts.whole().for_staff(staff)
+  tx.must_change("update {accounts} set name = name where id = {admin_id}")
+  if staff.id.token_hash is some(hash) {
+    _ = tx.one<Int>("select id from {accounts} where token_hash = {hash}") else fail error.new(401)
+  }
+
+  accounts
 }
 
 // ## Cases and their members
@@ -98,17 +115,17 @@ Members is tables.Admits {
 }
 
 // Adds a case whose only member is its creator, as its lawyer.
-pub fn open_case(edit tx: Tx, creator: SignedIn<Text>, title: Str) -> sql.Rows<Cases> {
+pub fn open_case(edit tx: Tx, creator: SignedIn<Login>, title: Str) -> sql.Rows<Cases> {
   tables.any_owner_references<Members>()  // Any of the firm's accounts may be put on a case.
   case = Cases.add_tenant(edit tx, "title = {title}")
-  account_id = creator.id.to_int() else panic("sign_in gives an account's id")
+  account_id = creator.id.account_id
   tx.execute(
     "insert into {Members.writable(case)} (account_id, role) values ({account_id}, 'lawyer')"
   )
   Cases.readable(case)
 }
 
-pub fn own_cases(caller: SignedIn<Text>) -> sql.Rows<Cases> {
+pub fn own_cases(caller: SignedIn<Login>) -> sql.Rows<Cases> {
   Cases.readable_in(Members.tenants_of(caller.owner()))
 }
 
@@ -117,10 +134,10 @@ pub check Member { case: owned.TenantOf<Case>, role: CaseRole }
 
 pub data InCase { case_id: Int }
 
-pub Member is verbs.Caller<Text> {
+pub Member is verbs.Caller<Login> {
   checks = ["member"]
 
-  fn admit(take by: SignedIn<Text>, given: InCase, edit tx: Tx) -> Member {
+  fn admit(take by: SignedIn<Login>, given: InCase, edit tx: Tx) -> Member {
     (case, membership) = Members.admit_in(edit tx, by.owner(), "{given.case_id}")
     Member { case, role: membership.role }
   }

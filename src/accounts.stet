@@ -6,10 +6,10 @@ import server/db { Tx }
 import server/http { Created, SignedIn, Staff }
 import server/row
 import server/verbs { Verbs }
-import ./access { Role }
+import ./access { Login, Role }
 import ./names { Name }
 
-pub fn add_routes(edit router: http.Router<Text>) {
+pub fn add_routes(edit router: http.Router<Login>) {
   router.read("GET /me", show_own_account)
   router.change("POST /accounts", add_account)
 
@@ -20,25 +20,25 @@ pub fn add_routes(edit router: http.Router<Text>) {
 data Account is Json, Row { id: Int, name: Text, role: Role }
 
 // This gives someone the id that a lawyer needs to put them on a case.
-fn show_own_account(caller: SignedIn<Text>) -> Account {
+fn show_own_account(caller: SignedIn<Login>) -> Account {
   row.required(db.one<Account>("select id, name, role from {access.own_account(caller)}"))
 }
 
 data NewAccount is Json { name: Name, role: Role }
 data Added is Json, Row { id: Int }
 
-fn add_account(staff: Staff<Text>, edit tx: Tx, new: NewAccount) -> Created<Added> {
+fn add_account(staff: Staff<Login>, edit tx: Tx, new: NewAccount) -> Created<Added> {
+  accounts = access.accounts_for_staff(edit tx, staff)
   Created(row.required(tx.execute_one<Added>("""
-    insert into {access.accounts_for_staff(staff)} (name, role) values ({new.name}, {new.role})
+    insert into {accounts} (name, role) values ({new.name}, {new.role})
     returning *
     """)))
 }
 
 // The account's last token stops working. `must_change` fails with 404 if no row matches.
-fn replace_token(staff: Staff<Text>, edit tx: Tx, id: Int) -> http.Response {
+fn replace_token(staff: Staff<Login>, edit tx: Tx, id: Int) -> http.Response {
+  accounts = access.accounts_for_staff(edit tx, staff)
   token = auth.new_token()
-  tx.must_change(
-    "update {access.accounts_for_staff(staff)} set token_hash = {token.hash} where id = {id}"
-  )
+  tx.must_change("update {accounts} set token_hash = {token.hash} where id = {id}")
   http.json_with_token(201, "token", token)
 }

@@ -9,7 +9,7 @@ import sql { Row }
 import server/db { Db }
 import server/http
 import server/verbs { Verbs }
-import ./access { Member }
+import ./access { Login, Member }
 import ./case_file
 import ./english { Line }
 import ./evidence { Claim }
@@ -20,7 +20,7 @@ import ./what_if
 
 // Reading the largest case from the database takes more than a request's usual share of a core,
 // and its report can come to 100 MB.
-pub fn add_routes(edit router: http.Router<Text>) {
+pub fn add_routes(edit router: http.Router<Login>) {
   router.with(http.Options { cpu: 5s, memory: 1 << 30 }, group => {
     group.read("GET /cases/:case_id/gaps", read_gaps)
     group.read("GET /cases/:case_id/chart", read_chart)

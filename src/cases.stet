@@ -7,10 +7,10 @@ import server/owned
 import server/row
 import server/row_ids { Id }
 import server/verbs { Verbs }
-import ./access { CaseRole, Cases, Member }
+import ./access { CaseRole, Cases, Login, Member }
 import ./names { Name }
 
-pub fn add_routes(edit router: http.Router<Text>) {
+pub fn add_routes(edit router: http.Router<Login>) {
   router.read("GET /cases", list_cases)
   router.change("POST /cases", open_case)
   router.query("GET /cases/:case_id/members", list_members)
@@ -24,12 +24,12 @@ pub type Paging = owned.Wanted<100>
 data Case is Json, Row { id: Id<Cases>, title: Text }
 data NewCase is Json { title: Name }
 
-fn open_case(caller: SignedIn<Text>, edit tx: Tx, new: NewCase) -> Created<Case> {
+fn open_case(caller: SignedIn<Login>, edit tx: Tx, new: NewCase) -> Created<Case> {
   opened = access.open_case(edit tx, caller, new.title)
   Created(row.required(tx.one<Case>("select * from {opened}")))
 }
 
-fn list_cases(caller: SignedIn<Text>, paging: Paging) -> Page<Case> {
+fn list_cases(caller: SignedIn<Login>, paging: Paging) -> Page<Case> {
   db.page<Case>(access.own_cases(caller), "id", paging.page())
 }
 

@@ -8,13 +8,13 @@ import server/http { Created }
 import server/row
 import server/row_ids { Id }
 import server/verbs { Verbs }
-import ./access { Claims, Member, Points }
+import ./access { Claims, Login, Member, Points }
 import ./cases { Paging }
 import ./evidence { SourceCount }
 import ./names { Name }
 import ./quotas
 
-pub fn add_routes(edit router: http.Router<Text>) {
+pub fn add_routes(edit router: http.Router<Login>) {
   router.query("GET /cases/:case_id/claims", list_claims)
   router.change("POST /cases/:case_id/claims", add_claim)
   router.change("PUT /cases/:case_id/claims/:id", rename_claim)

@@ -7,11 +7,11 @@ import server/http { Created }
 import server/row
 import server/row_ids { Id }
 import server/verbs { Verbs }
-import ./access { Documents, Member }
+import ./access { Documents, Login, Member }
 import ./cases { Paging }
 import ./names { Name }
 
-pub fn add_routes(edit router: http.Router<Text>) {
+pub fn add_routes(edit router: http.Router<Login>) {
   router.query("GET /cases/:case_id/documents", list_documents)
   router.change("POST /cases/:case_id/documents", add_document)
   router.change("PUT /cases/:case_id/documents/:id", rename_document)

@@ -5,13 +5,13 @@ import sql { Row }
 import server/db { Page, Tx }
 import server/http
 import server/verbs { Verbs }
-import ./access { Member }
+import ./access { Login, Member }
 import ./cases { Paging }
 import ./database
 import ./evidence { Stance }
 import ./quotas
 
-pub fn add_routes(edit router: http.Router<Text>) {
+pub fn add_routes(edit router: http.Router<Login>) {
   router.query("GET /cases/:case_id/points/:id/links", list_links)
   router.change("PUT /cases/:case_id/points/:id/links/:passage_id", set_link)
   router.change("DELETE /cases/:case_id/points/:id/links/:passage_id", delete_link)

@@ -8,7 +8,7 @@ import system
 import server/config
 import server/db { Db, Tx }
 import server/http
-import ./access { Role }
+import ./access { Login, Role }
 import ./accounts
 import ./briefings
 import ./cases
@@ -19,7 +19,7 @@ import ./links
 import ./passages
 import ./witnesses
 
-fn add_routes(edit router: http.Router<Text>) {
+fn add_routes(edit router: http.Router<Login>) {
   accounts.add_routes(edit router)
   cases.add_routes(edit router)
   claims.add_routes(edit router)

@@ -7,10 +7,10 @@ import server/http { Created }
 import server/row
 import server/row_ids { Id }
 import server/verbs { Verbs }
-import ./access { Member, Passages }
+import ./access { Login, Member, Passages }
 import ./cases { Paging }
 
-pub fn add_routes(edit router: http.Router<Text>) {
+pub fn add_routes(edit router: http.Router<Login>) {
   router.query("GET /cases/:case_id/documents/:id/passages", list_passages)
   router.change("POST /cases/:case_id/documents/:id/passages", add_passage)
   router.change("PUT /cases/:case_id/passages/:id", replace_passage)

@@ -7,11 +7,11 @@ import server/http { Created }
 import server/row
 import server/row_ids { Id }
 import server/verbs { Verbs }
-import ./access { Member, Witnesses }
+import ./access { Login, Member, Witnesses }
 import ./cases { Paging }
 import ./names { Name }
 
-pub fn add_routes(edit router: http.Router<Text>) {
+pub fn add_routes(edit router: http.Router<Login>) {
   router.query("GET /cases/:case_id/witnesses", list_witnesses)
   router.change("POST /cases/:case_id/witnesses", add_witness)
   router.change("PUT /cases/:case_id/witnesses/:id", rename_witness)
