@@ -134,3 +134,11 @@ test "a line break that another program saved in a name doesn't add a line to a 
       == ["0 findings follow on what would fail without Old memo."]
   })
 }
+
+test "a document doesn't sound safe to lose just because its case has no claims" {
+  with_server(() => {
+    desk = open_case(add_account("ann"))
+    expect heard(desk, "/documents/{desk.add_document("Memo")}/if-excluded")
+      == ["0 findings follow because this case has no claims yet."]
+  })
+}
