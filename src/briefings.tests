@@ -142,3 +142,31 @@ test "a document doesn't sound safe to lose just because its case has no claims"
       == ["0 findings follow because this case has no claims yet."]
   })
 }
+
+test "an empty report gives a reason exactly when it had nothing to judge" {
+  (has_claim, is_excluded) = (each(false, true), each(false, true))
+  with_server(() => {
+    desk = open_case(add_account("ann"))
+    (memo, letter) = (desk.add_document("Memo"), desk.add_document("Letter"))
+    late = desk.add_point(desk.add_claim("Breach"), "Late", 2)
+    for name in ["Lee", "Cho"] {
+      desk.link(late, desk.add_passage(letter, desk.add_witness(name), 1))
+    }
+
+    if not has_claim { expect desk.delete("/claims/1").status() == 204 }
+    if is_excluded { desk.exclude(memo) }
+
+    for path in ["/gaps", "/chart", "/documents/{memo}/if-excluded"] {
+      reason: Str? = if is_excluded and path.ends_with("if-excluded") {
+        "Memo is already excluded."
+      } else if not has_claim {
+        "this case has no claims yet."
+      } else {
+        none
+      }
+
+      lines = heard(desk, path)
+      expect lines[0].strip_prefix("0 findings follow because ") == reason
+    }
+  })
+}
