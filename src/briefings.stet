@@ -49,9 +49,13 @@ fn Scope.select(self, take claims: List<Claim>, subject: Line) -> (List<Claim>, 
     return ([chosen], "on {subject} for {sentences.quoted(chosen.subject)}")
   }
 
-  // Without this, an empty case would sound like one with no weak spots.
-  if claims.is_empty() { return (claims, "because this case has no claims yet") }
-  (claims, "on {subject}")
+  topic = topic_of(claims, subject)
+  (claims, topic)
+}
+
+// An empty case mustn't sound like one with no weak spots.
+fn topic_of(claims: [Claim], subject: Line) -> Line {
+  if claims.is_empty() { "because this case has no claims yet" } else { "on {subject}" }
 }
 
 data Document is Row { title: Text, is_excluded: Bool }
@@ -70,7 +74,7 @@ fn read_losses(member: Member, request: http.Request, id: Int) -> http.Response 
   topic: Line = if document.is_excluded {
     "because {title} is already excluded"
   } else {
-    "on what would fail without {title}"
+    topic_of(claims, "what would fail without {title}")
   }
 
   respond(request, () => Report(topic, claims.flat_map(each => what_if.losses(each, id))))
