@@ -129,6 +129,12 @@ test "no list takes a name that would be silent or would split a line" {
   })
 }
 
+test "an apostrophe alone isn't a name" {
+  with_server(() => {
+    expect open_case(add_account("ann")).post("/documents", titled("ʼ")).status() == 400
+  })
+}
+
 // ## Cases that the first release saved
 
 // Starts the server on a database of the first release's, which holds the admin's case with these
