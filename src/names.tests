@@ -135,6 +135,16 @@ test "an apostrophe alone isn't a name" {
   })
 }
 
+test "a mark that only modifies a letter needs one beside it" {
+  for code in 0..0x110000 {
+    c = Char.of(u32(code)) else continue
+    if unicode.category(c) is :modifier_letter | :modifier_symbol | :nonspacing_mark | :spacing_mark
+        | :enclosing_mark {
+      expect not is_speakable("{c}") and is_speakable("a{c}")
+    }
+  }
+}
+
 // ## Cases that the first release saved
 
 // Starts the server on a database of the first release's, which holds the admin's case with these
