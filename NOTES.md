@@ -34,4 +34,4 @@
 - Only a lawyer may rename or delete an excluded document.
 - Deleting a claim deletes its points, and deleting a point or a passage deletes its links. A document or a witness can't be deleted while it has passages. A case can't be deleted.
 - The accounts are one firm's: a lawyer may put any of them on her case, and they don't have to accept. Staff can't read a case that they aren't on, but they can issue any account's token.
-- A case holds up to 200 claims, 2,000 points and 20,000 links, and one more gets 409. A name is one line of up to 200 characters with a visible letter or a digit in it, a passage has up to 10,000, a page is a number from 1 to 999,999,999, and a point can want from 1 to 1,000 sources.
+- A case holds up to 200 claims, 2,000 points and 20,000 links, and one more gets 409. A name is one line of up to 200 characters with a visible letter or a digit in it (a modifier such as ʼ isn't one), a passage has up to 10,000, a page is a number from 1 to 999,999,999, and a point can want from 1 to 1,000 sources.

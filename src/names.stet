@@ -5,13 +5,17 @@ pub type Name = Text
   where it.char_count() <= 200 and is_speakable(it),
     "must be one line of up to 200 characters, with a letter or a digit in it"
 
-// A line break would split a finding in two, and a name of punctuation alone would be silent. So
-// would one of invisible letters, such as the Hangul filler.
+// A line break would split a finding in two, and a name of punctuation alone would be silent.
 fn is_speakable(text: Str) -> Bool {
   chars = text.char_list()
-  chars.any(
-    c => (unicode.is_letter(c) or unicode.is_digit(c)) and not unicode.is_default_ignorable(c)
-  ) and not chars.any(c => c.is_unsafe_to_print())
+  chars.any(has_sound) and not chars.any(c => c.is_unsafe_to_print())
+}
+
+// Unicode's letters include invisible ones, such as the Hangul filler, and marks such as ʼ.
+fn has_sound(c: Char) -> Bool {
+  (unicode.is_letter(c) or unicode.is_digit(c))
+    and not unicode.is_default_ignorable(c)
+    and unicode.category(c) != :modifier_letter
 }
 
 expect is_speakable("Dr. Zoë O'Neil") and is_speakable("王伟") and is_speakable("7")
