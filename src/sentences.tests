@@ -55,3 +55,8 @@ test "each witness who contradicts a point is reported, unless that evidence is 
     `In "Breach", the point "Late" is contradicted by Dr. Roe at page 6 of Exhibit 3.`,
   ]
 }
+
+test "a full stop isn't read out because something invisible follows it" {
+  expect gaps([point("It was late.\u{200b}", 1, [])])
+    == [`In "Breach", the point "It was late" has no support in any document.`]
+}
