@@ -1,3 +1,4 @@
+import unicode
 import ./evidence { Point }
 import ./samples { breach, contradicts, excluded, point, supports }
 
@@ -59,4 +60,15 @@ test "each witness who contradicts a point is reported, unless that evidence is 
 test "a full stop isn't read out because something invisible follows it" {
   expect gaps([point("It was late.\u{200b}", 1, [])])
     == [`In "Breach", the point "It was late" has no support in any document.`]
+}
+
+test "a finding is the same whatever closing punctuation and invisible characters end its names" {
+  expected = gaps([point("Late", 1, [])])
+  for code in 0..0x110000 {
+    c = Char.of(u32(code)) else continue
+    if c.is_unsafe_to_print() or not (unicode.is_default_ignorable(c) or c.is_space()) { continue }
+    for mark in ".,!?;:".chars {
+      expect gaps([point("Late{mark}{c}{mark}{c}", 1, [])]) == expected
+    }
+  }
 }
