@@ -45,7 +45,7 @@ pub fn inside_sentence(name: Str) -> Str {
 
   (kept, _) = unicode.split_suffix_where(
     unicode.trim(name),
-    c => c.is_space() or c is '.' | '!' | '?' | ',' | ';' | ':',
+    c => c.is_space() or unicode.is_default_ignorable(c) or c is '.' | '!' | '?' | ',' | ';' | ':',
   )
   kept
 }
