@@ -121,14 +121,14 @@ test "a line break that another program saved in a name doesn't add a line to a 
   rows: Sql = """
     with opened as (insert into case_file (title) values ('Lee v Acme')),
       seated as (insert into case_member (case_id, account_id, role) values (1, 1, 'lawyer')),
-      claimed as (insert into claim (case_id, title, name_key) values (1, 'Late' || chr(10) || 'goods', 'a'))
+      claimed as (insert into claim (case_id, title, name_key) values (1, 'Late' || chr(10) || 'goods' || chr(13) || 'claim', 'a'))
     insert into document (case_id, title, name_key) values (1, 'Old' || chr(10) || 'memo', 'b')
     """
   test_db.run(main.main, database.Migrations.steps, inserts: [rows], () => {
     desk = Desk { client: helpers.admin(), path: "/cases/1" }
     expect heard(desk, "/gaps") == [
       "1 finding follows on the gaps in the evidence.",
-      `The claim "Late goods" lists no points to prove, so it has no evidence.`,
+      `The claim "Late goods claim" lists no points to prove, so it has no evidence.`,
     ]
     expect heard(desk, "/documents/1/if-excluded")
       == ["0 findings follow on what would fail without Old memo."]
