@@ -51,3 +51,12 @@ pub fn inside_sentence(name: Str) -> Str {
 }
 
 expect inside_sentence(each("Dr. Roe", " Dr. Roe. ", "Dr. Roe ?!")) == "Dr. Roe"
+
+test "only what can end a line is read as a space" {
+  for code in 0..0x110000 {
+    c = Char.of(u32(code)) else continue
+    ends_line = code is 0xa..=0xd | 0x1c..=0x1e | 0x85
+      or unicode.category(c) is :line_separator | :paragraph_separator
+    expect on_one_line("a{c}b") == if ends_line { "a b" } else { "a{c}b" }
+  }
+}
