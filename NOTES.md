@@ -29,7 +29,7 @@
 - The letters i, I, ı and İ differ only in case, since Turkish and English pair them differently. So "Kır" and "Kir" are one name, as both are "KIR".
 - Adding or renaming to a name that's in the list gets 409, and changes nothing. The lists are a case's witnesses, its documents and its claims, and each claim's points. An entry may be renamed to another spelling of its own name.
 - Where a saved list already holds the same name twice, both entries stay, and an edit that leaves the name exactly as it is works. Respelling either gets 409 until the other is renamed or deleted.
-- A name is read as it was typed, without the closing punctuation and invisible characters at its end. If another program has saved a line feed in one, it's read as a space.
+- A name is read as it was typed, without the closing punctuation and invisible characters at its end. If another program has saved any kind of line break in one, it's read as a space.
 - A passage has one witness, and one stance on each point. It can't be moved to another document.
 - Only a lawyer may rename or delete an excluded document.
 - Deleting a claim deletes its points, and deleting a point or a passage deletes its links. A document or a witness can't be deleted while it has passages. A case can't be deleted.

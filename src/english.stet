@@ -8,12 +8,34 @@ import unicode
 // A report gives each sentence one line, so nothing that goes into a sentence may start another.
 pub type Line = Text where not it.has('\n')
 
+// Besides the line feed, a program that shows a report may end a line at any of these.
+const other_line_breaks: List<Text> = [
+  "\r",
+  "\u{b}",
+  "\u{c}",
+  "\u{1c}",
+  "\u{1d}",
+  "\u{1e}",
+  "\u{85}",
+  "\u{2028}",
+  "\u{2029}",
+]
+
 // No route saves a name with a line break. If another program has, its case still has to open, and
 // its reports still have to have as many lines as they say.
 pub fn on_one_line(name: Str) -> Line {
-  claim if not name.has('\n') { result == name }
+  claim if not name.has('\n') and every mark in other_line_breaks { not name.contains(mark) } {
+    result == name
+  }
 
-  if name.has('\n') { name.replace("\n", " ") } else { name }
+  var line = copy name
+  for mark in other_line_breaks {
+    invariant if every other in other_line_breaks { not name.contains(other) } { line == name }
+
+    if name.contains(mark) { line = line.replace(mark, " ") }
+  }
+
+  if line.has('\n') { line.replace("\n", " ") } else { line }
 }
 
 // Returns "a", "a and b" or "a, b and c".
