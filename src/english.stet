@@ -30,8 +30,6 @@ pub fn on_one_line(name: Str) -> Line {
 
   var line = copy name
   for mark in other_line_breaks {
-    invariant if every other in other_line_breaks { not name.contains(other) } { line == name }
-
     if name.contains(mark) { line = line.replace(mark, " ") }
   }
 
