@@ -2,6 +2,9 @@
 
 ## Open questions
 - May someone outside a case tell how much is being entered? Ids count up across all cases, so the gaps between the ids in your own show how many entries of each kind the others have added, though not which case or what they say. For now that's allowed, since the accounts are one firm's and short ids are easy to hear.
+- Should staff be able to get into any case? They can issue a member's token and use it, which the member only notices because her own stops working. Nor can an account be listed, closed or demoted, so one that a thief adds with a staff token stays until its token is replaced.
+- Should cases, witnesses, documents and passages have limits? They have none, so any account can fill the database's disk. A limit could refuse a large, honest case.
+- Should more spellings be the same name? For now "Lee" is a different witness from "Lee…", "Lee。", the full-width "Ｌｅｅ", and "Lee" followed by a blank braille cell (U+2800).
 
 ## Rules that must always hold
 1. A witness counts as one source for a point, however many passages and documents repeat them.
@@ -34,4 +37,6 @@
 - Only a lawyer may rename or delete an excluded document.
 - Deleting a claim deletes its points, and deleting a point or a passage deletes its links. A document or a witness can't be deleted while it has passages. A case can't be deleted.
 - The accounts are one firm's: a lawyer may put any of them on her case, and they don't have to accept. Staff can't read a case that they aren't on, but they can issue any account's token.
+- Once a token is replaced it can't add an account or issue a token, even by a request that was under way. Its other requests that were under way may still finish.
+- Issuing a token for the admin's account doesn't end ADMIN_TOKEN, and changing that setting doesn't end the issued token.
 - A case holds up to 200 claims, 2,000 points and 20,000 links, and one more gets 409. A name is one line of up to 200 characters with a visible letter or a digit in it (a modifier such as ʼ isn't one), a passage has up to 10,000, a page is a number from 1 to 999,999,999, and a point can want from 1 to 1,000 sources.

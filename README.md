@@ -92,9 +92,10 @@ Only tested:
 - Reading the case from the database, choosing the claims and the document that were asked about, the wording of sentences and references, the rest of the order, and the rest of the JSON. All three reports are compared word for word with an independent model on generated cases, both directly and through the server, where the case is also put through every kind of edit.
 - That the answer about a document matches what excluding it in the database then does.
 - Which names are the same, on generated spellings in all four lists, and that a saved case which holds a name twice keeps its findings.
-- That a name which is silent, or has any kind of line break, is refused.
+- That a name with no visible letter or digit, or with any kind of line break, is refused, and that a saved name's other line breaks, such as a carriage return, are read as spaces.
+- That a replaced token can't issue another.
 - Who may see and change a case, on every route, and what happens when people act at the same time.
 - That an outsider gets the same replies whether a case's entries exist or not. That leaves out timing and the ids of new entries, which NOTES.md asks about.
-- The largest case that the limits allow, on the built server. Its reports took under 2 seconds each, and the server about 400 MB.
+- The largest case that the limits allow, on the built server, whether Postgres's statistics are missing, stale or fresh. Its reports took under 2 seconds each, and the server about 400 MB.
 
-The database checks on every write that a case keeps a lawyer, that a new or changed name isn't already in its list, and that a link stays inside its case. A write to a document that doesn't use a lawyer's access is checked as it runs, and can neither touch an excluded document nor exclude one.
+The database checks on every write that a case keeps a lawyer, that a new or changed name isn't already in its list, and that a link stays inside its case. It compares names by the `name_key` that the server saves with each, so that check doesn't cover another program's writes. A write to a document that doesn't use a lawyer's access is checked as it runs, and can neither touch an excluded document nor exclude one.
