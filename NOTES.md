@@ -1,10 +1,7 @@
 # Notes
 
 ## Open questions
-- May someone outside a case tell how much is being entered? Ids count up across all cases, so the gaps between the ids in your own show how many entries of each kind the others have added, though not which case or what they say. For now that's allowed, since the accounts are one firm's and short ids are easy to hear.
-- Should staff be able to get into any case? They can issue a member's token and use it, which the member only notices because her own stops working. Nor can an account be listed, closed or demoted, so one that a thief adds with a staff token stays until its token is replaced.
-- Should cases, witnesses, documents and passages have limits? They have none, so any account can fill the database's disk. A limit could refuse a large, honest case.
-- Should more spellings be the same name? For now "Lee" is a different witness from "Lee…", "Lee。", the full-width "Ｌｅｅ", and "Lee" followed by a blank braille cell (U+2800).
+- Should a paralegal be able to delete a passage that a granted motion covers? For now she can, as in an excluded document. So although she can't move it off the struck pages, she can enter it again on others.
 
 ## Rules that must always hold
 1. A witness counts as one source for a point, however many passages and documents repeat them.
@@ -15,6 +12,9 @@
 6. Only a case's members see or change it, and only its lawyers decide what has to be proved, what's excluded and who's a member.
 7. Nobody can add or rename an entry so that it has the same name as another in its list.
 8. Every case that's already saved still opens, with the same findings.
+9. A passage that a granted motion covers never supports or contradicts a point, and motions take away no other passage.
+10. Asking about motions changes nothing, and the answer is what granting them would really do.
+11. Denying or deleting a granted motion leaves the findings exactly as if it had never been granted.
 
 ## Other rules
 - A claim depends on one witness when that witness is the only source for at least one of its points, since a claim has to establish every point. That holds even if the lawyer asked for just one source.
@@ -22,21 +22,27 @@
 - A point fails when it has fewer independent sources than the lawyer wants, and a claim fails when one of its points does. A contradiction is reported, but cancels no support: weighing it is her job.
 - A finding with no evidence cites nothing. It says that no document supports the point, or that the claim has no points.
 - A finding keeps all of its references, however many, grouped by document, with neighboring pages read as a range.
-- Only a whole document can be excluded. A passage that's struck out can be unlinked or deleted.
+- A motion's targets are shown as they were sent, in the same order and with any repeats. A field that's null counts as left out.
+- A range of pages never makes its document an excluded one, even if it covers every passage there.
+- Any member may correct a passage that no granted motion covers, even so that one then does.
 - Findings come a claim at a time, in the order that claims were added. A claim's gaps are its unsupported points, then those with too few sources, then the witnesses it depends on, then contradictions.
 - Within a kind, findings follow the order of their points. A point's witnesses, and its contradictions, come in the order that each witness first appears, by document and then by page.
 - An excluded passage contradicts nothing, just as it supports nothing.
-- Asking about a document reports only what would get worse. A claim that's already short of sources isn't said to fail, though its points' further losses are reported.
-- A report on a case with no claims, or about a document that's already excluded, says so in its opening sentence.
+- Asking about a document or about motions reports only what would get worse. A claim that's already short of sources isn't said to fail, though its points' further losses are reported.
+- A report's opening sentence says if the document is already excluded, the motion is already granted, or no motion is pending. Failing those, it says if the case has no claims.
 - Two names are the same if they differ only in case, invisible characters, how an accent is encoded, a straight or a curly apostrophe (' ’ ‘ ʼ), closing punctuation (. , ! ? ; :), or spaces, full stops and commas, present or absent. Between two digits of any script, those last still keep numbers apart, so "Exhibit 1.1" is "Exhibit 1 1" but isn't "Exhibit 11".
+- No other spellings are one name. "Lee" is a different witness from "Lee…", "Lee。", the full-width "Ｌｅｅ", and "Lee" followed by a blank braille cell (U+2800).
 - The letters i, I, ı and İ differ only in case, since Turkish and English pair them differently. So "Kır" and "Kir" are one name, as both are "KIR".
-- Adding or renaming to a name that's in the list gets 409, and changes nothing. The lists are a case's witnesses, its documents and its claims, and each claim's points. An entry may be renamed to another spelling of its own name.
+- Adding or renaming to a name that's in the list gets 409, and changes nothing. The lists are a case's witnesses, its documents, its claims and its motions, and each claim's points. An entry may be renamed to another spelling of its own name.
 - Where a saved list already holds the same name twice, both entries stay, and an edit that leaves the name exactly as it is works. Respelling either gets 409 until the other is renamed or deleted.
 - A name is read as it was typed, without the closing punctuation and invisible characters at its end. If another program has saved any kind of line break in one, it's read as a space.
 - A passage has one witness, and one stance on each point. It can't be moved to another document.
-- Only a lawyer may rename or delete an excluded document.
-- Deleting a claim deletes its points, and deleting a point or a passage deletes its links. A document or a witness can't be deleted while it has passages. A case can't be deleted.
-- The accounts are one firm's: a lawyer may put any of them on her case, and they don't have to accept. Staff can't read a case that they aren't on, but they can issue any account's token.
+- Only a lawyer may rename or delete an excluded document, including one that a granted motion targets whole. So a paralegal who deletes that gets 403, where a lawyer gets 409.
+- Where only a lawyer may rename a witness or a document, a paralegal's PUT gets 403 even if it has the same name.
+- Deleting a claim deletes its points, and deleting a point or a passage deletes its links. A document or a witness can't be deleted while it has passages, or while a motion of any status targets it. A case can't be deleted.
+- The accounts are one firm's: a lawyer may put any of them on her case, and they don't have to accept.
+- Staff are trusted. Their own token doesn't open a case that they aren't on, but they can reach any case by issuing a member's token. An account can't be listed, closed or demoted.
+- Ids count up across all cases, so the gaps between the ids in one show how many entries the others have added.
 - Once a token is replaced it can't add an account or issue a token, even by a request that was under way. Its other requests that were under way may still finish.
 - Issuing a token for the admin's account doesn't end ADMIN_TOKEN, and changing that setting doesn't end the issued token.
-- A case holds up to 200 claims, 2,000 points and 20,000 links, and one more gets 409. A name is one line of up to 200 characters with a visible letter or a digit in it (a modifier such as ʼ isn't one), a passage has up to 10,000, a page is a number from 1 to 999,999,999, and a point can want from 1 to 1,000 sources.
+- A case holds up to 200 claims, 2,000 points, 20,000 links and 200 motions, and one more gets 409. Cases, witnesses, documents and passages have no limit on their number. A name is one line of up to 200 characters with a visible letter or a digit in it (a modifier such as ʼ isn't one), a passage has up to 10,000, a page is a number from 1 to 999,999,999, and a point can want from 1 to 1,000 sources.
