@@ -62,6 +62,7 @@ The rest are below /cases/ID. All of its members may read them.
 | A lawyer | `/claims` | `/claims/ID` | `title` |
 | A lawyer | `/claims/ID/points` | `/points/ID` | `text`, `sources_wanted` |
 | A lawyer | | `/documents/ID/exclusion` | None. PUT excludes, and DELETE readmits |
+| A lawyer | `/motions` | `/motions/ID` | `title`, `status`: pending, granted or denied, and 1 to 100 `targets` |
 | Any member | `/witnesses` | `/witnesses/ID` | `name` |
 | Any member | `/documents` | `/documents/ID` | `title` |
 | Any member | `/documents/ID/passages` | `/passages/ID` | `witness_id`, `text`, `first_page`, and `last_page` if it runs on |

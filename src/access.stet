@@ -279,3 +279,43 @@ pub fn excludable_documents(member: Member) -> sql.Writable<Documents> {
 
   Documents.writable(member.as_lawyer())
 }
+
+// ## Motions
+// A granted one excludes evidence, so only a lawyer writes them.
+
+pub type Motions {}
+
+Motions is tables.OfTenant {
+  Tenant = Case
+  name = "motion"
+  tenant_column = "case_id"
+}
+
+pub Motions is row_ids.Table {
+  Key = Int
+  fn column() -> row_ids.Column { Motions.whole().ids_in("id") }
+}
+
+pub type Targets {}
+
+Targets is tables.OfTenant {
+  Tenant = Case
+  name = "target"
+  tenant_column = "case_id"
+  mentions = ["document_id"]  // A motion may target an excluded document.
+}
+
+pub fn motions(member: Member) -> sql.Rows<Motions> { Motions.readable(member.case) }
+pub fn targets(member: Member) -> sql.Rows<Targets> { Targets.readable(member.case) }
+
+pub fn editable_motions(member: Member) -> sql.Writable<Motions> {
+  claim succeeds == (member.role == :lawyer)
+
+  Motions.writable(member.as_lawyer())
+}
+
+pub fn editable_targets(member: Member) -> sql.Writable<Targets> {
+  claim succeeds == (member.role == :lawyer)
+
+  Targets.writable(member.as_lawyer())
+}

@@ -291,5 +291,36 @@ pub Migrations is db.Schema {
     ),
     db.step("drop_claim_by_bare_name", "drop index concurrently if exists claim_by_bare_name"),
     db.step("drop_point_by_bare_name", "drop index concurrently if exists point_by_bare_name"),
+    // An older build would count the evidence that a granted motion excludes, so it must not start.
+    db.step(
+      "create_motion",
+      """
+        create table motion (
+          id bigserial primary key,
+          case_id bigint not null references case_file,
+          title text not null,
+          name_key text not null,
+          status text not null check (status in ('pending', 'granted', 'denied')),
+          unique (case_id, id));
+        create unique index motion_by_compared_name on motion (case_id, compared_name(name_key));
+        create table target (
+          case_id bigint not null,
+          motion_id bigint not null,
+          position integer not null,
+          document_id bigint,
+          first_page integer,
+          last_page integer,
+          witness_id bigint,
+          check ((document_id is null) <> (witness_id is null)),
+          check (first_page is null or (document_id is not null and 1 <= first_page)),
+          check (last_page is null or (first_page is not null and first_page <= last_page)),
+          primary key (case_id, motion_id, position),
+          foreign key (case_id, motion_id) references motion (case_id, id) on delete cascade,
+          foreign key (case_id, document_id) references document (case_id, id),
+          foreign key (case_id, witness_id) references witness (case_id, id));
+        create index target_by_document on target (case_id, document_id);
+        create index target_by_witness on target (case_id, witness_id)
+        """,
+    ).block_rollback(),
   ]
 }

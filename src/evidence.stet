@@ -20,6 +20,7 @@ pub data Link {
   last_page: Int,
 }
 
+pub type PageNumber = Int where 1 <= it <= 999_999_999
 pub type SourceCount = Int where 1 <= it <= 1_000
 
 pub data Point { subject: Named, sources_wanted: SourceCount, links: List<Link> }

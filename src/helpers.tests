@@ -98,3 +98,12 @@ pub fn Desk.link(self, point_id: Int, passage_id: Int, stance: Str = "supports")
   body = json.object().put("stance", stance).finish()
   expect @put("/points/{point_id}/links/{passage_id}", body).status() == 204
 }
+
+// `targets` is the JSON of each, with commas between them.
+pub fn motion_json(title: Str, status: Str, targets: Str) -> Text {
+  `{"title":` + json.quote(title) + `,"status":"` + status + `","targets":[` + targets + "]}"
+}
+
+pub fn Desk.add_motion(self, title: Str, status: Str, targets: Str) -> Int {
+  created_id(@post("/motions", motion_json(title, status, targets)))
+}

@@ -16,6 +16,7 @@ import ./claims
 import ./database
 import ./documents
 import ./links
+import ./motions
 import ./passages
 import ./witnesses
 
@@ -27,6 +28,7 @@ fn add_routes(edit router: http.Router<Login>) {
   documents.add_routes(edit router)
   passages.add_routes(edit router)
   links.add_routes(edit router)
+  motions.add_routes(edit router)
   briefings.add_routes(edit router)
   router.health("/healthz", () => true)
 }

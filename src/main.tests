@@ -1,9 +1,12 @@
 // Tests of the server as a whole. Each module's own tests are beside it.
+import json
 import server/access_test { Customer }
 import server/scenarios
 import server/test_db
 import server/two_worlds
-import ./helpers { Desk, Person, add_account, open_case, passage_json, test_keys, with_server }
+import ./helpers {
+  Desk, Person, add_account, motion_json, open_case, passage_json, test_keys, with_server,
+}
 
 with scenarios, Keys, KeyChecks = test_keys()
 
@@ -17,8 +20,16 @@ fn set_up_customer(name: Str) -> Customer {
   witness_id = paralegal.add_witness("{name}'s witness")
   letter = paralegal.add_document("{name}'s letter")
   paralegal.link(point_id, paralegal.add_passage(letter, witness_id, 1))
-  _ = paralegal.add_witness("{name}'s silent witness")
+  silent_witness = paralegal.add_witness("{name}'s silent witness")
   lawyer.exclude(paralegal.add_document("{name}'s memo"))
+  pages = json.object().put("document_id", letter).put("first_page", 2).put("last_page", 3).finish()
+  targets = pages + "," + json.object().put("witness_id", silent_witness).finish()
+  for (before, after) in [("granted", "denied"), ("denied", "granted")] {
+    motion = lawyer.add_motion("{name}'s {before} motion", before, targets)
+    ruling = motion_json("{name}'s motion, now {after}", after, targets)
+    expect lawyer.put("/motions/{motion}", ruling).status() == 200
+  }
+
   case_id = lawyer.path.trim_prefix("/cases/")
   Customer {
     people: [lawyer.client, paralegal.client],
@@ -27,6 +38,7 @@ fn set_up_customer(name: Str) -> Customer {
       (paralegal.client, "POST PUT DELETE /cases/:case_id/claims/*"),
       (paralegal.client, "PUT DELETE /cases/:case_id/points/:id"),
       (paralegal.client, "PUT DELETE /cases/:case_id/documents/:id/exclusion"),
+      (paralegal.client, "POST PUT DELETE /cases/:case_id/motions/*"),
     ],
     // Unlike the list above, these also cover a route that's added later.
     never_changes: [
@@ -34,6 +46,8 @@ fn set_up_customer(name: Str) -> Customer {
       ([paralegal.client], "select * from claim where case_id = {case_id}"),
       ([paralegal.client], "select * from point where case_id = {case_id}"),
       ([paralegal.client], "select * from document where case_id = {case_id} and is_excluded"),
+      ([paralegal.client], "select * from motion where case_id = {case_id}"),
+      ([paralegal.client], "select * from target where case_id = {case_id}"),
     ],
     leavers: [
       (spare.client, lawyer.client.new_request("DELETE", "{lawyer.path}/members/{spare.id}", "")),

@@ -9,6 +9,7 @@ import server/row_ids { Id }
 import server/verbs { Verbs }
 import ./access { Login, Member, Passages }
 import ./cases { Paging }
+import ./evidence { PageNumber }
 
 pub fn add_routes(edit router: http.Router<Login>) {
   router.query("GET /cases/:case_id/documents/:id/passages", list_passages)
@@ -16,8 +17,6 @@ pub fn add_routes(edit router: http.Router<Login>) {
   router.change("PUT /cases/:case_id/passages/:id", replace_passage)
   router.change("DELETE /cases/:case_id/passages/:id", delete_passage)
 }
-
-pub type PageNumber = Int where 1 <= it <= 999_999_999
 
 type Quotation = Text
   where not it.is_blank() and it.char_count() <= 10_000, "must have 1 to 10,000 characters"

@@ -1,0 +1,123 @@
+// The routes for motions to exclude evidence. A title that's already in use is refused by the
+// database, with 409.
+import error
+import json { Json }
+import sql { Row }
+import server/db { Page, Tx }
+import server/http { Created }
+import server/row
+import server/row_ids { Id }
+import server/verbs { Verbs }
+import ./access { Login, Member, Motions }
+import ./cases { Paging }
+import ./evidence { PageNumber }
+import ./names { Name }
+import ./quotas
+
+pub fn add_routes(edit router: http.Router<Login>) {
+  router.query("GET /cases/:case_id/motions", list_motions)
+  router.change("POST /cases/:case_id/motions", add_motion)
+  router.change("PUT /cases/:case_id/motions/:id", replace_motion)
+  router.change("DELETE /cases/:case_id/motions/:id", delete_motion)
+}
+
+pub type Status = pending | granted | denied
+pub Status is Json
+pub Status is Row
+
+data TargetFields is Json, Row {
+  document_id: Int? = none,
+  first_page: PageNumber? = none,
+  last_page: PageNumber? = none,
+  witness_id: Int? = none,
+}
+
+fn TargetFields.is_well_formed(self) -> Bool {
+  match (@document_id, @first_page, @last_page, @witness_id) {
+    (some(_), _, none, none) | (none, none, none, some(_)) => true
+    (some(_), some(first), some(last), none) => first <= last
+    else => false
+  }
+}
+
+type TargetList = List<TargetFields> where 1 <= it.size <= 100, "must have 1 to 100 targets"
+
+data MotionInput is Json { title: Name, status: Status, targets: TargetList }
+data Motion is Json { id: Id<Motions>, title: Text, status: Status, targets: List<TargetFields> }
+data MotionRow is Row { id: Id<Motions>, title: Text, status: Status }
+data TargetRow is Row { motion_id: Id<Motions>, position: Int, target: TargetFields }
+
+fn MotionRow.with_targets(self, take targets: List<TargetFields>) -> Motion {
+  Motion { id: @id, title: @title, status: @status, targets }
+}
+
+fn list_motions(member: Member, edit tx: Tx, paging: Paging) -> Page<Motion> {
+  page = tx.page<MotionRow>(access.motions(member), "id", paging.page())
+  ids = page.items.map(motion => motion.id)
+  rows = tx.all<TargetRow>(
+    "select * from {access.targets(member)} where motion_id = any({ids}) order by position"
+  )
+  items = page.items.map(motion => {
+    motion.with_targets(rows.filter(each => each.motion_id == motion.id).map(each => each.target))
+  })
+
+  Page { items, next: page.next }
+}
+
+fn add_motion(member: Member, edit tx: Tx, new: MotionInput) -> Created<Motion> {
+  motions = access.editable_motions(member)
+  check_targets(edit tx, member, new.targets)
+  quotas.check_room_for_motion(edit tx, member)
+  added = row.required(tx.execute_one<MotionRow>("""
+    insert into {motions} (title, name_key, status)
+    values ({new.title}, {names.key(new.title)}, {new.status}) returning *
+    """))
+  set_targets(edit tx, member, added.id, new.targets)
+  Created(added.with_targets(new.targets))
+}
+
+fn replace_motion(member: Member, edit tx: Tx, id: Int, new: MotionInput) -> Motion {
+  motions = access.editable_motions(member)
+  check_targets(edit tx, member, new.targets)
+  replaced = error.found(tx.execute_one<MotionRow>("""
+    update {motions}
+    set title = {new.title}, name_key = {names.key(new.title)}, status = {new.status}
+    where id = {id} returning *
+    """))
+  set_targets(edit tx, member, replaced.id, new.targets)
+  replaced.with_targets(new.targets)
+}
+
+// Its targets go with it.
+fn delete_motion(member: Member, edit tx: Tx, id: Int) {
+  tx.must_change("delete from {access.editable_motions(member)} where id = {id}")
+}
+
+fn check_targets(edit tx: Tx, member: Member, targets: [TargetFields]) {
+  document_ids = targets.filter_map(target => target.document_id)
+  witness_ids = targets.filter_map(target => target.witness_id)
+  documents =
+    tx.all<Int>("select id from {access.documents(member)} where id = any({document_ids})")
+  witnesses = tx.all<Int>("select id from {access.witnesses(member)} where id = any({witness_ids})")
+  for index, target in targets {
+    reason: error.Sentence = if not target.is_well_formed() {
+      "must be a witness, a document, or a document's pages from first to last"
+    } else if target.document_id is some(id) and not documents.has(id) {
+      "isn't a document in this case"
+    } else if target.witness_id is some(id) and not witnesses.has(id) {
+      "isn't a witness in this case"
+    } else {
+      continue
+    }
+
+    fail error.with_field(error.bad_request(reason), "targets[{index}]")
+  }
+}
+
+fn set_targets(edit tx: Tx, member: Member, motion_id: Id<Motions>, targets: [TargetFields]) {
+  saved = access.editable_targets(member)
+  tx.execute("delete from {saved} where motion_id = {motion_id}")
+  rows =
+    List.filled_by(targets.size, at => TargetRow { motion_id, position: at, target: targets[at] })
+  _ = tx.insert_all(saved, rows)
+}

@@ -1,0 +1,120 @@
+import keys
+import tasks
+import server/scenarios
+import ./helpers { add_account, motion_json, open_case, test_keys, with_server }
+import ./retaliation { carl_webb, dina_shah, hearsay, ortiz_declaration, ortiz_deposition }
+
+with scenarios, Keys, keys.KeyChecks = test_keys()
+
+test "a lawyer adds, changes and deletes motions, which are shown as they were sent" {
+  with_server(() => {
+    (lawyer, _) = retaliation.open()
+    added = lawyer.post("/motions", motion_json("Hearsay", "pending", hearsay))
+    expect added.status() == 201
+    expect added.body == `{"id":1,"title":"Hearsay","status":"pending","targets":[` + hearsay + "]}"
+    other = lawyer.post("/motions", motion_json("Bias", "denied", carl_webb))
+    expect lawyer.get("/motions").json_at("items") == "[{added.body},{other.body}]"
+
+    targets = `{"document_id":3,"first_page":1},` + "{dina_shah},{ortiz_deposition},{dina_shah}"
+    changed = lawyer.put("/motions/1", motion_json("HEARSAY", "granted", targets))
+    expect changed.body
+      == `{"id":1,"title":"HEARSAY","status":"granted","targets":[` + targets + "]}"
+    first_page = lawyer.get("/motions?limit=1")
+    expect first_page.json_at("items") == "[{changed.body}]"
+    expect lawyer.get("/motions?after={first_page.text_at("next")}").json_at("items")
+      == "[{other.body}]"
+
+    expect lawyer.delete("/motions/1").status() == 204
+    expect lawyer.get("/motions").json_at("items") == "[{other.body}]"
+    expect lawyer.delete("/motions/1").status() == 404
+    expect lawyer.put("/motions/1", motion_json("Hearsay", "pending", hearsay)).status() == 404
+  })
+}
+
+test "a paralegal only reads motions, and an outsider finds none" {
+  with_server(() => {
+    (lawyer, paralegal) = retaliation.open()
+    outsider = lawyer.used_by(add_account("cy"))
+    motion = "/motions/{lawyer.add_motion("Bias", "granted", carl_webb)}"
+    listed = lawyer.get("/motions").body
+    body = motion_json("Hearsay", "denied", hearsay)
+    for (desk, status) in [(paralegal, 403), (outsider, 404)] {
+      expect desk.post("/motions", body).status() == status
+      expect desk.put(motion, body).status() == status and desk.delete(motion).status() == status
+    }
+
+    expect paralegal.get("/motions").body == listed and outsider.get("/motions").status() == 404
+  })
+}
+
+test "a motion that's refused changes nothing" {
+  with_server(() => {
+    (lawyer, _) = retaliation.open()
+    other_case = open_case(add_account("cy"))
+    expect other_case.add_witness("Roe") == 4 and other_case.add_document("Memo") == 5
+    _ = lawyer.add_motion("Hearsay", "pending", hearsay)
+    hundred = List.filled(100, copy carl_webb).join(",")
+    motion = "/motions/{lawyer.add_motion("Bias", "pending", hundred)}"
+    listed = lawyer.get("/motions").body
+
+    var refusals: List<(Text, Int)> = [
+      (motion_json("Late", "granted", ""), 400),
+      (motion_json("Late", "granted", "{hundred},{dina_shah}"), 400),
+      (`{"title":"Late","status":"granted"}`, 400),
+      (`{"title":"Late","targets":[{"document_id":2}]}`, 400),
+      (motion_json("Late", "withdrawn", hearsay), 400),
+      (motion_json("Late\nfiling", "granted", hearsay), 400),
+      (motion_json("HEARSAY.", "granted", hearsay), 409),
+      (motion_json("Hear say!", "granted", hearsay), 409),
+    ]
+    for target in [
+      `{}`,
+      `null`,
+      `{"document_id":1,"witness_id":1}`,
+      `{"witness_id":1,"first_page":1}`,
+      `{"witness_id":1,"last_page":1}`,
+      `{"first_page":1,"last_page":2}`,
+      `{"document_id":1,"last_page":4}`,
+      `{"document_id":1,"first_page":5,"last_page":4}`,
+      `{"document_id":1,"first_page":0}`,
+      `{"document_id":1,"first_page":1,"last_page":1000000000}`,
+      `{"document_id":1,"page":4}`,
+      `{"witness_id":4}`,
+      `{"document_id":5}`,
+      `{"document_id":99,"first_page":1}`,
+    ] {
+      refusals.push((motion_json("Late", "granted", "{ortiz_declaration},{target}"), 400))
+    }
+
+    for (body, status) in refusals {
+      expect lawyer.post("/motions", body).status() == status
+      expect lawyer.put(motion, body).status() == status
+    }
+
+    expect lawyer.get("/motions").body == listed
+  })
+}
+
+test "a witness or a document can't be deleted while any motion targets it" {
+  status = each("pending", "granted", "denied")
+  with_server(() => {
+    lawyer = open_case(add_account("ann"))
+    paths = ["/witnesses/{lawyer.add_witness("Lee")}", "/documents/{lawyer.add_document("Memo")}"]
+    id = lawyer.add_motion("Bias", status, `{"witness_id":1},{"document_id":1}`)
+    for path in paths { expect lawyer.delete(path).status() == 409 }
+    expect lawyer.delete("/motions/{id}").status() == 204
+    for path in paths { expect lawyer.delete(path).status() == 204 }
+  })
+}
+
+test "when two motions are added at once, only one gets the last place" {
+  set_time_limit(2m)
+  with_server(() => {
+    (lawyer, _) = retaliation.open()
+    for n in 0..199 { _ = lawyer.add_motion("Motion {n}", "denied", carl_webb) }
+    bodies = ["Bias", "Hearsay"].map(title => motion_json(title, "pending", hearsay))
+    expect tasks.map_index(2, i => lawyer.post("/motions", bodies[i]).status()).sorted()
+      == [201, 409]
+    expect lawyer.put("/motions/1", motion_json("Late", "granted", hearsay)).status() == 200
+  })
+}
