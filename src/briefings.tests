@@ -4,12 +4,10 @@ import server/db { Schema }
 import server/scenarios { kill, start }
 import server/test_db
 import ./database
-import ./helpers { Desk, add_account, open_case, test_keys, with_server }
+import ./helpers { Desk, add_account, heard, open_case, test_keys, with_server }
 import ./main
 
 with scenarios, Keys, keys.KeyChecks = test_keys()
-
-fn heard(desk: Desk, path: Str) -> List<Text> { desk.get(path).body.lines().map(line => copy line) }
 
 test "the gaps follow the evidence as it's linked, excluded and readmitted" {
   with_server(() => {

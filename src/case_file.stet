@@ -5,6 +5,7 @@ import ./access { Member }
 import ./database
 import ./english
 import ./evidence { Claim, Link, Named, Point, SourceCount, Stance }
+import ./motions
 
 data ClaimRow is Row { id: Int, title: Text }
 data PointRow is Row { id: Int, claim_id: Int, text: Text, sources_wanted: SourceCount }
@@ -22,7 +23,7 @@ data LinkRow is Row {
 }
 
 // Returns the claims and their points in the order that they were added. Call this in a snapshot,
-// so that the three reads agree even while others are editing the case.
+// so that the reads agree even while others are editing the case.
 pub fn load(edit tx: Tx, member: Member) -> List<Claim> {
   var points = points_by_claim(edit tx, member)
   rows = tx.all<ClaimRow>("select id, title from {access.claims(member)} order by id")
@@ -63,16 +64,19 @@ fn links_by_point(edit tx: Tx, member: Member) -> Map<Int, List<Link>> {
     order by passage.document_id, passage.first_page, passage.id
     """)
 
+  granted = motions.granted(edit tx, member)
   var links = Map<Int, List<Link>>()
   for row in rows {
-    links.get_or_insert(row.point_id, []).push(Link {
+    link = Link {
       stance: row.stance,
       witness: named(row.witness_id, row.witness),
       document: named(row.document_id, row.document),
       is_excluded: row.is_excluded,
       first_page: row.first_page,
       last_page: row.last_page,
-    })
+    }
+
+    links.get_or_insert(row.point_id, []).push(link.under(granted))
   }
 
   links

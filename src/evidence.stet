@@ -1,6 +1,7 @@
 // A case's evidence as plain values, and the rules for what it supports.
 import json { Json }
 import sql { Row }
+import ./coverage { Coverage, Place, is_covered }
 import ./english { Line }
 
 pub type Stance = supports | contradicts
@@ -18,6 +19,29 @@ pub data Link {
   is_excluded: Bool,
   first_page: Int,
   last_page: Int,
+}
+
+pub fn Link.place(self) -> Place {
+  Place {
+    witness_id: @witness.id,
+    document_id: @document.id,
+    first_page: @first_page,
+    last_page: @last_page,
+  }
+}
+
+// Returns the link as it is once these targets are excluded.
+pub fn Link.under(take self, ruling: Coverage) -> Link {
+  // A passage that's covered is excluded, and no other changes at all.
+  claim result
+    == if is_covered((old self).place(), ruling.targets) {
+      Link { ..old self, is_excluded: true }
+    } else {
+      old self
+    }
+
+  is_excluded = @is_excluded or ruling.covers(@place())
+  Link { ..self, is_excluded }
 }
 
 pub type PageNumber = Int where 1 <= it <= 999_999_999

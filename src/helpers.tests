@@ -107,3 +107,20 @@ pub fn motion_json(title: Str, status: Str, targets: Str) -> Text {
 pub fn Desk.add_motion(self, title: Str, status: Str, targets: Str) -> Int {
   created_id(@post("/motions", motion_json(title, status, targets)))
 }
+
+pub fn Desk.put_motion(self, id: Int, title: Str, status: Str, targets: Str) {
+  expect @put("/motions/{id}", motion_json(title, status, targets)).status() == 200
+}
+
+pub fn heard(desk: Desk, path: Str) -> List<Text> {
+  desk.get(path).body.lines().map(line => copy line)
+}
+
+// Returns each item's `is_excluded`, from a list of documents or of links.
+pub fn Desk.exclusions(self, path: Str) -> List<Bool> {
+  listed = @get(path)
+  List.filled_by(
+    listed.int_at("items.size"),
+    at => listed.json_at("items.{at}.is_excluded") == "true",
+  )
+}

@@ -7,8 +7,10 @@ import server/http
 import server/verbs { Verbs }
 import ./access { Login, Member }
 import ./cases { Paging }
+import ./coverage { Coverage, Place }
 import ./database
 import ./evidence { Stance }
+import ./motions
 import ./quotas
 
 pub fn add_routes(edit router: http.Router<Login>) {
@@ -28,6 +30,20 @@ data LinkedPassage is Json, Row {
   text: Text,
 }
 
+// As it's read, `passage` is only excluded if the lawyer has excluded its document.
+data LinkRow is Row { passage: LinkedPassage, witness_id: Int, document_id: Int }
+
+fn LinkRow.under(self, granted: Coverage) -> LinkedPassage {
+  place = Place {
+    witness_id: @witness_id,
+    document_id: @document_id,
+    first_page: @passage.first_page,
+    last_page: @passage.last_page,
+  }
+
+  LinkedPassage { ..@passage, is_excluded: @passage.is_excluded or granted.covers(place) }
+}
+
 fn check_point(edit tx: Tx, member: Member, id: Int) {
   _ = error.found(tx.one<Int>("select id from {access.points(member)} where id = {id}"))
 }
@@ -35,16 +51,19 @@ fn check_point(edit tx: Tx, member: Member, id: Int) {
 fn list_links(member: Member, edit tx: Tx, id: Int, paging: Paging) -> Page<LinkedPassage> {
   check_point(edit tx, member, id)
   database.expect_large_joins(edit tx)
-  linked: sql.Rows<LinkedPassage> = """
+  linked: sql.Rows<LinkRow> = """
     select link.passage_id, link.stance, witness.name as witness, document.title as document,
-      document.is_excluded, passage.first_page, passage.last_page, passage.text
+      document.is_excluded, passage.first_page, passage.last_page, passage.text,
+      passage.witness_id, passage.document_id
     from {access.links(member)}
     join {access.passages(member)} on passage.id = link.passage_id
     join {access.witnesses(member)} on witness.id = passage.witness_id
     join {access.documents(member)} on document.id = passage.document_id
     where link.point_id = {id}
     """
-  tx.page<LinkedPassage>(linked, "passage_id", paging.page())
+  page = tx.page<LinkRow>(linked, "passage_id", paging.page())
+  granted = motions.granted(edit tx, member)
+  Page { items: page.items.map(row => row.under(granted)), next: page.next }
 }
 
 data LinkInput is Json { stance: Stance }

@@ -10,6 +10,7 @@ import server/row_ids { Id }
 import server/verbs { Verbs }
 import ./access { Login, Member, Motions }
 import ./cases { Paging }
+import ./coverage { Coverage, Pages, Target }
 import ./evidence { PageNumber }
 import ./names { Name }
 import ./quotas
@@ -32,11 +33,16 @@ data TargetFields is Json, Row {
   witness_id: Int? = none,
 }
 
-fn TargetFields.is_well_formed(self) -> Bool {
+// Returns none unless the fields have one of a target's forms.
+fn TargetFields.target(self) -> Target? {
   match (@document_id, @first_page, @last_page, @witness_id) {
-    (some(_), _, none, none) | (none, none, none, some(_)) => true
-    (some(_), some(first), some(last), none) => first <= last
-    else => false
+    (some(id), none, none, none) => :document(id)
+    (some(document_id), some(first), none, none) =>
+      :pages(Pages { document_id, first, last: first })
+    (some(document_id), some(first), some(last), none) if first <= last =>
+      :pages(Pages { document_id, first, last })
+    (none, none, none, some(id)) => :witness(id)
+    else => none
   }
 }
 
@@ -100,7 +106,7 @@ fn check_targets(edit tx: Tx, member: Member, targets: [TargetFields]) {
     tx.all<Int>("select id from {access.documents(member)} where id = any({document_ids})")
   witnesses = tx.all<Int>("select id from {access.witnesses(member)} where id = any({witness_ids})")
   for index, target in targets {
-    reason: error.Sentence = if not target.is_well_formed() {
+    reason: error.Sentence = if target.target() is none {
       "must be a witness, a document, or a document's pages from first to last"
     } else if target.document_id is some(id) and not documents.has(id) {
       "isn't a document in this case"
@@ -120,4 +126,21 @@ fn set_targets(edit tx: Tx, member: Member, motion_id: Id<Motions>, targets: [Ta
   rows =
     List.filled_by(targets.size, at => TargetRow { motion_id, position: at, target: targets[at] })
   _ = tx.insert_all(saved, rows)
+}
+
+// ## What motions cover
+// This is worked out afresh for each request. A ruling is never copied to a passage or a document,
+// so it reaches those that are entered later, and reversing it leaves nothing to undo.
+
+pub fn granted(edit tx: Tx, member: Member) -> Coverage {
+  covered_by(edit tx, member, access.motions(member).where("status = 'granted'"))
+}
+
+// The subquery is an array so that it's run once, whatever Postgres's statistics say.
+fn covered_by(edit tx: Tx, member: Member, motions: sql.Rows<Motions>) -> Coverage {
+  rows = tx.all<TargetFields>("""
+    select document_id, first_page, last_page, witness_id from {access.targets(member)}
+    where motion_id = any(array(select motion.id from {motions}))
+    """)
+  Coverage(rows.map(each => each.target() else panic("the table's checks allow no other form")))
 }

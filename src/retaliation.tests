@@ -11,6 +11,12 @@ pub const dina_shah: Str = `{"witness_id":2}`
 pub const carl_webb: Str = `{"witness_id":3}`
 
 pub const hearsay: Str = `{"document_id":1,"first_page":16,"last_page":21},{"document_id":2}`
+pub const deposition_page_22: Str = `{"document_id":1,"first_page":22}`
+
+pub const gaps_at_the_start: List<Text> = [
+  "1 finding follows on the gaps in the evidence.",
+  `In "Retaliation", the point "Her manager knew" is contradicted by Carl Webb at page 40 of Webb deposition.`,
+]
 
 // Returns the desks of its lawyer and its paralegal. The passages A to E have the ids 1 to 5.
 pub fn open() -> (Desk, Desk) {
