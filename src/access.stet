@@ -271,7 +271,11 @@ pub fn links(member: Member) -> sql.Writable<Links> { Links.writable(member.case
 
 // A statement on these can't reach an excluded document, or exclude one, whichever route sends it.
 pub fn admitted_documents(member: Member) -> sql.Writable<Documents> {
-  Documents.writable(member.case).restrict_to("not is_excluded")
+  Documents.writable(member.case).restrict_to("""
+    not is_excluded and not exists (
+      select 1 from {targets_of(member, granted_motions(member))}
+      where target.document_id = document.id and target.first_page is null)
+    """)
 }
 
 pub fn excludable_documents(member: Member) -> sql.Writable<Documents> {
@@ -307,6 +311,15 @@ Targets is tables.OfTenant {
 
 pub fn motions(member: Member) -> sql.Rows<Motions> { Motions.readable(member.case) }
 pub fn targets(member: Member) -> sql.Rows<Targets> { Targets.readable(member.case) }
+
+pub fn granted_motions(member: Member) -> sql.Rows<Motions> {
+  motions(member).where("status = 'granted'")
+}
+
+// The subquery is an array so that it's run once, whatever Postgres's statistics say.
+pub fn targets_of(member: Member, chosen: sql.Rows<Motions>) -> sql.Rows<Targets> {
+  targets(member).where("motion_id = any(array(select motion.id from {chosen}))")
+}
 
 pub fn editable_motions(member: Member) -> sql.Writable<Motions> {
   claim succeeds == (member.role == :lawyer)

@@ -5,12 +5,12 @@ must only panic explicitly
 
 import error
 import json
-import sql { Row }
 import server/db { Db }
 import server/http
 import server/verbs { Verbs }
 import ./access { Login, Member }
 import ./case_file
+import ./documents
 import ./english { Line }
 import ./evidence { Claim }
 import ./findings
@@ -58,16 +58,11 @@ fn topic_of(claims: [Claim], subject: Line) -> Line {
   if claims.is_empty() { "because this case has no claims yet" } else { "on {subject}" }
 }
 
-data Document is Row { title: Text, is_excluded: Bool }
-
 fn read_losses(member: Member, request: http.Request, id: Int) -> http.Response {
   claim never uses Db.write  // Asking changes nothing.
 
-  (document, claims) = db.snapshot(tx => {
-    found =
-      tx.one<Document>("select title, is_excluded from {access.documents(member)} where id = {id}")
-    (error.found(found), case_file.load(edit tx, member))
-  })
+  (document, claims) =
+    db.snapshot(tx => (documents.find(edit tx, member, id), case_file.load(edit tx, member)))
 
   saved_title = english.on_one_line(document.title)
   title = english.inside_sentence(saved_title)

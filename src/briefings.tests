@@ -1,4 +1,5 @@
 import keys
+import sql
 import tasks
 import server/db { Schema }
 import server/scenarios { kill, start }

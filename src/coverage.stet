@@ -73,6 +73,13 @@ pub fn Coverage.covers(self, place: Place) -> Bool {
     or has_shared_page(@ranges, place)
 }
 
+// A range doesn't count, even if it covers every passage in the document.
+pub fn Coverage.has_whole_document(self, id: Int) -> Bool {
+  claim result == @targets.has(:document(id))
+
+  @documents.has(id)
+}
+
 spec fn is_inside_one(range: Pages, ranges: [Pages]) -> Bool {
   any outer in ranges {
     outer.document_id == range.document_id

@@ -9,7 +9,10 @@ import server/row_ids { Id }
 import server/verbs { Verbs }
 import ./access { Documents, Login, Member }
 import ./cases { Paging }
+import ./coverage { Coverage }
+import ./motions
 import ./names { Name }
+import ./refusals
 
 pub fn add_routes(edit router: http.Router<Login>) {
   router.query("GET /cases/:case_id/documents", list_documents)
@@ -20,11 +23,23 @@ pub fn add_routes(edit router: http.Router<Login>) {
   router.change("DELETE /cases/:case_id/documents/:id/exclusion", readmit)
 }
 
-data Document is Json, Row { id: Id<Documents>, title: Text, is_excluded: Bool }
+pub data Document is Json, Row { id: Id<Documents>, title: Text, is_excluded: Bool }
 data DocumentInput is Json { title: Name }
 
+// A row only has the document's own exclusion. This adds that of a granted motion.
+fn Document.under(self, granted: Coverage) -> Document {
+  Document { ..self, is_excluded: @is_excluded or granted.has_whole_document(@id.value) }
+}
+
+pub fn find(edit tx: Tx, member: Member, id: Int) -> Document {
+  error.found(tx.find<Document>(access.documents(member), id))
+    .under(motions.granted(edit tx, member))
+}
+
 fn list_documents(member: Member, edit tx: Tx, paging: Paging) -> Page<Document> {
-  tx.page<Document>(access.documents(member), "id", paging.page())
+  page = tx.page<Document>(access.documents(member), "id", paging.page())
+  granted = motions.granted(edit tx, member)
+  Page { items: page.items.map(document => document.under(granted)), next: page.next }
 }
 
 fn add_document(member: Member, edit tx: Tx, new: DocumentInput) -> Created<Document> {
@@ -36,13 +51,13 @@ fn add_document(member: Member, edit tx: Tx, new: DocumentInput) -> Created<Docu
 
 fn rename_document(member: Member, edit tx: Tx, id: Int, new: DocumentInput) -> Document {
   documents = changeable_documents(edit tx, member, id)
-  error.found(tx.execute_one<Document>("""
-    update {documents} set title = {new.title}, name_key = {names.key(new.title)}
-    where id = {id} returning *
-    """))
+  tx.must_change("""
+    update {documents} set title = {new.title}, name_key = {names.key(new.title)} where id = {id}
+    """)
+  find(edit tx, member, id)
 }
 
-// While the document has passages, a foreign key refuses this with 409.
+// While the document has passages or a motion targets it, a foreign key refuses this with 409.
 fn delete_document(member: Member, edit tx: Tx, id: Int) {
   documents = changeable_documents(edit tx, member, id)
   tx.must_change("delete from {documents} where id = {id}")
@@ -51,8 +66,7 @@ fn delete_document(member: Member, edit tx: Tx, id: Int) {
 // Renaming or deleting an excluded document frees its title, and it could then be entered again as
 // if it had never been excluded. So that takes a lawyer.
 fn changeable_documents(edit tx: Tx, member: Member, id: Int) -> sql.Writable<Documents> {
-  document = error.found(tx.find<Document>(access.documents(member), id))
-  if document.is_excluded {
+  if find(edit tx, member, id).is_excluded {
     access.excludable_documents(member)
   } else {
     access.admitted_documents(member)
@@ -60,16 +74,27 @@ fn changeable_documents(edit tx: Tx, member: Member, id: Int) -> sql.Writable<Do
 }
 
 fn exclude(member: Member, edit tx: Tx, id: Int) -> Document {
-  set_excluded(edit tx, member, id, true)
+  set_excluded(edit tx, access.excludable_documents(member), id, true)
 }
 
 fn readmit(member: Member, edit tx: Tx, id: Int) -> Document {
-  set_excluded(edit tx, member, id, false)
+  documents = access.excludable_documents(member)
+  if motions.first_to_exclude(edit tx, member, id) is some(motion) {
+    fail refusals.excluded_by(motion)
+  }
+
+  set_excluded(edit tx, documents, id, false)
 }
 
-fn set_excluded(edit tx: Tx, member: Member, id: Int, is_excluded: Bool) -> Document {
-  error.found(tx.execute_one<Document>("""
-    update {access.excludable_documents(member)} set is_excluded = {is_excluded} where id = {id}
-    returning *
-    """))
+fn set_excluded(
+  edit tx: Tx,
+  documents: sql.Writable<Documents>,
+  id: Int,
+  is_excluded: Bool,
+) -> Document {
+  error.found(
+    tx.execute_one<Document>(
+      "update {documents} set is_excluded = {is_excluded} where id = {id} returning *"
+    )
+  )
 }

@@ -18,6 +18,7 @@ import ./documents
 import ./links
 import ./motions
 import ./passages
+import ./refusals
 import ./witnesses
 
 fn add_routes(edit router: http.Router<Login>) {
@@ -63,7 +64,7 @@ fn main() {
         port,
         http_config,
         request => access.sign_in(request, admin_token),
-        http.json_errors,
+        refusals.respond,
         add_routes,
       )
     }

@@ -11,7 +11,8 @@ import server/verbs { Verbs }
 import ./access { Login, Member, Motions }
 import ./cases { Paging }
 import ./coverage { Coverage, Pages, Target }
-import ./evidence { PageNumber }
+import ./english
+import ./evidence { Named, PageNumber }
 import ./names { Name }
 import ./quotas
 
@@ -133,14 +134,20 @@ fn set_targets(edit tx: Tx, member: Member, motion_id: Id<Motions>, targets: [Ta
 // so it reaches those that are entered later, and reversing it leaves nothing to undo.
 
 pub fn granted(edit tx: Tx, member: Member) -> Coverage {
-  covered_by(edit tx, member, access.motions(member).where("status = 'granted'"))
+  covered_by(edit tx, member, access.granted_motions(member))
 }
 
-// The subquery is an array so that it's run once, whatever Postgres's statistics say.
 fn covered_by(edit tx: Tx, member: Member, motions: sql.Rows<Motions>) -> Coverage {
-  rows = tx.all<TargetFields>("""
-    select document_id, first_page, last_page, witness_id from {access.targets(member)}
-    where motion_id = any(array(select motion.id from {motions}))
-    """)
+  rows = tx.all<TargetFields>("select * from {access.targets_of(member, motions)}")
   Coverage(rows.map(each => each.target() else panic("the table's checks allow no other form")))
+}
+
+// Returns the earliest-added granted motion that targets the whole of this document.
+pub fn first_to_exclude(edit tx: Tx, member: Member, document_id: Int) -> Named? {
+  whole = access.targets(member).where("document_id = {document_id} and first_page is null")
+  found = try tx.one<MotionRow>("""
+    select * from {access.granted_motions(member)}
+    where id = any(array(select target.motion_id from {whole})) order by id limit 1
+    """)
+  Named { id: found.id.value, name: english.on_one_line(found.title) }
 }

@@ -4,7 +4,7 @@ import server/scenarios { kill, start }
 import ./helpers { heard, test_keys, with_server }
 import ./retaliation {
   carl_webb, deposition_page_22, dina_shah, gaps_at_the_start, hearsay, manager_knew,
-  she_complained,
+  ortiz_declaration, ortiz_deposition, she_complained,
 }
 
 with scenarios, Keys, keys.KeyChecks = test_keys()
@@ -74,5 +74,66 @@ test "a passage that's excluded three times over counts again only when all thre
     }
 
     expect heard(lawyer, "/gaps") == gaps_at_the_start
+  })
+}
+
+test "a document that a granted motion targets whole is an excluded document" {
+  with_server(() => {
+    (lawyer, paralegal) = retaliation.open()
+    id = lawyer.add_motion("Late filing", "granted", ortiz_declaration)
+    expect lawyer.exclusions("/documents") == [false, true, false, false]
+    expect heard(lawyer, "/documents/2/if-excluded")
+      == ["0 findings follow because Ortiz declaration is already excluded."]
+    expect heard(lawyer, "/documents/1/if-excluded") == [
+      "3 findings follow on what would fail without Ortiz deposition.",
+      `The claim "Retaliation" would fail without pages 14 to 16 of Ortiz deposition.`,
+      `In "Retaliation", the point "She complained" would have only 1 of the 2 sources wanted without pages 14 to 16 of Ortiz deposition.`,
+      `The claim "Retaliation" would depend on one witness, Dina Shah, for the points "She complained" and "Her manager knew", at page 1 of Exhibit 12.`,
+    ]
+
+    refusal = lawyer.delete("/documents/2/exclusion")
+    expect refusal.status() == 409
+    expect refusal.text_at("error")
+      == `This document can't be readmitted while the motion "Late filing" is granted.`
+
+    expect paralegal.delete("/documents/2/exclusion").status() == 403
+    expect paralegal.put("/documents/2", `{"title":"Memo"}`).status() == 403
+    expect paralegal.delete("/documents/2").status() == 403
+    expect lawyer.put("/documents/2", `{"title":"Memo"}`).body
+      == `{"id":2,"title":"Memo","is_excluded":true}`
+
+    expect lawyer.delete("/motions/{id}").status() == 204
+    expect lawyer.exclusions("/documents") == [false, false, false, false]
+  })
+}
+
+test "a refusal to readmit names the earliest-added motion that keeps the document out" {
+  with_server(() => {
+    (lawyer, _) = retaliation.open()
+    _ = lawyer.add_motion("Every page", "granted", `{"document_id":2,"first_page":1,"last_page":9}`)
+    _ = lawyer.add_motion("Undecided", "pending", ortiz_declaration)
+    _ = lawyer.add_motion("Elsewhere", "granted", ortiz_deposition)
+    expect lawyer.delete("/documents/2/exclusion").body
+      == `{"id":2,"title":"Ortiz declaration","is_excluded":false}`
+
+    unsworn = lawyer.add_motion("Unsworn", "denied", ortiz_declaration)
+    _ = lawyer.add_motion("Late filing", "granted", ortiz_declaration)
+    expect lawyer.delete("/documents/2/exclusion").text_at("error").contains(`"Late filing"`)
+    lawyer.put_motion(unsworn, "Unsworn.", "granted", ortiz_declaration)
+    expect lawyer.delete("/documents/2/exclusion").text_at("error").contains(`"Unsworn"`)
+  })
+}
+
+test "a motion neither sets nor clears a document's own exclusion" {
+  excluded_when = each("never", "before", "during")
+  with_server(() => {
+    (lawyer, _) = retaliation.open()
+    if excluded_when == "before" { lawyer.exclude(2) }
+    id = lawyer.add_motion("Late filing", "granted", ortiz_declaration)
+    if excluded_when == "during" { lawyer.exclude(2) }
+    expect lawyer.delete("/documents/2/exclusion").status() == 409
+
+    lawyer.put_motion(id, "Late filing", "denied", ortiz_declaration)
+    expect lawyer.exclusions("/documents") == [false, excluded_when != "never", false, false]
   })
 }

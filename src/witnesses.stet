@@ -39,7 +39,7 @@ fn rename_witness(member: Member, edit tx: Tx, id: Int, new: WitnessInput) -> Wi
     """))
 }
 
-// While a passage names the witness, a foreign key refuses this with 409.
+// While a passage or a motion names the witness, a foreign key refuses this with 409.
 fn delete_witness(member: Member, edit tx: Tx, id: Int) {
   tx.must_change("delete from {access.witnesses(member)} where id = {id}")
 }
