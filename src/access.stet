@@ -153,6 +153,13 @@ fn Member.as_lawyer(self) -> owned.TenantOf<Case> {
   @case
 }
 
+// For a write that any member may make, except to the rows that a ruling is about.
+pub fn check_lawyer(member: Member) {
+  claim succeeds == (member.role == :lawyer)
+
+  _ = member.as_lawyer()
+}
+
 pub fn members(member: Member) -> sql.Rows<Members> { Members.readable(member.case) }
 
 pub fn editable_members(member: Member) -> sql.Writable<Members> {

@@ -1,4 +1,5 @@
 // Which passages a motion's targets cover.
+import sql { Row }
 
 // A range of one document's pages.
 pub data Pages { document_id: Int, first: Int, last: Int }
@@ -6,7 +7,7 @@ pub data Pages { document_id: Int, first: Int, last: Int }
 pub type Target = document(Int) | pages(Pages) | witness(Int)
 
 // Who a passage originates with, and where it is. Nothing else decides whether it's covered.
-pub data Place { witness_id: Int, document_id: Int, first_page: Int, last_page: Int }
+pub data Place is Row { witness_id: Int, document_id: Int, first_page: Int, last_page: Int }
 
 pub spec fn is_covered(place: Place, targets: [Target]) -> Bool {
   opaque
@@ -71,6 +72,20 @@ pub fn Coverage.covers(self, place: Place) -> Bool {
   @witnesses.has(place.witness_id)
     or @documents.has(place.document_id)
     or has_shared_page(@ranges, place)
+}
+
+pub fn Coverage.has_witness(self, id: Int) -> Bool {
+  claim result == @targets.has(:witness(id))
+
+  @witnesses.has(id)
+}
+
+pub fn Coverage.has_part_of_document(self, id: Int) -> Bool {
+  claim result == any target in @targets {
+    target == :document(id) or (target is :pages(range) and range.document_id == id)
+  }
+
+  @documents.has(id) or @ranges.any(range => range.document_id == id)
 }
 
 // A range doesn't count, even if it covers every passage in the document.

@@ -50,6 +50,7 @@ fn add_document(member: Member, edit tx: Tx, new: DocumentInput) -> Created<Docu
 }
 
 fn rename_document(member: Member, edit tx: Tx, id: Int, new: DocumentInput) -> Document {
+  if motions.granted(edit tx, member).has_part_of_document(id) { access.check_lawyer(member) }
   documents = changeable_documents(edit tx, member, id)
   tx.must_change("""
     update {documents} set title = {new.title}, name_key = {names.key(new.title)} where id = {id}

@@ -22,7 +22,9 @@ fn set_up_customer(name: Str) -> Customer {
   paralegal.link(point_id, paralegal.add_passage(letter, witness_id, 1))
   silent_witness = paralegal.add_witness("{name}'s silent witness")
   lawyer.exclude(paralegal.add_document("{name}'s memo"))
-  pages = json.object().put("document_id", letter).put("first_page", 2).put("last_page", 3).finish()
+  diary = paralegal.add_document("{name}'s diary")
+  struck = paralegal.add_passage(diary, witness_id, 2)
+  pages = json.object().put("document_id", diary).put("first_page", 2).put("last_page", 3).finish()
   targets = pages + "," + json.object().put("witness_id", silent_witness).finish()
   for (before, after) in [("granted", "denied"), ("denied", "granted")] {
     motion = lawyer.add_motion("{name}'s {before} motion", before, targets)
@@ -48,6 +50,13 @@ fn set_up_customer(name: Str) -> Customer {
       ([paralegal.client], "select * from document where case_id = {case_id} and is_excluded"),
       ([paralegal.client], "select * from motion where case_id = {case_id}"),
       ([paralegal.client], "select * from target where case_id = {case_id}"),
+      ([paralegal.client], "select * from witness where id = {silent_witness}"),
+      ([paralegal.client], "select * from document where id = {diary}"),
+      // She may delete this passage, but not move it.
+      (
+        [paralegal.client],
+        "select count(*) from passage where id = {struck} and (witness_id, first_page, last_page) <> ({witness_id}, 2, 2)",
+      ),
     ],
     leavers: [
       (spare.client, lawyer.client.new_request("DELETE", "{lawyer.path}/members/{spare.id}", "")),

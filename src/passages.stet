@@ -9,7 +9,9 @@ import server/row_ids { Id }
 import server/verbs { Verbs }
 import ./access { Login, Member, Passages }
 import ./cases { Paging }
+import ./coverage { Place }
 import ./evidence { PageNumber }
+import ./motions
 
 pub fn add_routes(edit router: http.Router<Login>) {
   router.query("GET /cases/:case_id/documents/:id/passages", list_passages)
@@ -70,13 +72,21 @@ fn add_passage(member: Member, edit tx: Tx, id: Int, new: PassageInput) -> Creat
     """)))
 }
 
-// A passage stays in its document, so an edit can't get it past an exclusion.
+// A passage stays in its document, so an edit can't get it past that document's exclusion. Another
+// witness or other pages could get it past a granted motion, so those take a lawyer.
 fn replace_passage(member: Member, edit tx: Tx, id: Int, new: PassageInput) -> Passage {
   check_witness(edit tx, member, new.witness_id)
+  last_page = new.checked_last_page()
+  before = error.found(tx.one<Place>("select * from {access.passages(member)} where id = {id}"))
+  after = Place { ..before, witness_id: new.witness_id, first_page: new.first_page, last_page }
+  if after != before and motions.granted(edit tx, member).covers(before) {
+    access.check_lawyer(member)
+  }
+
   error.found(tx.execute_one<Passage>("""
     update {access.passages(member)}
     set witness_id = {new.witness_id}, first_page = {new.first_page},
-      last_page = {new.checked_last_page()}, text = {new.text}
+      last_page = {last_page}, text = {new.text}
     where id = {id} returning *
     """))
 }

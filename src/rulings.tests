@@ -1,7 +1,8 @@
 // What a granted motion does to the rest of its case.
 import keys
+import tasks
 import server/scenarios { kill, start }
-import ./helpers { heard, test_keys, with_server }
+import ./helpers { heard, motion_json, passage_json, test_keys, with_server }
 import ./retaliation {
   carl_webb, deposition_page_22, dina_shah, gaps_at_the_start, hearsay, manager_knew,
   ortiz_declaration, ortiz_deposition, she_complained,
@@ -135,5 +136,66 @@ test "a motion neither sets nor clears a document's own exclusion" {
 
     lawyer.put_motion(id, "Late filing", "denied", ortiz_declaration)
     expect lawyer.exclusions("/documents") == [false, excluded_when != "never", false, false]
+  })
+}
+
+test "only a lawyer renames what a granted motion targets, or moves a passage that it covers" {
+  status = each("pending", "granted", "denied")
+  with_server(() => {
+    (lawyer, paralegal) = retaliation.open()
+    _ = lawyer.add_motion("Bias", status, "{carl_webb},{dina_shah},{deposition_page_22}")
+    for (path, body) in [
+      ("/passages/4", `{"witness_id":1,"first_page":22,"last_page":22,"text":"I told him."}`),
+      ("/passages/1", `{"witness_id":1,"first_page":13,"text":"I saw it."}`),
+      ("/witnesses/1", `{"name":"Ana M. Ortiz"}`),
+      ("/documents/3", `{"title":"Exhibit 13"}`),
+    ] {
+      expect paralegal.put(path, body).status() == 200
+    }
+
+    for (path, body) in [
+      ("/witnesses/2", `{"name":"Dina Shaw"}`),
+      ("/documents/1", `{"title":"Ortiz transcript"}`),
+      ("/passages/4", `{"witness_id":1,"first_page":22,"last_page":23,"text":"I saw it."}`),
+      ("/passages/4", `{"witness_id":1,"first_page":23,"last_page":23,"text":"I saw it."}`),
+      ("/passages/3", `{"witness_id":1,"first_page":1,"text":"I saw it."}`),
+    ] {
+      chart = heard(lawyer, "/chart")
+      expect paralegal.put(path, body).status() == if status == "granted" { 403 } else { 200 }
+      if status == "granted" { expect heard(lawyer, "/chart") == chart }
+      expect lawyer.put(path, body).status() == 200
+    }
+
+    expect lawyer.exclusions("/points/{manager_knew}/links") == [false, false, status == "granted"]
+  })
+}
+
+test "a paralegal may move a passage in an excluded document, or onto pages that are struck" {
+  with_server(() => {
+    (lawyer, paralegal) = retaliation.open()
+    lawyer.exclude(2)
+    _ = lawyer.add_motion("Hearsay", "granted", deposition_page_22)
+    expect paralegal.put("/passages/2", passage_json(2, 9)).status() == 200
+    expect paralegal.put("/passages/1", passage_json(1, 22)).status() == 200
+    expect paralegal.exclusions("/points/{she_complained}/links") == [true, true, false]
+    expect paralegal.put("/passages/1", passage_json(1, 14)).status() == 403
+  })
+}
+
+test "a witness who is deleted as a motion is made against her is either kept or not targeted" {
+  first = each(0, 1)
+  with_server(() => {
+    (lawyer, paralegal) = retaliation.open()
+    roe = lawyer.add_witness("Dr. Roe")
+    motion = motion_json("Bias", "granted", "\{\"witness_id\":{roe}}")
+    statuses = tasks.map_index(2, i => {
+      if i == first {
+        lawyer.post("/motions", motion).status()
+      } else {
+        paralegal.delete("/witnesses/{roe}").status()
+      }
+    })
+
+    expect statuses.sorted() is [201, 409] | [204, 400]
   })
 }
