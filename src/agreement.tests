@@ -2,6 +2,7 @@
 import json { Json }
 import keys
 import server/scenarios
+import ./coverage { Coverage }
 import ./evidence { Claim, Named, Point }
 import ./findings { Finding }
 import ./helpers { Desk, add_account, created_id, open_case, test_keys, with_server }
@@ -176,6 +177,7 @@ test "the rules agree with the model" (sketch: Sketch, excluded: Id?) {
   expect reported(claims.flat_map(findings.gaps)) == case.gaps()
   expect reported(claims.flat_map(findings.chart)) == case.chart()
   for id in [1, 2, 3] {
-    expect reported(claims.flat_map(each => what_if.losses(each, id))) == case.losses(id)
+    struck = Coverage([:document(id)])
+    expect reported(claims.flat_map(each => what_if.losses(each, struck))) == case.losses(id)
   }
 }

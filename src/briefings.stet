@@ -10,6 +10,7 @@ import server/http
 import server/verbs { Verbs }
 import ./access { Login, Member }
 import ./case_file
+import ./coverage { Coverage }
 import ./documents
 import ./english { Line }
 import ./evidence { Claim }
@@ -72,7 +73,8 @@ fn read_losses(member: Member, request: http.Request, id: Int) -> http.Response 
     topic_of(claims, "what would fail without {title}")
   }
 
-  respond(request, () => Report(topic, claims.flat_map(each => what_if.losses(each, id))))
+  struck = Coverage([:document(id)])
+  respond(request, () => Report(topic, claims.flat_map(each => what_if.losses(each, struck))))
 }
 
 // Plain text is the default, since a screen reader would read JSON's punctuation aloud. The report

@@ -128,25 +128,25 @@ pub fn Point.sole_witness(self) -> Named? {
   if support.all(link => link.witness.id == first.witness.id) { first.witness } else { none }
 }
 
-// Returns the point as it would be if this document were excluded too.
-pub fn Point.without(self, document_id: Int) -> Point {
+// Returns the point as it would be if these targets were excluded too.
+pub fn Point.without(self, struck: Coverage) -> Point {
   claim result.subject == @subject and result.sources_wanted == @sources_wanted
   claim every witness_id: Int {
     is_source(result, witness_id) == any link in @support() {
-      link.witness.id == witness_id and link.document.id != document_id
+      link.witness.id == witness_id and not is_covered(link.place(), struck.targets)
     }
   }
 
-  // Nothing changes but that the document's passages are excluded.
+  // Nothing changes but that the passages which they cover are excluded.
   claim result.links.size == @links.size and every at, link in @links {
     result.links[at]
-      == if link.document.id == document_id { Link { ..link, is_excluded: true } } else { link }
+      == if is_covered(link.place(), struck.targets) {
+        Link { ..link, is_excluded: true }
+      } else {
+        link
+      }
   }
 
-  links = @links.map(link => Link {
-    ..link,
-    is_excluded: link.is_excluded or link.document.id == document_id,
-  })
-
+  links = @links.map(link => link.under(struck))
   Point { subject: @subject, sources_wanted: @sources_wanted, links }
 }

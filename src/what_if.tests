@@ -2,7 +2,7 @@ import ./samples { breach, contradicts, excluded, point, supports }
 import ./sentences
 
 fn without_exhibit_1(points: List<Point>) -> List<Text> {
-  losses(breach(points), 1).map(sentences.of)
+  losses(breach(points), Coverage([:document(1)])).map(sentences.of)
 }
 
 test "a claim fails with the points that would fall short" {
@@ -36,5 +36,14 @@ test "a claim that's already short isn't said to fail, but its further losses ar
 test "a point that would keep the one source it needs is still reported as resting on them" {
   expect without_exhibit_1([point("Late", 1, [supports(:lee, 1, 2), supports(:cho, 2, 3)])]) == [
     `The claim "Breach" would depend on one witness, Min Cho, for the point "Late", at page 3 of Exhibit 2.`,
+  ]
+}
+
+test "two documents that repeat a witness are each safe to lose, but not together" {
+  repeated = breach([point("Late", 1, [supports(:lee, 1, 2), supports(:lee, 2, 1)])])
+  expect losses(repeated, Coverage([:document(each(1, 2))])).is_empty()
+  expect losses(repeated, Coverage([:document(1), :document(2)])).map(sentences.of) == [
+    `The claim "Breach" would fail without page 2 of Exhibit 1, and page 1 of Exhibit 2.`,
+    `In "Breach", the point "Late" would have no support without page 2 of Exhibit 1, and page 1 of Exhibit 2.`,
   ]
 }
