@@ -15,6 +15,7 @@ import ./documents
 import ./english { Line }
 import ./evidence { Claim }
 import ./findings
+import ./motions
 import ./report { Report }
 import ./sentences
 import ./what_if
@@ -25,7 +26,9 @@ pub fn add_routes(edit router: http.Router<Login>) {
   router.with(http.Options { cpu: 5s, memory: 1 << 30 }, group => {
     group.read("GET /cases/:case_id/gaps", read_gaps)
     group.read("GET /cases/:case_id/chart", read_chart)
-    group.read("GET /cases/:case_id/documents/:id/if-excluded", read_losses)
+    group.read("GET /cases/:case_id/documents/:id/if-excluded", read_if_excluded)
+    group.read("GET /cases/:case_id/motions/:id/if-granted", read_if_granted)
+    group.read("GET /cases/:case_id/worst-case", read_worst_case)
   })
 }
 
@@ -59,7 +62,7 @@ fn topic_of(claims: [Claim], subject: Line) -> Line {
   if claims.is_empty() { "because this case has no claims yet" } else { "on {subject}" }
 }
 
-fn read_losses(member: Member, request: http.Request, id: Int) -> http.Response {
+fn read_if_excluded(member: Member, request: http.Request, id: Int) -> http.Response {
   claim never uses Db.write  // Asking changes nothing.
 
   (document, claims) =
@@ -73,7 +76,46 @@ fn read_losses(member: Member, request: http.Request, id: Int) -> http.Response 
     topic_of(claims, "what would fail without {title}")
   }
 
-  struck = Coverage([:document(id)])
+  respond_with_losses(request, topic, claims, Coverage([:document(id)]))
+}
+
+fn read_if_granted(member: Member, request: http.Request, id: Int) -> http.Response {
+  claim never uses Db.write
+
+  (motion, claims) =
+    db.snapshot(tx => (motions.find(edit tx, member, id), case_file.load(edit tx, member)))
+  title = sentences.quoted(motion.subject)
+  topic: Line = if motion.status == :granted {
+    "because the motion {title} is already granted"
+  } else {
+    topic_of(claims, "what would fail if the motion {title} were granted")
+  }
+
+  respond_with_losses(request, topic, claims, motion.coverage)
+}
+
+fn read_worst_case(member: Member, request: http.Request) -> http.Response {
+  claim never uses Db.write
+
+  (pending, claims) =
+    db.snapshot(tx => (motions.pending(edit tx, member), case_file.load(edit tx, member)))
+
+  // Every motion has at least one target.
+  topic: Line = if pending.targets.is_empty() {
+    "because no motion is pending"
+  } else {
+    topic_of(claims, "what would fail if every pending motion were granted")
+  }
+
+  respond_with_losses(request, topic, claims, pending)
+}
+
+fn respond_with_losses(
+  request: http.Request,
+  topic: Line,
+  claims: [Claim],
+  struck: Coverage,
+) -> http.Response {
   respond(request, () => Report(topic, claims.flat_map(each => what_if.losses(each, struck))))
 }
 

@@ -7,6 +7,9 @@ import server/test_db
 import ./database
 import ./helpers { Desk, add_account, heard, open_case, test_keys, with_server }
 import ./main
+import ./retaliation {
+  carl_webb, deposition_page_22, dina_shah, gaps_at_the_start, hearsay, ortiz_declaration,
+}
 
 with scenarios, Keys, keys.KeyChecks = test_keys()
 
@@ -167,5 +170,99 @@ test "an empty report gives a reason exactly when it had nothing to judge" {
       lines = heard(desk, path)
       expect lines[0].strip_prefix("0 findings follow because ") == reason
     }
+  })
+}
+
+// ## Asking about motions
+
+test "asking about a motion takes its targets together, and changes nothing" {
+  status = each("pending", "denied")
+  with_server(() => {
+    (lawyer, paralegal) = retaliation.open()
+    id = lawyer.add_motion("Hearsay", status, hearsay)
+    listed = lawyer.get("/motions").body
+    expect heard(lawyer, "/gaps") == gaps_at_the_start
+    expect heard(paralegal, "/motions/{id}/if-granted") == [
+      `3 findings follow on what would fail if the motion "Hearsay" were granted.`,
+      `The claim "Retaliation" would fail without pages 14 to 16 of Ortiz deposition, and page 2 of Ortiz declaration.`,
+      `In "Retaliation", the point "She complained" would have only 1 of the 2 sources wanted without pages 14 to 16 of Ortiz deposition, and page 2 of Ortiz declaration.`,
+      `The claim "Retaliation" would depend on one witness, Dina Shah, for the point "She complained", at page 1 of Exhibit 12.`,
+    ]
+    expect heard(lawyer, "/gaps") == gaps_at_the_start and lawyer.get("/motions").body == listed
+
+    lawyer.put_motion(id, "Hearsay", status, hearsay.replace("16", "17"))
+    expect heard(lawyer, "/motions/{id}/if-granted")
+      == [`0 findings follow on what would fail if the motion "Hearsay" were granted.`]
+    expect lawyer.get("/motions/9/if-granted").status() == 404
+
+    outsider = lawyer.used_by(add_account("cy"))
+    for path in ["/motions/{id}/if-granted", "/worst-case"] {
+      expect outsider.get(path).status() == 404
+    }
+  })
+}
+
+test "the worst case takes every pending motion together, and no other" {
+  with_server(() => {
+    (lawyer, paralegal) = retaliation.open()
+    _ = lawyer.add_motion("Bias", "pending", dina_shah)
+    _ = lawyer.add_motion("Hearsay", "pending", deposition_page_22)
+    _ = lawyer.add_motion("Late filing", "denied", ortiz_declaration)
+    expect heard(paralegal, "/worst-case") == [
+      "4 findings follow on what would fail if every pending motion were granted.",
+      `The claim "Retaliation" would fail without page 22 of Ortiz deposition, and page 1 of Exhibit 12.`,
+      `In "Retaliation", the point "She complained" would have only 1 of the 2 sources wanted without page 1 of Exhibit 12.`,
+      `In "Retaliation", the point "Her manager knew" would have no support without page 22 of Ortiz deposition, and page 1 of Exhibit 12.`,
+      `The claim "Retaliation" would depend on one witness, Ana Ortiz, for the point "She complained", at pages 14 to 16 of Ortiz deposition, and page 2 of Ortiz declaration.`,
+    ]
+    expect heard(lawyer, "/gaps") == gaps_at_the_start
+  })
+}
+
+test "a question about motions says if there's nothing to grant, or else if there are no claims" {
+  has_claim = each(false, true)
+  with_server(() => {
+    (lawyer, _) = retaliation.open()
+    if not has_claim { expect lawyer.delete("/claims/1").status() == 204 }
+    none_pending: List<Text> = ["0 findings follow because no motion is pending."]
+    expect heard(lawyer, "/worst-case") == none_pending
+
+    granted = lawyer.add_motion("Hearsay", "granted", hearsay)
+    expect heard(lawyer, "/worst-case") == none_pending
+    expect heard(lawyer, "/motions/{granted}/if-granted")
+      == [`0 findings follow because the motion "Hearsay" is already granted.`]
+
+    pending = lawyer.add_motion("Bias!", "pending", carl_webb)
+    for (path, subject) in [
+      ("/motions/{pending}/if-granted", `the motion "Bias"`),
+      ("/worst-case", "every pending motion"),
+    ] {
+      expect lawyer.get(path).body
+        == if has_claim {
+          "0 findings follow on what would fail if {subject} were granted.\n"
+        } else {
+          "0 findings follow because this case has no claims yet.\n"
+        }
+    }
+  })
+}
+
+test "a worst case that races a ruling is wholly before or after it" {
+  with_server(() => {
+    (lawyer, paralegal) = retaliation.open()
+    id = lawyer.add_motion("Hearsay", "pending", hearsay)
+    _ = lawyer.add_motion("Bias", "pending", dina_shah)
+    before = heard(paralegal, "/worst-case")
+    during = tasks.map_index(4, i => {
+      if i == 1 {
+        lawyer.put_motion(id, "Hearsay", "granted", ortiz_declaration)
+      }
+
+      heard(paralegal, "/worst-case")
+    })
+
+    after = heard(paralegal, "/worst-case")
+    expect after != before and during[1] == after
+    expect during.all(lines => lines == before or lines == after)
   })
 }

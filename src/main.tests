@@ -32,6 +32,8 @@ fn set_up_customer(name: Str) -> Customer {
     expect lawyer.put("/motions/{motion}", ruling).status() == 200
   }
 
+  bias = json.object().put("witness_id", witness_id).finish()
+  _ = lawyer.add_motion("{name}'s pending motion", "pending", bias)
   case_id = lawyer.path.trim_prefix("/cases/")
   Customer {
     people: [lawyer.client, paralegal.client],

@@ -58,6 +58,8 @@ fn MotionRow.with_targets(self, take targets: List<TargetFields>) -> Motion {
   Motion { id: @id, title: @title, status: @status, targets }
 }
 
+fn MotionRow.named(self) -> Named { Named { id: @id.value, name: english.on_one_line(@title) } }
+
 fn list_motions(member: Member, edit tx: Tx, paging: Paging) -> Page<Motion> {
   page = tx.page<MotionRow>(access.motions(member), "id", paging.page())
   ids = page.items.map(motion => motion.id)
@@ -137,6 +139,18 @@ pub fn granted(edit tx: Tx, member: Member) -> Coverage {
   covered_by(edit tx, member, access.granted_motions(member))
 }
 
+pub fn pending(edit tx: Tx, member: Member) -> Coverage {
+  covered_by(edit tx, member, access.motions(member).where("status = 'pending'"))
+}
+
+pub data Summary { subject: Named, status: Status, coverage: Coverage }
+
+pub fn find(edit tx: Tx, member: Member, id: Int) -> Summary {
+  found = error.found(tx.find<MotionRow>(access.motions(member), id))
+  coverage = covered_by(edit tx, member, access.motions(member).where("id = {id}"))
+  Summary { subject: found.named(), status: found.status, coverage }
+}
+
 fn covered_by(edit tx: Tx, member: Member, motions: sql.Rows<Motions>) -> Coverage {
   rows = tx.all<TargetFields>("select * from {access.targets_of(member, motions)}")
   Coverage(rows.map(each => each.target() else panic("the table's checks allow no other form")))
@@ -149,5 +163,5 @@ pub fn first_to_exclude(edit tx: Tx, member: Member, document_id: Int) -> Named?
     select * from {access.granted_motions(member)}
     where id = any(array(select target.motion_id from {whole})) order by id limit 1
     """)
-  Named { id: found.id.value, name: english.on_one_line(found.title) }
+  found.named()
 }
