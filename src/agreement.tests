@@ -2,11 +2,11 @@
 import json { Json }
 import keys
 import server/scenarios
-import ./coverage { Coverage }
+import ./coverage { Coverage, Pages }
 import ./evidence { Claim, Named, Point }
 import ./findings { Finding }
 import ./helpers { Desk, add_account, created_id, open_case, test_keys, with_server }
-import ./model { Case, Entity, Entry, Link, Passage, name_of }
+import ./model { Case, Entity, Entry, Link, Motion, Passage, Target, name_of }
 import ./report { Report }
 import ./what_if
 
@@ -68,6 +68,42 @@ fn Sketch.case(self) -> Case {
   case
 }
 
+type Aim = document(Id) | page(Id, Page) | pages(Id, Page, MorePages) | witness(Id)
+type Status = pending | granted | denied
+
+data Filing { status: Status, aim: Aim, other_aims: OtherAims }
+
+type OtherAims = List<Aim> where it.size <= 3
+type Filings = List<Filing> where it.size <= 3
+
+fn Aim.target(self) -> Target {
+  match self {
+    :document(document_id) => Target { document_id }
+    :page(document_id, first_page) => Target { document_id, first_page }
+    :pages(document_id, first_page, more) => Target {
+      document_id,
+      first_page,
+      last_page: first_page + more,
+    }
+    :witness(witness_id) => Target { witness_id }
+  }
+}
+
+fn Sketch.case_with(self, filings: [Filing]) -> Case {
+  var case = @case()
+  for index, filing in filings {
+    targets = [filing.aim.target()] + filing.other_aims.map(aim => aim.target())
+    case.motions.push(Motion {
+      id: index + 1,
+      name: "Motion {index + 1}",
+      status: filing.status.name,
+      targets,
+    })
+  }
+
+  case
+}
+
 data Answer is Json { opening: Text, count: Int, findings: List<Entry> }
 
 // This also checks that the spoken form has the same findings, after their count.
@@ -103,6 +139,18 @@ pub fn enter_link(desk: Desk, link: Link) {
   desk.link(link.point_id, link.passage_id, if link.supports { "supports" } else { "contradicts" })
 }
 
+fn targets_json(motion: Motion) -> Text {
+  motion.targets.map(target => json.encode(target)).join(",")
+}
+
+pub fn enter_motion(desk: Desk, motion: Motion) -> Int {
+  desk.add_motion(motion.name, motion.status, targets_json(motion))
+}
+
+pub fn replace_motion(desk: Desk, motion: Motion) {
+  desk.put_motion(motion.id, motion.name, motion.status, targets_json(motion))
+}
+
 pub fn enter(case: Case) -> Desk {
   desk = open_case(add_account("ann"))
   for each in case.claims { expect desk.add_claim(each.name) == each.id }
@@ -114,6 +162,7 @@ pub fn enter(case: Case) -> Desk {
   for each in case.documents { expect desk.add_document(each.name) == each.id }
   for each in case.passages { expect enter_passage(desk, each) == each.id }
   for each in case.links { enter_link(desk, each) }
+  for each in case.motions { expect enter_motion(desk, each) == each.id }
   desk
 }
 
@@ -133,6 +182,36 @@ test "the server agrees with the model as each document is asked about, and then
     }
 
     expect ask(desk, "/gaps") == case.gaps()
+  })
+}
+
+test "the server agrees with the model as each motion is asked about, granted and reversed" (
+  sketch: Sketch,
+  filings: Filings,
+) with scenarios, Keys, keys.KeyChecks = test_keys() {
+  set_time_limit(5m)
+  with_server(() => {
+    var case = sketch.case_with(filings)
+    desk = enter(case)
+    for at in 0..case.motions.size {
+      id = case.motions[at].id
+      expect ask(desk, "/motions/{id}/if-granted") == case.if_granted(motion => motion.id == id)
+      expect ask(desk, "/worst-case") == case.worst_case()
+      expect ask(desk, "/chart") == case.chart()
+      case.motions[at].status = "granted"
+      replace_motion(desk, case.motions[at])
+    }
+
+    expect ask(desk, "/gaps") == case.gaps()
+    for motion in case.motions {
+      if motion.id == 2 {
+        expect desk.delete("/motions/2").status() == 204
+      } else {
+        replace_motion(desk, Motion { ..motion, status: "denied" })
+      }
+    }
+
+    expect ask(desk, "/chart") == sketch.case().chart()
   })
 }
 
@@ -165,13 +244,23 @@ fn reported(found: [Finding]) -> List<Entry> {
   entries(json.encode(report), report.lines())
 }
 
+fn as_coverage(targets: [Target]) -> Coverage {
+  Coverage(targets.map(target => match (target.document_id, target.first_page) {
+    (some(document_id), some(first)) =>
+      :pages(Pages { document_id, first, last: target.last_page else first })
+    (some(id), none) => :document(id)
+    (none, _) => :witness(target.witness_id else panic("a target has a document or a witness"))
+  }))
+}
+
 // With no server to start, this gets through far more cases than the test above.
-test "the rules agree with the model" (sketch: Sketch, excluded: Id?) {
-  var case = sketch.case()
+test "the rules agree with the model" (sketch: Sketch, excluded: Id?, filings: Filings) {
+  var case = sketch.case_with(filings)
   if excluded is some(id) { case.excluded.push(id) }
+  granted = as_coverage(case.targets("granted"))
   claims = case.claims.map(of => Claim {
     subject: named(case.claims, of.id),
-    points: case.points_of(of).map(point => as_point(case, point)),
+    points: case.points_of(of).map(point => as_point(case, point).without(granted)),
   })
 
   expect reported(claims.flat_map(findings.gaps)) == case.gaps()
@@ -180,4 +269,7 @@ test "the rules agree with the model" (sketch: Sketch, excluded: Id?) {
     struck = Coverage([:document(id)])
     expect reported(claims.flat_map(each => what_if.losses(each, struck))) == case.losses(id)
   }
+
+  pending = as_coverage(case.targets("pending"))
+  expect reported(claims.flat_map(each => what_if.losses(each, pending))) == case.worst_case()
 }

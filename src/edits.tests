@@ -3,9 +3,11 @@ import json
 import keys
 import random { Rng }
 import server/scenarios { Reply, kill, start }
-import ./agreement { ask, enter, enter_link, enter_passage, passage_body }
+import ./agreement {
+  ask, enter, enter_link, enter_motion, enter_passage, passage_body, replace_motion,
+}
 import ./helpers { Desk, test_keys, with_server }
-import ./model { Case, Entity, Link, Passage, Point }
+import ./model { Case, Entity, Link, Motion, Passage, Point, Target }
 
 with scenarios, Keys, keys.KeyChecks = test_keys()
 
@@ -30,11 +32,30 @@ type Edit =
   | link
   | change_stance
   | unlink
+  | add_motion
+  | replace_motion
+  | delete_motion
   | restart
 
 fn any_passage(edit rng: Rng, id: Int, document_id: Int, witness_id: Int) -> Passage {
   first_page = 1 + rng.below(20)
   Passage { id, document_id, witness_id, first_page, last_page: first_page + rng.below(4) }
+}
+
+fn any_target(edit rng: Rng, case: Case) -> Target {
+  (document_id, first_page) = (any_id(case.documents, edit rng), 1 + rng.below(20))
+  match rng.below(6) {
+    0 => Target { witness_id: any_id(case.witnesses, edit rng) }
+    1 => Target { document_id }
+    2 => Target { document_id, first_page }
+    else => Target { document_id, first_page, last_page: first_page + rng.below(8) }
+  }
+}
+
+fn any_motion(edit rng: Rng, case: Case, id: Int, name: Str) -> Motion {
+  statuses: List<Text> = ["pending", "granted", "denied"]
+  targets = List.filled_by(1 + rng.below(3), _ => any_target(edit rng, case))
+  Motion { id, name, status: statuses[rng.below(3)], targets }
 }
 
 // Every list has enough in it to outlast the deletions, and a passage may bear on several points.
@@ -65,6 +86,10 @@ fn busy_case(edit rng: Rng) -> Case {
     }
   }
 
+  for id in 1..=2 {
+    case.motions.push(any_motion(edit rng, case, id, "Motion {id}"))
+  }
+
   case
 }
 
@@ -78,7 +103,8 @@ fn rename(edit entities: List<Entity>, edit rng: Rng, name: Str) -> Int {
 
 fn any_id(entities: [Entity], edit rng: Rng) -> Int { entities[rng.below(entities.size)].id }
 
-// Deletes the entry from both, unless it has passages, which the server has to refuse.
+// Deletes the entry from both, unless a passage or a motion names it, when the server has to
+// refuse.
 fn delete_unless(is_used: Bool, edit entities: List<Entity>, id: Int, reply: Reply) {
   expect reply.status() == if is_used { 409 } else { 204 }
   if not is_used { entities.retain(each => each.id != id) }
@@ -92,6 +118,8 @@ fn apply(step: Edit, desk: Desk, edit case: Case, edit rng: Rng, name: Str) {
   (point_at, passage_at) = (rng.below(case.points.size), rng.below(case.passages.size))
   (point_id, passage_id) = (case.points[point_at].id, case.passages[passage_at].id)
   wanted = 1 + rng.below(3)
+  motion_at = rng.below(case.motions.size)
+  targets = case.motions.flat_map(motion => motion.targets)
   match step {
     :add_claim => case.claims.push(Entity { id: desk.add_claim(name), name })
     :rename_claim => {
@@ -121,6 +149,7 @@ fn apply(step: Edit, desk: Desk, edit case: Case, edit rng: Rng, name: Str) {
     }
     :delete_witness => {
       is_used = case.passages.any(each => each.witness_id == witness_id)
+        or targets.any(each => each.witness_id == witness_id)
       delete_unless(
         is_used,
         edit case.witnesses,
@@ -135,6 +164,7 @@ fn apply(step: Edit, desk: Desk, edit case: Case, edit rng: Rng, name: Str) {
     }
     :delete_document => {
       is_used = case.passages.any(each => each.document_id == document_id)
+        or targets.any(each => each.document_id == document_id)
       delete_unless(
         is_used,
         edit case.documents,
@@ -149,8 +179,9 @@ fn apply(step: Edit, desk: Desk, edit case: Case, edit rng: Rng, name: Str) {
     }
     :readmit => {
       id = rng.choice(case.excluded) else document_id
-      expect desk.delete("/documents/{id}/exclusion").status() == 200
-      case.excluded.retain(each => each != id)
+      is_refused = case.is_ruled_out(id)
+      expect desk.delete("/documents/{id}/exclusion").status() == if is_refused { 409 } else { 200 }
+      if not is_refused { case.excluded.retain(each => each != id) }
     }
     :add_passage => {
       new = any_passage(edit rng, 0, document_id, witness_id)
@@ -173,6 +204,16 @@ fn apply(step: Edit, desk: Desk, edit case: Case, edit rng: Rng, name: Str) {
       gone = case.links.remove(rng.below(case.links.size))
       expect desk.delete("/points/{gone.point_id}/links/{gone.passage_id}").status() == 204
     }
+    :add_motion => {
+      new = any_motion(edit rng, case, 0, name)
+      case.motions.push(Motion { ..new, id: enter_motion(desk, new) })
+    }
+    :replace_motion => {
+      case.motions[motion_at] = any_motion(edit rng, case, case.motions[motion_at].id, name)
+      replace_motion(desk, case.motions[motion_at])
+    }
+    :delete_motion =>
+      expect desk.delete("/motions/{case.motions.remove(motion_at).id}").status() == 204
     :restart => {
       kill()
       start([])
@@ -208,6 +249,22 @@ test "the reports follow a case as it's edited" (seed: u64) {
     expect ask(desk, "/gaps") == case.gaps()
     for each in case.documents {
       expect ask(desk, "/documents/{each.id}/if-excluded") == case.losses(each.id)
+    }
+
+    expect ask(desk, "/worst-case") == case.worst_case()
+    for each in case.motions {
+      expect ask(desk, "/motions/{each.id}/if-granted")
+        == case.if_granted(motion => motion.id == each.id)
+    }
+
+    expect desk.exclusions("/documents")
+      == case.documents.map(each => case.excluded.has(each.id) or case.is_ruled_out(each.id))
+    for point in case.points {
+      linked = case.passages.filter(passage => {
+        case.links.any(link => link.point_id == point.id and link.passage_id == passage.id)
+      })
+
+      expect desk.exclusions("/points/{point.id}/links") == linked.map(each => case.excludes(each))
     }
 
     for each in case.claims {

@@ -100,7 +100,7 @@ test "an outsider can't tell what a case holds, even by using the same names in 
       [his.client],
       () => hers.put("/documents/1/exclusion"),
       () => {
-        for path in ["/claims/1", "/passages/1", "/witnesses/1"] {
+        for path in ["/motions/1", "/claims/1", "/passages/1", "/witnesses/1"] {
           expect hers.delete(path).status() == 204
         }
 
@@ -116,5 +116,7 @@ test "an outsider can't tell what a case holds, even by using the same names in 
 
 fn enter_one_of_each(desk: Desk, name: Str) {
   point = desk.add_point(desk.add_claim(name), name, 1)
-  desk.link(point, desk.add_passage(desk.add_document(name), desk.add_witness(name), 1))
+  witness = desk.add_witness(name)
+  desk.link(point, desk.add_passage(desk.add_document(name), witness, 1))
+  _ = desk.add_motion(name, "granted", json.object().put("witness_id", witness).finish())
 }

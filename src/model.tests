@@ -7,6 +7,15 @@ pub data Point { id: Int, claim_id: Int, name: Text, wanted: Int }
 pub data Passage { id: Int, document_id: Int, witness_id: Int, first_page: Int, last_page: Int }
 pub data Link { point_id: Int, passage_id: Int, supports: Bool }
 
+pub data Target is Json {
+  document_id: Int? = none,
+  first_page: Int? = none,
+  last_page: Int? = none,
+  witness_id: Int? = none,
+}
+
+pub data Motion { id: Int, name: Text, status: Text, targets: List<Target> }
+
 // Each list is in the order that its entries were added.
 pub data Case {
   claims: List<Entity> = [],
@@ -16,6 +25,7 @@ pub data Case {
   passages: List<Passage> = [],
   links: List<Link> = [],
   excluded: List<Int> = [],
+  motions: List<Motion> = [],
 }
 
 pub data Run { document_id: Int, document: Text, first_page: Int, last_page: Int }
@@ -44,8 +54,31 @@ fn Case.linked(self, point: Point, supports: Bool) -> List<Passage> {
     .sorted_by(passage => (passage.document_id, passage.first_page, passage.id))
 }
 
+fn Target.covers(self, passage: Passage) -> Bool {
+  if @witness_id is some(id) { return passage.witness_id == id }
+  if @document_id != passage.document_id { return false }
+  first_page = @first_page else return true
+  for page in first_page..=(@last_page else first_page) {
+    if passage.first_page <= page <= passage.last_page { return true }
+  }
+
+  false
+}
+
+pub fn Case.targets(self, status: Str) -> List<Target> {
+  @motions.filter(motion => motion.status == status).flat_map(motion => motion.targets)
+}
+
+pub fn Case.excludes(self, passage: Passage) -> Bool {
+  @excluded.has(passage.document_id) or @targets("granted").any(target => target.covers(passage))
+}
+
+pub fn Case.is_ruled_out(self, document_id: Int) -> Bool {
+  @targets("granted").has(Target { document_id })
+}
+
 fn Case.admitted(self, point: Point, supports: Bool) -> List<Passage> {
-  @linked(point, supports).filter(passage => not @excluded.has(passage.document_id))
+  @linked(point, supports).filter(passage => not @excludes(passage))
 }
 
 fn Case.support(self, point: Point) -> List<Passage> { @admitted(point, true) }
@@ -205,9 +238,24 @@ pub fn Case.gaps(self) -> List<Entry> {
   })
 }
 
-// This really excludes the document, in a copy of the case, and says what got worse.
+// These really exclude the document or grant the motions, in a copy of the case, and say what got
+// worse.
 pub fn Case.losses(self, document_id: Int) -> List<Entry> {
-  after = Case { ..self, excluded: @excluded + [document_id] }
+  @worse_in(Case { ..self, excluded: @excluded + [document_id] })
+}
+
+pub fn Case.if_granted(self, is_chosen: fn(Motion) -> Bool) -> List<Entry> {
+  var after = copy self
+  for edit motion in after.motions {
+    if is_chosen(motion) { motion.status = "granted" }
+  }
+
+  @worse_in(after)
+}
+
+pub fn Case.worst_case(self) -> List<Entry> { @if_granted(motion => motion.status == "pending") }
+
+fn Case.worse_in(self, after: Case) -> List<Entry> {
   var found = List<Entry>()
   for of in @claims {
     weakened = @points_of(of).filter(point => after.sources(point).size < @sources(point).size)
