@@ -1,17 +1,22 @@
 #!/usr/bin/env python3
 """Fills a case to its limits with the longest names, and has the built server report on it, list it
-and edit it. No request may be slow, whatever Postgres knows about the size of the case."""
+and edit it. No request may be slow, whatever Postgres knows about the size of the case.
+
+By itself it tries stale statistics, from before the case was opened, which mislead Postgres most.
+slow/largest_case.sh also has it try missing and fresh ones."""
 import json
 import os
 import subprocess
+import sys
 import time
 import urllib.error
 import urllib.request
 
 TOKEN = "the-admin-token-for-this-script"
 CLAIMS, POINTS, LINKS = 200, 2_000, 20_000
+MOTIONS, TARGETS = 200, 100
 MAX_SECONDS = 15
-TABLES = ["case_member", "claim", "point", "witness", "document", "passage", "link"]
+TABLES = ["case_member", "claim", "point", "witness", "document", "passage", "link", "motion", "target"]
 
 
 def call(method, path, body=None, accept="application/json"):
@@ -51,7 +56,7 @@ def wait_until_serving():
 def empty_database():
     sql("""
         begin;
-        truncate claim, witness, document restart identity cascade;
+        truncate claim, witness, document, motion restart identity cascade;
         delete from case_member;
         delete from case_file;
         alter sequence case_file_id_seq restart;
@@ -78,13 +83,16 @@ def gather_statistics_on_older_cases():
         insert into document select id, c, n, n from entry;
         insert into passage select id, c, id, id, 1, 1, 'I saw it.' from entry;
         insert into link select c, c * 1000 + n % 50 + 1, id, 'supports' from entry;
+        insert into motion select id, c, n, n, 'granted' from entry where n <= 5;
+        insert into target select c, c * 1000 + n % 5 + 1, n, id from entry where n <= 50;
         commit;
         """)
     gather_statistics()
 
 
 # This goes straight to the database, since so many requests would take minutes. Each name is 200
-# characters of up to four bytes, and each link has a witness and a document of its own.
+# characters of up to four bytes, and each link has a witness and a document of its own. Each
+# passage's page is a target of one denied motion.
 def fill_case():
     expect_status(201, "POST", "/cases", {"title": "Lee v Acme"})
     name = r"rpad(n::text, 200, U&'\+020000'), n::text"
@@ -98,7 +106,15 @@ def fill_case():
           select 1, n, n, 2 * n, 2 * n, 'I saw it.' from generate_series(1, {LINKS}) n;
         insert into link (case_id, point_id, passage_id, stance)
           select 1, n % {POINTS} + 1, n, 'supports' from generate_series(1, {LINKS}) n;
+        insert into motion (case_id, status, title, name_key)
+          select 1, 'denied', {name} from generate_series(1, {MOTIONS}) n;
+        insert into target (case_id, motion_id, position, document_id, first_page, last_page)
+          select 1, n % {MOTIONS} + 1, n, n, 2 * n, 2 * n from generate_series(1, {MOTIONS * TARGETS}) n;
         """)
+
+
+def set_motions(status):
+    sql(f"update motion set status = '{status}' where case_id = 1")
 
 
 def expect_findings(count, report):
@@ -120,6 +136,8 @@ def check_limits():
     expect_status(409, "POST", "/cases/1/claims/1/points", {"text": "One more", "sources_wanted": 1})
     expect_status(409, "PUT", "/cases/1/points/1/links/1", {"stance": "supports"})
     expect_status(204, "PUT", "/cases/1/points/2/links/1", {"stance": "supports"})  # It's there already.
+    motion = {"title": "One more", "status": "denied", "targets": [{"witness_id": 1}]}
+    expect_status(409, "POST", "/cases/1/motions", motion)
 
     passage = {"witness_id": 1, "first_page": 999_999_999, "text": "\U00020000" * 10_000}
     expect_status(201, "POST", "/cases/1/documents/1/passages", passage)
@@ -136,10 +154,28 @@ def check_renames():
         ("documents", "title", {}),
         ("claims", "title", {}),
         ("points", "text", {"sources_wanted": 10}),
+        ("motions", "title", {"status": "granted", "targets": [{"document_id": 3}] * TARGETS}),
     ]:
         other = CLAIMS + 1 if entries == "points" else 2  # It's in the same list as entry 1.
         expect_status(200, "PUT", f"/cases/1/{entries}/1", {field: longest, **rest})
         expect_status(409, "PUT", f"/cases/1/{entries}/{other}", {field: respelled, **rest})
+
+
+def check_motions():
+    # The links of each claim are the targets of one motion, so every claim would fail.
+    expect_findings(1 + POINTS // CLAIMS, "motions/1/if-granted")
+    set_motions("pending")
+    expect_findings(CLAIMS + POINTS, "worst-case")
+
+    # This makes the most findings, since each point is also left with one witness.
+    sql(f"update target set first_page = 1, last_page = 1 where case_id = 1 and position <= {POINTS}")
+    expect_findings(CLAIMS + 2 * POINTS, "worst-case")
+
+    set_motions("granted")
+    expect_findings(2 * POINTS, "gaps")
+    expect_findings(POINTS, "chart")
+    expect_findings(1, "documents/1/if-excluded")
+    set_motions("denied")
 
 
 def check_reports():
@@ -159,8 +195,44 @@ def check_reports():
     expect_findings(0, "documents/1/if-excluded")
 
 
+# With point 1 alone in its claim, both would fail, and each finding cites every document.
+def check_longest_losses():
+    sql("update point set claim_id = 3 where claim_id = 2 and id <> 1")
+    sql("update point set sources_wanted = 1 where id = 1")
+    sql("update target set first_page = 2 * position, last_page = 2 * position where case_id = 1")
+    set_motions("pending")
+    expect_findings(2, "worst-case")
+    sql(f"update point set claim_id = 2 where case_id = 1 and id % {CLAIMS} = 1")
+
+
+# With every link on one point, and every range in one document, each could be tried with each.
+def check_motions_on_one_document():
+    sql(f"update passage set document_id = 1, witness_id = id where case_id = 1 and id <= {LINKS}")
+    sql("update target set document_id = 1, first_page = 2 * position, last_page = 2 * position where case_id = 1")
+    set_motions("pending")
+    expect_findings(1, "worst-case")
+    expect_findings(0, "motions/1/if-granted")
+
+    sql("update target set first_page = first_page + 1, last_page = last_page + 1 where case_id = 1")
+    expect_findings(0, "worst-case")
+    set_motions("granted")
+    expect_findings(POINTS - 1, "gaps")
+    expect_findings(1, "documents/1/if-excluded")
+
+
+def check_rulings():
+    expect_status(200, "PUT", "/cases/1/passages/2", {"witness_id": 1, "first_page": 3, "text": "I saw it."})
+    expect_status(200, "PUT", "/cases/1/documents/3/exclusion")
+    expect_status(409, "DELETE", "/cases/1/documents/3/exclusion")
+    expect_status(200, "DELETE", "/cases/1/documents/1/exclusion")
+    expect_status(204, "DELETE", "/cases/1/motions/2")
+    pages = {"document_id": 1, "first_page": 999_999_998, "last_page": 999_999_999}
+    motion = {"title": "\U00020002" * 200, "status": "granted", "targets": [pages] * TARGETS}
+    expect_status(201, "POST", "/cases/1/motions", motion)
+
+
 def check_lists():
-    for entries in ["claims", "claims/2/points", "witnesses", "documents", "documents/1/passages", "points/1/links"]:
+    for entries in ["motions", "claims", "claims/2/points", "witnesses", "documents", "documents/1/passages", "points/1/links"]:
         expect_status(200, "GET", f"/cases/1/{entries}")
 
 
@@ -172,9 +244,13 @@ def check_deletions():
 
 def check_case():
     check_limits()
+    check_motions()
     check_reports()  # This leaves every link on point 1.
+    check_longest_losses()
+    check_motions_on_one_document()  # This leaves every motion granted.
     check_lists()
     check_renames()
+    check_rulings()
     check_deletions()
 
 
@@ -183,21 +259,15 @@ try:
     wait_until_serving()
     sql("".join(f"alter table {table} set (autovacuum_enabled = false);" for table in TABLES))
 
-    print("With no statistics")
-    fill_case()
-    check_case()
-
-    print("With statistics from before the case was opened")
-    empty_database()
-    gather_statistics_on_older_cases()
-    fill_case()
-    check_case()
-
-    print("With statistics that are up to date")
-    empty_database()
-    fill_case()
-    gather_statistics()
-    check_case()
+    for statistics in sys.argv[1:] or ["stale"]:
+        print(f"With {statistics} statistics")
+        empty_database()
+        if statistics == "stale":
+            gather_statistics_on_older_cases()
+        fill_case()
+        if statistics == "fresh":
+            gather_statistics()
+        check_case()
 finally:
     server.terminate()
     server.wait()
