@@ -1,7 +1,7 @@
 // A case's evidence as plain values, and the rules for what it supports.
 import json { Json }
 import sql { Row }
-import ./coverage { Coverage, Place, is_covered }
+import ./coverage { Coverage, Place, Target, is_covered }
 import ./english { Line }
 
 pub type Stance = supports | contradicts
@@ -22,6 +22,10 @@ pub data Link {
 }
 
 pub fn Link.place(self) -> Place {
+  // The claims about what's covered use this too.
+  claim result.witness_id == @witness.id and result.document_id == @document.id
+  claim result.first_page == @first_page and result.last_page == @last_page
+
   Place {
     witness_id: @witness.id,
     document_id: @document.id,
@@ -149,4 +153,21 @@ pub fn Point.without(self, struck: Coverage) -> Point {
 
   links = @links.map(link => link.under(struck))
   Point { subject: @subject, sources_wanted: @sources_wanted, links }
+}
+
+// Asking about some targets, on top of those that are granted, judges the very point that granting
+// them would leave. Their order and their repeats make no difference.
+pub proof fn asking_is_granting(point: Point, granted: Coverage, asked: Coverage, both: Coverage) {
+  require every target: Target {
+    both.targets.has(target) == (granted.targets.has(target) or asked.targets.has(target))
+  }
+
+  claim point.without(granted).without(asked) == point.without(both)
+}
+
+// She never relies on a witness who has been barred, or gains one by a ruling.
+pub proof fn barred_witness_is_no_source(point: Point, granted: Coverage, witness_id: Int) {
+  claim if is_source(point.without(granted), witness_id) {
+    is_source(point, witness_id) and not granted.targets.has(:witness(witness_id))
+  }
 }
