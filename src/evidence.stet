@@ -163,6 +163,15 @@ pub proof fn asking_is_granting(point: Point, granted: Coverage, asked: Coverage
   }
 
   claim point.without(granted).without(asked) == point.without(both)
+
+  prove every place: Place {
+    is_covered(place, both.targets)
+      == (is_covered(place, granted.targets) or is_covered(place, asked.targets))
+  } by {
+    unfold is_covered(place, both.targets)
+    unfold is_covered(place, granted.targets)
+    unfold is_covered(place, asked.targets)
+  }
 }
 
 // She never relies on a witness who has been barred, or gains one by a ruling.
