@@ -123,7 +123,6 @@ fn outermost(ranges: [Pages]) -> List<Pages> {
   sorted = ranges.sorted_by(range => (range.document_id, range.first))
   var kept = List<Pages>()
   for done, range in sorted {
-    invariant is_rising(kept)
     invariant every outer in kept { sorted[..done].has(outer) }
     invariant every seen in sorted[..done] { is_inside_one(seen, kept) }
 

@@ -167,10 +167,6 @@ pub proof fn asking_is_granting(point: Point, granted: Coverage, asked: Coverage
   prove every place: Place {
     is_covered(place, both.targets)
       == (is_covered(place, granted.targets) or is_covered(place, asked.targets))
-  } by {
-    unfold is_covered(place, both.targets)
-    unfold is_covered(place, granted.targets)
-    unfold is_covered(place, asked.targets)
   }
 }
 
