@@ -1,6 +1,6 @@
 # Gaps in the Evidence
 
-A case file service that matches evidence to the points a claim must prove, and describes the weak spots in short sentences suited to listening. A lawyer lists each claim's points and how many independent sources she wants. Paralegals link passages that support or contradict them. She can then hear the gaps, the whole chart, or what would fail without a document.
+A case file service that matches evidence to the points a claim must prove, and describes the weak spots in short sentences suited to listening. A lawyer lists each claim's points and how many independent sources she wants. Paralegals link passages that support or contradict them. She can then hear the gaps, the whole chart, or what would fail without a document or if motions to exclude evidence were granted.
 
 ## Running it
 It needs Postgres 14 or later, and a database in UTF8. `stet release` builds it, as out/main.
@@ -45,13 +45,15 @@ These are below /cases/ID. Each is plain text with one sentence on a line. With 
 - `GET /gaps` has the points with no support or too few sources, the claims that depend on one witness or have no points, and the contradictions.
 - `GET /chart` has every point in order, strong or weak, and what contradicts it.
 - `GET /documents/ID/if-excluded` has the claims and points that would fail, and the claims that would come to depend on one witness. It changes nothing.
+- `GET /motions/ID/if-granted` has the same for all of a motion's targets together, on top of what's excluded now. It works for a denied motion too.
+- `GET /worst-case` has the same for all pending motions together.
 
 Add `?claim_id=ID` to the first two to hear one claim.
 
 ## Keeping the file
 Every request needs a bearer token. Bodies are JSON, and a PUT takes the same fields as the POST. A list has `items`, and `next` if there are more, which you pass back as `?after=`. A write that's repeated with the same `Idempotency-Key` header is done once.
 
-- Staff, such as the admin: `POST /accounts` with `name` and a `role` of member or staff, and `POST /accounts/ID/token`, which ends the account's last token.
+- Staff, such as the admin: `POST /accounts` with `name` and a `role` of member or staff, and `POST /accounts/ID/token`, which ends the account's last token. Staff are trusted: they can reach any case, by issuing a token for one of its members.
 - Any account: `GET /me`, `GET /cases`, and `POST /cases` with `title`.
 
 The rest are below /cases/ID. All of its members may read them.
@@ -70,33 +72,53 @@ The rest are below /cases/ID. All of its members may read them.
 
 A name that's already in its list gets 409, even with other capitals, spaces, full stops, commas, apostrophes or closing punctuation, so "JR Ewing" can't join "J.R. Ewing". Other spellings, such as "A. Lee" and "Ann Lee", are two witnesses and count as two sources. So are two spellings of one name that a case already holds. To merge them, move the passages to one, and delete the other.
 
+## Motions
+A motion's `targets` may overlap, and each has one of these forms:
+
+| Target | It covers |
+|-|-|
+| `{"document_id": 1}` | All of that document's passages |
+| `{"document_id": 1, "first_page": 16, "last_page": 21}` | Each of its passages that shares a page with that range. Leave out `last_page` for one page |
+| `{"witness_id": 1}` | Every passage that originates with that witness, in any document |
+
+A passage that shares a page with a range is covered whole, and cited by all of its own pages. To keep the rest, split the passage: shorten it to the pages that are struck, and enter and link the others as a new one.
+
+A pending or denied motion excludes nothing. A granted one excludes the passages that it covers, including any that are entered or corrected later, and their links stay. Any status may change to any other. A passage counts again once no granted motion covers it and its document isn't excluded.
+
+While a granted motion targets a whole document, that's an excluded document, and readmitting it gets 409 with the motion's title and the code `motion_granted`. A motion never sets or clears the document's own exclusion.
+
+Only a lawyer may rename a witness or a document that a granted motion targets, or change the witness or pages of a passage that it covers. A witness or a document that any motion targets can't be deleted.
+
 NOTES.md has the exact rule for names, the limits, and what was decided where SPEC.md is silent.
 
 ## What's proved, and what's tested
-Proved, for any claim and evidence once they've been read from the database:
+Proved, for any claim, evidence and targets once they've been read from the database:
 
 - **Sources.** A point's sources are exactly the witnesses who support it in evidence that isn't excluded, each counted once.
 - **The gaps** include each point with no support or too few sources, each witness who is a point's only source, each contradicting passage that isn't excluded, and a claim that has no points. A claim's gaps come in the order of their kinds.
 - **The chart** rates each point once, in order, and each is followed by all that contradicts it and isn't excluded.
-- **Asking about a document** reports that a claim would fail exactly when all of its points have enough sources now and one then wouldn't. It reports each point that would lose a source and be left short, and each that would come to rest on one witness. It reports nothing that wouldn't get worse.
-- **Every finding** in those three is true, and cites the passages that show it and no others. It cites at least one, unless there's no evidence to cite. Excluded evidence is cited only to say why a point has no support.
+- **Targets** cover exactly the passages that the table above says. Applying a ruling excludes those, and changes nothing else, so a barred witness is never a source.
+- **Asking about some targets,** on top of those that are granted, judges the same evidence as granting them all would leave, whatever their order or repeats.
+- **Asking about a document or about motions** reports that a claim would fail exactly when all of its points have enough sources now and one then wouldn't. It reports each point that would lose a source and be left short, and each that would come to rest on one witness. It reports nothing that wouldn't get worse.
+- **Every finding** in every report is true, and cites the passages that show it and no others. It cites at least one, unless there's no evidence to cite. Excluded evidence is cited only to say why a point has no support.
 - **No finding is said twice,** given that a claim's points have different ids and a witness has one name. The database's keys see to that.
 - **A finding's references** have exactly the pages that it cites, under their documents' titles and in order, with pages that touch joined into one range.
 - **A report's text** begins with its number of findings, and exactly that many lines follow. Each is one finding's sentence, which ends with a full stop and has the wording of its references in it. A line here ends at a line feed.
 
 src/meaning.stet and src/loss_meaning.stet define what makes a finding true. These proofs are about calls that return, so they don't rule out a request that fails or runs out of memory.
 
-It's also proved that write access to a case's members, claims, points and exclusions is given to a member exactly when their role is lawyer, and the compiler checks that asking about a document sends no write. Finding the caller's role, and that each route uses that access, are only tested.
+It's also proved that write access to a case's members, claims, points, exclusions and motions is given to a member exactly when their role is lawyer, and the compiler checks that asking about a document or about motions sends no write. Finding the caller's role, and that each route uses that access, are only tested.
 
 Only tested:
 
-- Reading the case from the database, choosing the claims and the document that were asked about, the wording of sentences and references, the rest of the order, and the rest of the JSON. All three reports are compared word for word with an independent model on generated cases, both directly and through the server, where the case is also put through every kind of edit.
-- That the answer about a document matches what excluding it in the database then does.
-- Which names are the same, on generated spellings in all four lists, and that a saved case which holds a name twice keeps its findings.
+- Reading the case from the database, choosing the claims, the document and the motions that were asked about, the wording of sentences and references, the rest of the order, and the rest of the JSON. All five reports are compared word for word with an independent model on generated cases, both directly and through the server, where the case is also put through every kind of edit.
+- That the answer about a document or a motion matches what excluding or granting it in the database then does.
+- That the granted motions, and no others, are applied to every report and to the lists of links and documents, and that denying or deleting one leaves no trace in the findings.
+- Which names are the same, on generated spellings for witnesses, documents, claims and points and on examples for motions, and that a saved case which holds a name twice keeps its findings.
 - That a name with no visible letter or digit, or with any kind of line break, is refused, and that a saved name's other line breaks, such as a carriage return, are read as spaces.
 - That a replaced token can't issue another.
-- Who may see and change a case, on every route, and what happens when people act at the same time.
-- That an outsider gets the same replies whether a case's entries exist or not. That leaves out timing and the ids of new entries, which NOTES.md asks about.
-- The largest case that the limits allow, on the built server, whether Postgres's statistics are missing, stale or fresh. Its reports took under 2 seconds each, and the server about 400 MB.
+- Who may see and change a case, on every route, including what a ruling leaves to a lawyer, and what happens when people act at the same time.
+- That an outsider gets the same replies whether a case's entries exist or not. That leaves out timing and the ids of new entries, which count up across cases.
+- The largest case that the limits allow, on the built server, whether Postgres's statistics are missing, stale or fresh. The gate tries stale ones, and slow/largest_case.sh tries all three. Its reports took under 2 seconds each, and the server about 400 MB.
 
-The database checks on every write that a case keeps a lawyer, that a new or changed name isn't already in its list, and that a link stays inside its case. It compares names by the `name_key` that the server saves with each, so that check doesn't cover another program's writes. A write to a document that doesn't use a lawyer's access is checked as it runs, and can neither touch an excluded document nor exclude one.
+The database checks on every write that a case keeps a lawyer, that a new or changed name isn't already in its list, and that a link or a motion's target stays inside its case. It compares names by the `name_key` that the server saves with each, so that check doesn't cover another program's writes. A write to a document that doesn't use a lawyer's access is checked as it runs, and can neither touch an excluded document nor exclude one.

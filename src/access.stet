@@ -74,7 +74,7 @@ pub fn accounts_for_staff(
 }
 
 // ## Cases and their members
-// Each case is a tenant. Staff manage accounts, and get no way into a case from that.
+// Each case is a tenant. Staff are trusted, but their own token opens no case that they aren't on.
 
 pub type Case {}
 pub Case is auth.TenantKind { name = "case" }
