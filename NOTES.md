@@ -1,7 +1,8 @@
 # Notes
 
 ## Open questions
-- Should a paralegal be able to delete a passage that a granted motion covers? For now she can, as in an excluded document. So although she can't move it off the struck pages, she can enter it again on others.
+- May a paralegal merge away a duplicate that a granted motion bars? The ticket lets any member merge. But that merge would move the bar onto a witness of her choosing, for good, and rule 6 leaves what's excluded to lawyers. So for now she gets 403, and a lawyer has to do it.
+- Should any other merge near a motion take a lawyer? For now none does. A paralegal may merge into a barred witness, which excludes the duplicate's passages, as correcting each would. She may merge a duplicate that a pending or denied motion targets. She may also merge one whose passages are on struck pages, which stay excluded, although she can't change their witness one at a time.
 
 ## Rules that must always hold
 1. A witness counts as one source for a point, however many passages and documents repeat them.
@@ -15,6 +16,9 @@
 9. A passage that a granted motion covers never supports or contradicts a point, and motions take away no other passage.
 10. Asking about motions changes nothing, and the answer is what granting them would really do.
 11. Denying or deleting a granted motion leaves the findings exactly as if it had never been granted.
+12. After a merge, the two witnesses count as one source for every point.
+13. A merge loses no passage or link, and changes no other witness's passages.
+14. A merge is done whole or not at all, and any refusal changes nothing.
 
 ## Other rules
 - A claim depends on one witness when that witness is the only source for at least one of its points, since a claim has to establish every point. That holds even if the lawyer asked for just one source.
@@ -23,8 +27,11 @@
 - A finding with no evidence cites nothing. It says that no document supports the point, or that the claim has no points.
 - A finding keeps all of its references, however many, grouped by document, with neighboring pages read as a range.
 - A motion's targets are shown as they were sent, in the same order and with any repeats. A field that's null counts as left out.
+- A merge puts the kept witness in each of the duplicate's places among a motion's targets, whatever its status. So a motion that targeted both has her twice, and one that targeted either covers the passages of both.
+- A merge whose body can't be read gets 400 first. Then come 404 for the duplicate, 400 for the kept witness, and 403 for a paralegal whose duplicate is barred, even if the kept witness is barred too.
 - A range of pages never makes its document an excluded one, even if it covers every passage there.
 - Any member may correct a passage that no granted motion covers, even so that one then does.
+- Any member may delete any passage, even one that a granted motion covers or that's in an excluded document.
 - Findings come a claim at a time, in the order that claims were added. A claim's gaps are its unsupported points, then those with too few sources, then the witnesses it depends on, then contradictions.
 - Within a kind, findings follow the order of their points. A point's witnesses, and its contradictions, come in the order that each witness first appears, by document and then by page.
 - An excluded passage contradicts nothing, just as it supports nothing.
@@ -34,7 +41,7 @@
 - No other spellings are one name. "Lee" is a different witness from "Lee…", "Lee。", the full-width "Ｌｅｅ", and "Lee" followed by a blank braille cell (U+2800).
 - The letters i, I, ı and İ differ only in case, since Turkish and English pair them differently. So "Kır" and "Kir" are one name, as both are "KIR".
 - Adding or renaming to a name that's in the list gets 409, and changes nothing. The lists are a case's witnesses, its documents, its claims and its motions, and each claim's points. An entry may be renamed to another spelling of its own name.
-- Where a saved list already holds the same name twice, both entries stay, and an edit that leaves the name exactly as it is works. Respelling either gets 409 until the other is renamed or deleted.
+- Where a saved list already holds the same name twice, both entries stay, and an edit that leaves the name exactly as it is works. Respelling either gets 409 until the other is renamed, deleted or merged away.
 - A name is read as it was typed, without the closing punctuation and invisible characters at its end. If another program has saved any kind of line break in one, it's read as a space.
 - A passage has one witness, and one stance on each point. It can't be moved to another document.
 - Only a lawyer may rename or delete an excluded document, including one that a granted motion targets whole. So a paralegal who deletes that gets 403, where a lawyer gets 409.
