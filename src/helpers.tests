@@ -74,6 +74,10 @@ pub fn Desk.add_witness(self, name: Str) -> Int {
   created_id(@post("/witnesses", json.object().put("name", name).finish()))
 }
 
+pub fn Desk.merge(self, duplicate_id: Int, kept_id: Int) -> Reply {
+  @post("/witnesses/{duplicate_id}/merge", json.object().put("into_witness_id", kept_id).finish())
+}
+
 pub fn Desk.add_document(self, title: Str) -> Int {
   created_id(@post("/documents", json.object().put("title", title).finish()))
 }

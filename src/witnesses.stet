@@ -17,10 +17,12 @@ pub fn add_routes(edit router: http.Router<Login>) {
   router.change("POST /cases/:case_id/witnesses", add_witness)
   router.change("PUT /cases/:case_id/witnesses/:id", rename_witness)
   router.change("DELETE /cases/:case_id/witnesses/:id", delete_witness)
+  router.change("POST /cases/:case_id/witnesses/:id/merge", merge_witness)
 }
 
 data Witness is Json, Row { id: Id<Witnesses>, name: Text }
 data WitnessInput is Json { name: Name }
+data MergeInput is Json { into_witness_id: Int }
 
 fn list_witnesses(member: Member, edit tx: Tx, paging: Paging) -> Page<Witness> {
   tx.page<Witness>(access.witnesses(member), "id", paging.page())
@@ -46,4 +48,17 @@ fn rename_witness(member: Member, edit tx: Tx, id: Int, new: WitnessInput) -> Wi
 // While a passage or a motion names the witness, a foreign key refuses this with 409.
 fn delete_witness(member: Member, edit tx: Tx, id: Int) {
   tx.must_change("delete from {access.witnesses(member)} where id = {id}")
+}
+
+// The witness in the path is the duplicate. If anything still named her at the end, a foreign key
+// would refuse the whole merge.
+fn merge_witness(member: Member, edit tx: Tx, id: Int, merge: MergeInput) -> Witness {
+  witnesses = access.witnesses(member)
+  _ = error.found(tx.find<Witness>(witnesses, id))
+  found = tx.find<Witness>(witnesses.where("id <> {id}"), merge.into_witness_id)
+  kept = error.check_field("into_witness_id", found, "isn't another witness in this case")
+
+  tx.execute("update {access.passages(member)} set witness_id = {kept.id} where witness_id = {id}")
+  delete_witness(member, edit tx, id)
+  kept
 }

@@ -1,0 +1,161 @@
+// Merging a witness who was entered twice.
+import keys
+import server/scenarios
+import ./helpers {
+  Desk, Person, add_account, created_id, heard, open_case, passage_json, test_keys, with_server,
+}
+
+with scenarios, Keys, keys.KeyChecks = test_keys()
+
+const ana_ortiz = 1
+const a_ortiz = 2
+const dina_shah = 3
+const carl_webb = 4
+const mr_webb = 5
+
+const she_complained = 1
+const manager_knew = 2
+
+// Returns the desks of its lawyer and its paralegal. The passages A to F have the ids 1 to 6.
+fn open_with_duplicates() -> (Desk, Desk) {
+  lawyer = open_case(add_account("ann"))
+  retaliation = lawyer.add_claim("Retaliation")
+  expect lawyer.add_point(retaliation, "She complained", 2) == she_complained
+  expect lawyer.add_point(retaliation, "Her manager knew", 1) == manager_knew
+  for name in ["Ana Ortiz", "A. Ortiz", "Dina Shah", "Carl Webb", "Mr. Webb"] {
+    _ = lawyer.add_witness(name)
+  }
+
+  for title in ["Ortiz deposition", "Ortiz declaration", "Exhibit 12", "Webb deposition"] {
+    _ = lawyer.add_document(title)
+  }
+
+  pages_14_to_16 = `{"witness_id":1,"first_page":14,"last_page":16,"text":"I complained."}`
+  a = created_id(lawyer.post("/documents/1/passages", pages_14_to_16))
+  (b, c) = (lawyer.add_passage(2, a_ortiz, 2), lawyer.add_passage(3, dina_shah, 1))
+  d = lawyer.add_passage(1, a_ortiz, 22)
+  (e, f) = (lawyer.add_passage(4, carl_webb, 40), lawyer.add_passage(4, mr_webb, 41))
+  for passage in [a, b] { lawyer.link(she_complained, passage) }
+  for passage in [c, d] { lawyer.link(manager_knew, passage) }
+  for passage in [e, f] { lawyer.link(manager_knew, passage, "contradicts") }
+  (lawyer, lawyer.add_member(add_account("bo")))
+}
+
+fn Desk.read_all(self, paths: [Str]) -> Text {
+  paths
+    .map(path => {
+      reply = @get(path)
+      expect reply.status() == 200
+      copy reply.body
+    })
+    .join("\n")
+}
+
+fn Desk.passages(self) -> Text {
+  @read_all([
+    "/documents/1/passages", "/documents/2/passages", "/documents/3/passages",
+    "/documents/4/passages",
+  ])
+}
+
+fn Desk.links(self) -> Text { @read_all(["/points/1/links", "/points/2/links"]) }
+
+fn Desk.whole_file(self) -> Text {
+  @read_all(["/witnesses", "/motions", "/gaps"]) + @passages() + @links()
+}
+
+const gaps_with_one_ortiz: List<Text> = [
+  "4 findings follow on the gaps in the evidence.",
+  `In "Retaliation", the point "She complained" has only 1 of the 2 sources wanted, from Ana Ortiz at pages 14 to 16 of Ortiz deposition, and page 2 of Ortiz declaration.`,
+  `The claim "Retaliation" depends on one witness, Ana Ortiz, for the point "She complained", at pages 14 to 16 of Ortiz deposition, and page 2 of Ortiz declaration.`,
+  `In "Retaliation", the point "Her manager knew" is contradicted by Carl Webb at page 40 of Webb deposition.`,
+  `In "Retaliation", the point "Her manager knew" is contradicted by Mr. Webb at page 41 of Webb deposition.`,
+]
+
+test "two sources become one, and their passages and links differ only in the witness" {
+  with_server(() => {
+    (_, paralegal) = open_with_duplicates()
+    expect heard(paralegal, "/gaps")[1..] == gaps_with_one_ortiz[3..]
+    expect heard(paralegal, "/documents/2/if-excluded")[0].starts_with("3 findings follow")
+    (passages, links) = (paralegal.passages(), paralegal.links())
+
+    merged = paralegal.merge(a_ortiz, ana_ortiz)
+    expect merged.status() == 200 and merged.body == `{"id":1,"name":"Ana Ortiz"}`
+    expect paralegal.get("/witnesses").json_at("items")
+      == `[{"id":1,"name":"Ana Ortiz"},{"id":3,"name":"Dina Shah"},{"id":4,"name":"Carl Webb"},{"id":5,"name":"Mr. Webb"}]`
+    expect paralegal.passages() == passages.replace(`"witness_id":2`, `"witness_id":1`)
+    expect paralegal.links() == links.replace("A. Ortiz", "Ana Ortiz")
+    expect heard(paralegal, "/gaps") == gaps_with_one_ortiz
+    expect heard(paralegal, "/documents/2/if-excluded")
+      == ["0 findings follow on what would fail without Ortiz declaration."]
+  })
+}
+
+test "the later entry may be the one that's kept" {
+  with_server(() => {
+    (lawyer, _) = open_with_duplicates()
+    expect lawyer.merge(carl_webb, mr_webb).body == `{"id":5,"name":"Mr. Webb"}`
+    expect heard(lawyer, "/gaps") == [
+      "1 finding follows on the gaps in the evidence.",
+      `In "Retaliation", the point "Her manager knew" is contradicted by Mr. Webb at pages 40 to 41 of Webb deposition.`,
+    ]
+  })
+}
+
+test "the duplicate is gone, and her name is free again" {
+  with_server(() => {
+    (_, paralegal) = open_with_duplicates()
+    expect paralegal.merge(a_ortiz, ana_ortiz).status() == 200
+    expect paralegal.merge(a_ortiz, ana_ortiz).status() == 404
+    expect paralegal.post("/documents/1/passages", passage_json(a_ortiz, 1)).status() == 400
+
+    passages = paralegal.passages()
+    _ = paralegal.add_witness("A. Ortiz")
+    expect paralegal.passages() == passages
+    expect heard(paralegal, "/gaps") == gaps_with_one_ortiz
+  })
+}
+
+test "either witness may have no passages" {
+  with_server(() => {
+    (_, paralegal) = open_with_duplicates()
+    (short, long) = (paralegal.add_witness("D. Shah"), paralegal.add_witness("Dina R. Shah"))
+    chart = paralegal.get("/chart").body
+    expect paralegal.merge(short, dina_shah).status() == 200
+    expect paralegal.get("/chart").body == chart
+
+    expect paralegal.merge(dina_shah, long).status() == 200
+    expect paralegal.get("/documents/3/passages").int_at("items.0.witness_id") == long
+    expect paralegal.get("/chart").body == chart.replace("Dina Shah", "Dina R. Shah")
+  })
+}
+
+test "a merge that's refused changes nothing, in this case or another" {
+  with_server(() => {
+    (lawyer, _) = open_with_duplicates()
+    other = open_case(Person { id: 2, client: lawyer.client }, "Roe v Doe")
+    (roe, memo) = (other.add_witness("Roe"), other.add_document("Memo"))
+    other.link(
+      other.add_point(other.add_claim("Fraud"), "He lied", 1),
+      other.add_passage(memo, roe, 1),
+    )
+    outsider = lawyer.used_by(add_account("cy"))
+    others_lists = ["/witnesses", "/documents/5/passages", "/gaps"]
+    before = (lawyer.whole_file(), other.read_all(others_lists))
+
+    for (desk, duplicate, body, status) in [
+      (lawyer, a_ortiz, `{}`, 400),
+      (lawyer, a_ortiz, `{"into_witness_id":null}`, 400),
+      (lawyer, a_ortiz, `{"into_witness_id":2}`, 400),
+      (lawyer, a_ortiz, `{"into_witness_id":6}`, 400),
+      (lawyer, a_ortiz, `{"into_witness_id":9223372036854775807}`, 400),
+      (lawyer, roe, `{"into_witness_id":1}`, 404),
+      (lawyer, roe, `{"into_witness_id":6}`, 404),
+      (outsider, a_ortiz, `{"into_witness_id":1}`, 404),
+      (outsider, a_ortiz, `{}`, 404),
+    ] {
+      expect desk.post("/witnesses/{duplicate}/merge", body).status() == status
+      expect (lawyer.whole_file(), other.read_all(others_lists)) == before
+    }
+  })
+}
