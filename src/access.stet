@@ -292,7 +292,7 @@ pub fn excludable_documents(member: Member) -> sql.Writable<Documents> {
 }
 
 // ## Motions
-// A granted one excludes evidence, so only a lawyer writes them.
+// A granted one excludes evidence, so only a lawyer writes them, except to merge a witness.
 
 pub type Motions {}
 
@@ -338,4 +338,22 @@ pub fn editable_targets(member: Member) -> sql.Writable<Targets> {
   claim succeeds == (member.role == :lawyer)
 
   Targets.writable(member.as_lawyer())
+}
+
+// Has every motion that targets the duplicate target the kept witness instead. Moving a granted
+// motion's target decides whose evidence is excluded, so that takes a lawyer.
+pub fn move_targets(edit tx: Tx, member: Member, duplicate_id: Int, kept_id: Int) {
+  claim before Tx.execute(_, _) {
+    member.role == :lawyer or is_barred(witness_id: duplicate_id) returned false
+  }
+
+  if is_barred(edit tx, member, duplicate_id) { check_lawyer(member) }
+  tx.execute(
+    "update {Targets.writable(member.case)} set witness_id = {kept_id} where witness_id = {duplicate_id}"
+  )
+}
+
+fn is_barred(edit tx: Tx, member: Member, witness_id: Int) -> Bool {
+  granted = targets_of(member, granted_motions(member))
+  tx.one<Int>("select motion_id from {granted} where witness_id = {witness_id} limit 1") is not none
 }

@@ -1,4 +1,5 @@
 // Merging a witness who was entered twice.
+import json
 import keys
 import server/scenarios
 import ./helpers {
@@ -157,5 +158,87 @@ test "a merge that's refused changes nothing, in this case or another" {
       expect desk.post("/witnesses/{duplicate}/merge", body).status() == status
       expect (lawyer.whole_file(), other.read_all(others_lists)) == before
     }
+  })
+}
+
+// ## Motions
+
+fn barring(witness_id: Int) -> Text { json.object().put("witness_id", witness_id).finish() }
+
+const webb_deposition: Str = `{"document_id":4}`
+
+test "a motion that targeted the duplicate targets the kept witness" {
+  with_server(() => {
+    (lawyer, _) = open_with_duplicates()
+    id = lawyer.add_motion("Competence", "pending", "{barring(a_ortiz)},{webb_deposition}")
+    expect lawyer.merge(a_ortiz, ana_ortiz).status() == 200
+    expect lawyer.get("/motions").json_at("items")
+      == `[{"id":1,"title":"Competence","status":"pending","targets":[{"witness_id":1},{"document_id":4}]}]`
+    expect heard(lawyer, "/motions/{id}/if-granted") == [
+      `2 findings follow on what would fail if the motion "Competence" were granted.`,
+      `In "Retaliation", the point "She complained" would have no support without pages 14 to 16 of Ortiz deposition, and page 2 of Ortiz declaration.`,
+      `The claim "Retaliation" would depend on one witness, Dina Shah, for the point "Her manager knew", at page 1 of Exhibit 12.`,
+    ]
+  })
+}
+
+test "a paralegal's merge reaches a motion that isn't granted, and keeps its order and repeats" {
+  status = each("pending", "denied")
+  with_server(() => {
+    (lawyer, paralegal) = open_with_duplicates()
+    targets = [a_ortiz, dina_shah, ana_ortiz, a_ortiz].map(barring).join(",")
+    _ = lawyer.add_motion("Competence", status, targets)
+    _ = lawyer.add_motion("Bias", "granted", barring(carl_webb))
+    motions = lawyer.get("/motions").body
+    expect paralegal.merge(a_ortiz, ana_ortiz).status() == 200
+    expect lawyer.get("/motions").body == motions.replace(barring(a_ortiz), barring(ana_ortiz))
+  })
+}
+
+test "only a lawyer merges away a barred witness, and the bar then covers the kept one" {
+  with_server(() => {
+    (lawyer, paralegal) = open_with_duplicates()
+    id = lawyer.add_motion("Competence", "granted", barring(a_ortiz))
+    _ = lawyer.add_motion("Bias", "granted", barring(carl_webb))
+    silent = paralegal.add_witness("Dr. Roe")
+    before = lawyer.whole_file()
+    for (kept, status) in [(ana_ortiz, 403), (silent, 403), (carl_webb, 403), (a_ortiz, 400)] {
+      expect paralegal.merge(a_ortiz, kept).status() == status
+      expect lawyer.whole_file() == before
+    }
+
+    expect lawyer.merge(a_ortiz, ana_ortiz).status() == 200
+    expect lawyer.exclusions("/points/{she_complained}/links") == [true, true]
+    expect lawyer.exclusions("/points/{manager_knew}/links") == [false, true, true, false]
+
+    for motion in [id, id + 1] { expect lawyer.delete("/motions/{motion}").status() == 204 }
+    expect heard(lawyer, "/gaps") == gaps_with_one_ortiz
+  })
+}
+
+test "a paralegal may merge into a barred witness, as she may correct each passage" {
+  with_server(() => {
+    (lawyer, paralegal) = open_with_duplicates()
+    _ = lawyer.add_motion("Competence", "granted", barring(ana_ortiz))
+    motions = lawyer.get("/motions").body
+    expect paralegal.merge(a_ortiz, ana_ortiz).status() == 200
+    expect lawyer.get("/motions").body == motions
+    expect lawyer.exclusions("/points/{she_complained}/links") == [true, true]
+  })
+}
+
+test "a paralegal may merge a witness whose passages are struck or excluded, and they stay so" {
+  with_server(() => {
+    (lawyer, paralegal) = open_with_duplicates()
+    lawyer.exclude(2)
+    _ = lawyer.add_motion(
+      "Hearsay",
+      "granted",
+      `{"document_id":1,"first_page":22},{"document_id":4}`,
+    )
+    links = lawyer.links()
+    expect paralegal.merge(a_ortiz, ana_ortiz).status() == 200
+    expect paralegal.merge(mr_webb, carl_webb).status() == 200
+    expect lawyer.links() == links.replace("A. Ortiz", "Ana Ortiz").replace("Mr. Webb", "Carl Webb")
   })
 }

@@ -58,6 +58,7 @@ fn merge_witness(member: Member, edit tx: Tx, id: Int, merge: MergeInput) -> Wit
   found = tx.find<Witness>(witnesses.where("id <> {id}"), merge.into_witness_id)
   kept = error.check_field("into_witness_id", found, "isn't another witness in this case")
 
+  access.move_targets(edit tx, member, id, kept.id.value)
   tx.execute("update {access.passages(member)} set witness_id = {kept.id} where witness_id = {id}")
   delete_witness(member, edit tx, id)
   kept
