@@ -215,6 +215,50 @@ test "the server agrees with the model as each motion is asked about, granted an
   })
 }
 
+test "the server agrees with the model after a paralegal tries a merge, and then a lawyer" (
+  sketch: Sketch,
+  filings: Filings,
+  duplicate_id: Id,
+  is_next_kept: Bool,
+) with scenarios, Keys, keys.KeyChecks = test_keys() {
+  set_time_limit(5m)
+  with_server(() => {
+    var case = sketch.case_with(filings)
+    lawyer = enter(case)
+    kept_id = 1 + (if is_next_kept { duplicate_id } else { duplicate_id + 1 }) % 3
+    is_barred = case.targets("granted").has(Target { witness_id: duplicate_id })
+    before = exclusions_by_passage(lawyer, case)
+    reply = lawyer.add_member(add_account("bo")).merge(duplicate_id, kept_id)
+    expect reply.status() == if is_barred { 403 } else { 200 }
+
+    // She never readmits a passage, and never excludes one that wasn't the duplicate's.
+    after = exclusions_by_passage(lawyer, case)
+    for at, passage in case.passages {
+      expect after[at] == before[at] or (after[at] and passage.witness_id == duplicate_id)
+    }
+
+    expect lawyer.merge(duplicate_id, kept_id).status() == if is_barred { 200 } else { 404 }
+    case.merge(duplicate_id, kept_id)
+    expect ask(lawyer, "/gaps") == case.gaps()
+    expect ask(lawyer, "/chart") == case.chart()
+    expect ask(lawyer, "/worst-case") == case.worst_case()
+  })
+}
+
+// In a sketch, each passage has one link. This fails if one is missing.
+fn exclusions_by_passage(desk: Desk, case: Case) -> List<Bool> {
+  var found = Map<Int, Bool>()
+  for point in case.points {
+    listed = desk.get("/points/{point.id}/links")
+    for at in 0..listed.int_at("items.size") {
+      found[listed.int_at("items.{at}.passage_id")] =
+        listed.json_at("items.{at}.is_excluded") == "true"
+    }
+  }
+
+  case.passages.map(passage => found.get(passage.id) else panic("a link was lost"))
+}
+
 // ## Directly
 
 fn named(entities: [Entity], id: Int) -> Named { Named { id, name: name_of(entities, id) } }

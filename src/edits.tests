@@ -21,6 +21,7 @@ type Edit =
   | add_witness
   | rename_witness
   | delete_witness
+  | merge_witness
   | add_document
   | rename_document
   | delete_document
@@ -156,6 +157,11 @@ fn apply(step: Edit, desk: Desk, edit case: Case, edit rng: Rng, name: Str) {
         witness_id,
         desk.delete("/witnesses/{witness_id}"),
       )
+    }
+    :merge_witness => {
+      kept_id = any_id(case.witnesses.filter(each => each.id != witness_id), edit rng)
+      expect desk.merge(witness_id, kept_id).status() == 200
+      case.merge(witness_id, kept_id)
     }
     :add_document => case.documents.push(Entity { id: desk.add_document(name), name })
     :rename_document => {

@@ -1,9 +1,11 @@
 // Merging a witness who was entered twice.
 import json
 import keys
+import tasks
 import server/scenarios
 import ./helpers {
-  Desk, Person, add_account, created_id, heard, open_case, passage_json, test_keys, with_server,
+  Desk, Person, add_account, created_id, heard, motion_json, open_case, passage_json, test_keys,
+  with_server,
 }
 
 with scenarios, Keys, keys.KeyChecks = test_keys()
@@ -240,5 +242,77 @@ test "a paralegal may merge a witness whose passages are struck or excluded, and
     expect paralegal.merge(a_ortiz, ana_ortiz).status() == 200
     expect paralegal.merge(mr_webb, carl_webb).status() == 200
     expect lawyer.links() == links.replace("A. Ortiz", "Ana Ortiz").replace("Mr. Webb", "Carl Webb")
+  })
+}
+
+// ## At the same time, and when things fail
+
+test "when two people merge the same pair in opposite ways, one witness is left with it all" {
+  with_server(() => {
+    (lawyer, paralegal) = open_with_duplicates()
+    statuses = simulate(only: [], () => tasks.map_index(2, i => {
+      if i == 0 {
+        lawyer.merge(a_ortiz, ana_ortiz).status()
+      } else {
+        paralegal.merge(ana_ortiz, a_ortiz).status()
+      }
+    }))
+
+    expect statuses.sorted() == [200, 400]
+    kept = if statuses[0] == 200 { "Ana Ortiz" } else { "A. Ortiz" }
+    expect heard(lawyer, "/gaps")
+      == gaps_with_one_ortiz.map(line => line.replace("Ana Ortiz", kept))
+  })
+}
+
+test "a passage that's entered for the duplicate during a merge is either moved or refused" {
+  with_server(() => {
+    (lawyer, paralegal) = open_with_duplicates()
+    statuses = simulate(only: [], () => tasks.map_index(2, i => {
+      if i == 0 {
+        lawyer.merge(a_ortiz, ana_ortiz).status()
+      } else {
+        paralegal.post("/documents/3/passages", passage_json(a_ortiz, 9)).status()
+      }
+    }))
+
+    expect statuses is [200, 201] | [200, 400]
+    listed = lawyer.get("/documents/3/passages")
+    expect listed.int_at("items.size") == if statuses[1] == 201 { 2 } else { 1 }
+    if statuses[1] == 201 { expect listed.int_at("items.1.witness_id") == ana_ortiz }
+  })
+}
+
+test "a paralegal's merge can't move a bar that's granted at the same time" {
+  with_server(() => {
+    (lawyer, paralegal) = open_with_duplicates()
+    id = lawyer.add_motion("Competence", "pending", barring(a_ortiz))
+    ruling = motion_json("Competence", "granted", barring(a_ortiz))
+    statuses = simulate(only: [], () => tasks.map_index(2, i => {
+      if i == 0 {
+        paralegal.merge(a_ortiz, ana_ortiz).status()
+      } else {
+        lawyer.put("/motions/{id}", ruling).status()
+      }
+    }))
+
+    expect statuses is [200, 400] | [403, 200]
+    expect lawyer.exclusions("/points/{she_complained}/links") == [false, statuses[1] == 200]
+  })
+}
+
+test "whatever fails, a merge is done whole or not at all, and a retry finishes it" {
+  set_time_limit(5m)
+  with_server(() => {
+    (lawyer, paralegal) = open_with_duplicates()
+    _ = lawyer.add_motion("Competence", "pending", barring(a_ortiz))
+    keyed = Desk { client: paralegal.client.with_header("idempotency-key", "k"), path: lawyer.path }
+    before = lawyer.whole_file()
+    first = simulate(() => keyed.merge(a_ortiz, ana_ortiz))
+    between = lawyer.whole_file()
+
+    expect keyed.merge(a_ortiz, ana_ortiz).body == `{"id":1,"name":"Ana Ortiz"}`
+    expect heard(lawyer, "/gaps") == gaps_with_one_ortiz
+    expect between == lawyer.whole_file() or (between == before and first.end is not :status(200))
   })
 }

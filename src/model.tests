@@ -91,6 +91,20 @@ fn witnesses_in(passages: [Passage]) -> List<Int> {
   ids
 }
 
+// Wherever the case named the duplicate, it now names the kept witness.
+pub fn Case.merge(edit self, duplicate_id: Int, kept_id: Int) {
+  @witnesses.retain(each => each.id != duplicate_id)
+  for edit passage in @passages {
+    if passage.witness_id == duplicate_id { passage.witness_id = kept_id }
+  }
+
+  for edit motion in @motions {
+    for edit target in motion.targets {
+      if target.witness_id == duplicate_id { target.witness_id = kept_id }
+    }
+  }
+}
+
 // ## The words
 
 fn listed(items: [Text], last_joint: Str = " and ") -> Text {
