@@ -242,6 +242,16 @@ def check_deletions():
         expect_status(204, "DELETE", f"/cases/1/{entry}")
 
 
+# The duplicate has every passage and every target. The witness who is kept was added last.
+def check_merge():
+    sql("update passage set witness_id = 3 where case_id = 1")
+    sql("update target set document_id = null, first_page = null, last_page = null, witness_id = 3 where case_id = 1")
+    started = time.monotonic()
+    expect_status(200, "POST", "/cases/1/witnesses/3/merge", {"into_witness_id": LINKS})
+    print(f"merge in {time.monotonic() - started:.2f} s")
+    expect_findings(POINTS, "gaps")  # The kept witness is now barred, so no point has support.
+
+
 def check_case():
     check_limits()
     check_motions()
@@ -251,6 +261,7 @@ def check_case():
     check_lists()
     check_renames()
     check_rulings()
+    check_merge()
     check_deletions()
 
 
