@@ -70,7 +70,14 @@ The rest are below /cases/ID. All of its members may read them.
 | Any member | `/documents/ID/passages` | `/passages/ID` | `witness_id`, `text`, `first_page`, and `last_page` if it runs on |
 | Any member | `/points/ID/links` (GET only) | `/points/ID/links/PASSAGE_ID` | `stance`: supports or contradicts |
 
-A name that's already in its list gets 409, even with other capitals, spaces, full stops, commas, apostrophes or closing punctuation, so "JR Ewing" can't join "J.R. Ewing". Other spellings, such as "A. Lee" and "Ann Lee", are two witnesses and count as two sources. So are two spellings of one name that a case already holds. To merge them, move the passages to one, and delete the other.
+A name that's already in its list gets 409, even with other capitals, spaces, full stops, commas, apostrophes or closing punctuation, so "JR Ewing" can't join "J.R. Ewing". Other spellings, such as "A. Lee" and "Ann Lee", are two witnesses and count as two sources. So are two spellings of one name that a case already holds.
+
+## Merging a witness who was entered twice
+Any member may `POST /witnesses/ID/merge`, with a body such as `{"into_witness_id": 1}`. The witness in the path is the duplicate, and the one in the body is kept. The reply has the kept witness's `id` and `name`. **There's no undoing a merge.**
+
+The duplicate's passages become the kept witness's, with the same ids, pages, text and links, so the two count as one source. A motion that targeted the duplicate now targets the kept witness, and a bar on either covers the passages of both. The duplicate is gone, and that name is free again.
+
+A duplicate that isn't in the case gets 404, and an `into_witness_id` that isn't another of its witnesses gets 400. Only a lawyer may merge away a duplicate that a granted motion bars, since that moves the bar, so a paralegal gets 403. A refusal changes nothing.
 
 ## Motions
 A motion's `targets` may overlap, and each has one of these forms:
@@ -87,7 +94,7 @@ A pending or denied motion excludes nothing. A granted one excludes the passages
 
 While a granted motion targets a whole document, that's an excluded document, and readmitting it gets 409 with the motion's title and the code `motion_granted`. A motion never sets or clears the document's own exclusion.
 
-Only a lawyer may rename a witness or a document that a granted motion targets, or change the witness or pages of a passage that it covers. A witness or a document that any motion targets can't be deleted.
+Only a lawyer may rename a witness or a document that a granted motion targets, or edit the witness or pages of a passage that it covers. A paralegal's merge can give a passage on struck pages another witness, but it stays excluded. A witness or a document that any motion targets can't be deleted.
 
 NOTES.md has the exact rule for names, the limits, and what was decided where SPEC.md is silent.
 
@@ -107,18 +114,19 @@ Proved, for any claim, evidence and targets once they've been read from the data
 
 src/meaning.stet and src/loss_meaning.stet define what makes a finding true. These proofs are about calls that return, so they don't rule out a request that fails or runs out of memory.
 
-It's also proved that write access to a case's members, claims, points, exclusions and motions is given to a member exactly when their role is lawyer, and the compiler checks that asking about a document or about motions sends no write. Finding the caller's role, and that each route uses that access, are only tested.
+It's also proved that write access to a case's members, claims, points, exclusions and motions is given to a member exactly when their role is lawyer, and the compiler checks that asking about a document or about motions sends no write. The one other way to write to a motion is a merge. It's proved to change targets only for a lawyer, or after a lookup has found that the duplicate isn't barred. That lookup, finding the caller's role, and that each route uses that access, are only tested.
 
 Only tested:
 
 - Reading the case from the database, choosing the claims, the document and the motions that were asked about, the wording of sentences and references, the rest of the order, and the rest of the JSON. All five reports are compared word for word with an independent model on generated cases, both directly and through the server, where the case is also put through every kind of edit.
 - That the answer about a document or a motion matches what excluding or granting it in the database then does.
 - That the granted motions, and no others, are applied to every report and to the lists of links and documents, and that denying or deleting one leaves no trace in the findings.
+- That a merge makes two witnesses one source, loses no passage or link, and changes nobody else's, and that it's done whole or not at all through crashes and lost replies. On generated cases, a paralegal's merge readmits no passage, and excludes none but the duplicate's.
 - Which names are the same, on generated spellings for witnesses, documents, claims and points and on examples for motions, and that a saved case which holds a name twice keeps its findings.
 - That a name with no visible letter or digit, or with any kind of line break, is refused, and that a saved name's other line breaks, such as a carriage return, are read as spaces.
 - That a replaced token can't issue another.
 - Who may see and change a case, on every route, including what a ruling leaves to a lawyer, and what happens when people act at the same time.
 - That an outsider gets the same replies whether a case's entries exist or not. That leaves out timing and the ids of new entries, which count up across cases.
-- The largest case that the limits allow, on the built server, whether Postgres's statistics are missing, stale or fresh. The gate tries stale ones, and slow/largest_case.sh tries all three. Its reports took under 2 seconds each, and the server about 400 MB.
+- The largest case that the limits allow, on the built server, whether Postgres's statistics are missing, stale or fresh. The gate tries stale ones, and slow/largest_case.sh tries all three. Its reports took under 2 seconds each, and the server about 400 MB. A merge of 20,000 passages and as many targets took about a second.
 
 The database checks on every write that a case keeps a lawyer, that a new or changed name isn't already in its list, and that a link or a motion's target stays inside its case. It compares names by the `name_key` that the server saves with each, so that check doesn't cover another program's writes. A write to a document that doesn't use a lawyer's access is checked as it runs, and can neither touch an excluded document nor exclude one.
