@@ -99,26 +99,34 @@ Only a lawyer may rename a witness or a document that a granted motion targets, 
 NOTES.md has the exact rule for names, the limits, and what was decided where SPEC.md is silent.
 
 ## What's proved, and what's tested
-Proved, for any claim, evidence and targets once they've been read from the database:
+The proofs about findings start from one claim and its evidence, once those have been read from the database. They cover the facts that each finding holds. **The words that you hear are only tested,** including the names, counts and page numbers in a sentence.
 
-- **Sources.** A point's sources are exactly the witnesses who support it in evidence that isn't excluded, each counted once.
-- **The gaps** include each point with no support or too few sources, each witness who is a point's only source, each contradicting passage that isn't excluded, and a claim that has no points. A claim's gaps come in the order of their kinds.
-- **The chart** rates each point once, in order, and each is followed by all that contradicts it and isn't excluded.
-- **Targets** cover exactly the passages that the table above says. Applying a ruling excludes those, and changes nothing else, so a barred witness is never a source.
-- **Asking about some targets,** on top of those that are granted, judges the same evidence as granting them all would leave, whatever their order or repeats.
-- **Asking about a document or about motions** reports that a claim would fail exactly when all of its points have enough sources now and one then wouldn't. It reports each point that would lose a source and be left short, and each that would come to rest on one witness. It reports nothing that wouldn't get worse.
-- **Every finding** in every report is true, and cites the passages that show it and no others. It cites at least one, unless there's no evidence to cite. Excluded evidence is cited only to say why a point has no support.
-- **No finding is said twice,** given that a claim's points have different ids and a witness has one name. The database's keys see to that.
-- **A finding's references** have exactly the pages that it cites, under their documents' titles and in order, with pages that touch joined into one range.
-- **A report's text** begins with its number of findings, and exactly that many lines follow. Each is one finding's sentence, which ends with a full stop and has the wording of its references in it. A line here ends at a line feed.
+Proved:
 
-src/meaning.stet and src/loss_meaning.stet define what makes a finding true. These proofs are about calls that return, so they don't rule out a request that fails or runs out of memory.
+- **Sources.** A point's sources are exactly the witnesses who support it in evidence that isn't excluded, each counted once. A person who was entered twice is two witnesses until they're merged.
+- **The gaps** include each point with no support or too few sources, each witness who is a point's only source, each contradicting passage that isn't excluded, and a claim that has no points. A claim's unsupported points come first, then those with too few sources, then the witnesses it depends on, then contradictions.
+- **The chart** rates each point once, in order, and follows it with every contradiction that isn't excluded.
+- **A motion's targets** cover exactly the passages that the table under Motions says. Excluding those changes no other passage, and a barred witness is then never a source.
+- **Asking about a motion** sets aside the same passages that granting it would exclude, on top of what's excluded already.
+- **Asking about a document or about motions** says that a claim would fail exactly when all of its points have enough sources now and one then wouldn't. It reports each point that would lose a source and be left short, and each that would come to rest on one witness. It reports nothing that wouldn't get worse.
+- **Every finding's facts are true,** and it cites the passages that show them and no others. It cites at least one, unless there's no evidence to cite. Excluded evidence is cited only to say why a point has no support.
+- **No finding about a claim is given twice.** This relies on the database to give each point its own id, and each witness one name.
+- **A finding's list of references** has exactly the pages that it cites, in order and under the right titles, with pages that touch joined into one range.
+- **A report's text** begins with its number of findings, and exactly that many lines follow, counting by line feeds. Each line is one finding's sentence, and ends with a full stop.
 
-It's also proved that write access to a case's members, claims, points, exclusions and motions is given to a member exactly when their role is lawyer, and the compiler checks that asking about a document or about motions sends no write. The one other way to write to a motion is a merge. It's proved to change targets only for a lawyer, or after a lookup has found that the duplicate isn't barred. That lookup, finding the caller's role, and that each route uses that access, are only tested.
+src/meaning.stet and src/loss_meaning.stet define what makes a finding true. The proofs don't rule out a request that fails or runs out of memory.
+
+Three things are proved about who may change a case:
+
+- **The check for a lawyer** lets every lawyer through, and no paralegal. It guards changes to members, claims, points and motions, and excluding or readmitting a document. A paralegal can still get a passage excluded, by correcting it so that a granted motion covers it, or by merging its witness into a barred one.
+- **A paralegal's merge** changes a motion's targets only after a lookup has said that the duplicate isn't barred.
+- **Asking about a document or about motions** writes nothing to the database.
 
 Only tested:
 
-- Reading the case from the database, choosing the claims, the document and the motions that were asked about, the wording of sentences and references, the rest of the order, and the rest of the JSON. All five reports are compared word for word with an independent model on generated cases, both directly and through the server, where the case is also put through every kind of edit.
+- That each route makes the check for a lawyer where it should, with the caller's real role. That a merge looks up the right witness, gets the right answer, and moves only the duplicate's targets.
+- Reading the case and its motions from the database, choosing what was asked about, and gathering each claim's findings into one report.
+- The wording, any order that isn't given above, and the rest of the JSON. All five reports are compared word for word with an independent model on generated cases, both directly and through the server, where the case is also put through every kind of edit.
 - That the answer about a document or a motion matches what excluding or granting it in the database then does.
 - That the granted motions, and no others, are applied to every report and to the lists of links and documents, and that denying or deleting one leaves no trace in the findings.
 - That a merge makes two witnesses one source, loses no passage or link, and changes nobody else's, and that it's done whole or not at all through crashes and lost replies. On generated cases, a paralegal's merge readmits no passage, and excludes none but the duplicate's.
