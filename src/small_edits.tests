@@ -1,0 +1,109 @@
+// A small edit mustn't undo a ruling, or make a weak point sound safe.
+import keys
+import tasks
+import server/scenarios
+import ./helpers {
+  Desk, add_account, created_id, heard, motion_json, open_case, test_keys, with_server,
+}
+
+with scenarios, Keys, keys.KeyChecks = test_keys()
+
+const dina_shah = 2
+const carl_webb = 3
+
+const against_deposition: Str = `{"document_id":1}`
+const against_webb: Str = `{"witness_id":3}`
+
+// Returns the desks of its lawyer and its paralegal. Its one point has just the two sources that it
+// wants. Each witness has one passage, in a document of their own, and all three have the same id.
+fn open_complaint() -> (Desk, Desk) {
+  lawyer = open_case(add_account("ann"))
+  point = lawyer.add_point(lawyer.add_claim("Retaliation"), "She complained", 2)
+  for name in ["Ana Ortiz", "Dina Shah", "Carl Webb"] { _ = lawyer.add_witness(name) }
+  for title in ["Ortiz deposition", "Exhibit 12", "Webb deposition"] {
+    _ = lawyer.add_document(title)
+  }
+
+  pages_14_to_16 = `{"witness_id":1,"first_page":14,"last_page":16,"text":"I complaned."}`
+  lawyer.link(point, created_id(lawyer.post("/documents/1/passages", pages_14_to_16)))
+  lawyer.link(point, lawyer.add_passage(2, dina_shah, 1))
+  lawyer.link(point, lawyer.add_passage(3, carl_webb, 40), "contradicts")
+  (lawyer, lawyer.add_member(add_account("bo")))
+}
+
+const gaps_without_ortiz: List<Text> = [
+  "3 findings follow on the gaps in the evidence.",
+  `In "Retaliation", the point "She complained" has only 1 of the 2 sources wanted, from Dina Shah at page 1 of Exhibit 12.`,
+  `The claim "Retaliation" depends on one witness, Dina Shah, for the point "She complained", at page 1 of Exhibit 12.`,
+  `In "Retaliation", the point "She complained" is contradicted by Carl Webb at page 40 of Webb deposition.`,
+]
+
+const no_gaps: List<Text> = ["0 findings follow on the gaps in the evidence."]
+
+// ## Motions
+
+// The reply for the case's first motion.
+fn shown(title: Str, status: Str, targets: Str) -> Text {
+  `{"id":1,` + motion_json(title, status, targets).trim_prefix(`{`)
+}
+
+test "a new title keeps a colleague's ruling" {
+  with_server(() => {
+    (lawyer, _) = open_complaint()
+    colleague = lawyer.add_member(add_account("cy"), "lawyer")
+    _ = lawyer.add_motion("Hearsay", "pending", against_deposition)
+    expect colleague.put("/motions/1", `{"status":"granted"}`).status() == 200
+    expect heard(lawyer, "/gaps") == gaps_without_ortiz
+
+    retitled = lawyer.put("/motions/1", `{"title":"Double hearsay"}`)
+    expect retitled.status() == 200
+    expect retitled.body == shown("Double hearsay", "granted", against_deposition)
+    expect heard(lawyer, "/gaps") == gaps_without_ortiz
+  })
+}
+
+test "a ruling and a new title that are sent at once both take effect" {
+  with_server(() => {
+    (lawyer, _) = open_complaint()
+    desks = [lawyer, lawyer.add_member(add_account("cy"), "lawyer")]
+    _ = lawyer.add_motion("Hearsay", "pending", against_deposition)
+    bodies = [`{"status":"granted"}`, `{"title":"Double hearsay"}`]
+    statuses = simulate(
+      only: [],
+      () => tasks.map_index(2, i => desks[i].put("/motions/1", bodies[i]).status()),
+    )
+
+    expect statuses == [200, 200]
+    expect lawyer.get("/motions").json_at("items.0")
+      == shown("Double hearsay", "granted", against_deposition)
+    expect heard(lawyer, "/gaps") == gaps_without_ortiz
+  })
+}
+
+test "a PUT needs some part of a motion, and a POST needs them all" {
+  with_server(() => {
+    (lawyer, paralegal) = open_complaint()
+    _ = lawyer.add_motion("Hearsay", "granted", against_deposition)
+    for (desk, body, status) in [
+      (lawyer, `{}`, 400),
+      (lawyer, `{"status":null}`, 400),
+      (lawyer, `{"targets":[]}`, 400),
+      (paralegal, `{}`, 400),
+      (paralegal, `{"title":"Mine"}`, 403),
+    ] {
+      expect desk.put("/motions/1", body).status() == status
+      expect lawyer.get("/motions").json_at("items.0")
+        == shown("Hearsay", "granted", against_deposition)
+    }
+
+    retargeted = lawyer.put("/motions/1", `{"targets":[{"witness_id":3}]}`)
+    expect retargeted.status() == 200
+      and retargeted.body == shown("Hearsay", "granted", against_webb)
+    expect heard(lawyer, "/gaps") == no_gaps
+
+    lawyer.put_motion(1, "Hearsay", "pending", against_webb)
+    expect heard(lawyer, "/gaps")
+      == ["1 finding follows on the gaps in the evidence.", gaps_without_ortiz[3]]
+    expect lawyer.post("/motions", `{"title":"Bias","targets":[{"witness_id":3}]}`).status() == 400
+  })
+}
