@@ -7,7 +7,7 @@ import ./agreement {
   ask, enter, enter_link, enter_motion, enter_passage, passage_body, replace_motion,
 }
 import ./helpers { Desk, test_keys, with_server }
-import ./model { Case, Entity, Link, Motion, Passage, Point, Target }
+import ./model { Amendment, Case, Entity, Link, Motion, Passage, Point, Target }
 
 with scenarios, Keys, keys.KeyChecks = test_keys()
 
@@ -35,6 +35,7 @@ type Edit =
   | unlink
   | add_motion
   | replace_motion
+  | amend_motion
   | delete_motion
   | restart
 
@@ -217,6 +218,19 @@ fn apply(step: Edit, desk: Desk, edit case: Case, edit rng: Rng, name: Str) {
     :replace_motion => {
       case.motions[motion_at] = any_motion(edit rng, case, case.motions[motion_at].id, name)
       replace_motion(desk, case.motions[motion_at])
+    }
+    :amend_motion => {
+      id = case.motions[motion_at].id
+      new = any_motion(edit rng, case, id, name)
+      fields = 1 + rng.below(6)  // It has a bit for each, and one or two are set.
+      sent = Amendment {
+        title: if fields & 1 != 0 { new.name } else { none },
+        status: if fields & 2 != 0 { new.status } else { none },
+        targets: if fields & 4 != 0 { new.targets } else { none },
+      }
+
+      expect desk.put("/motions/{id}", json.encode(sent)).status() == 200
+      case.motions[motion_at].amend(sent)
     }
     :delete_motion =>
       expect desk.delete("/motions/{case.motions.remove(motion_at).id}").status() == 204

@@ -91,6 +91,15 @@ fn witnesses_in(passages: [Passage]) -> List<Int> {
   ids
 }
 
+// What a PUT to a motion sends.
+pub data Amendment is Json { title: Text?, status: Text?, targets: List<Target>? }
+
+pub fn Motion.amend(edit self, sent: Amendment) {
+  if sent.title is some(title) { @name = title }
+  if sent.status is some(status) { @status = status }
+  if sent.targets is some(targets) { @targets = targets }
+}
+
 // Wherever the case named the duplicate, it now names the kept witness.
 pub fn Case.merge(edit self, duplicate_id: Int, kept_id: Int) {
   @witnesses.retain(each => each.id != duplicate_id)

@@ -1,3 +1,4 @@
+import json
 import keys
 import tasks
 import server/scenarios
@@ -28,6 +29,49 @@ test "a lawyer adds, changes and deletes motions, which are shown as they were s
     expect lawyer.get("/motions").json_at("items") == "[{other.body}]"
     expect lawyer.delete("/motions/1").status() == 404
     expect lawyer.put("/motions/1", motion_json("Hearsay", "pending", hearsay)).status() == 404
+  })
+}
+
+// The ways to fill in one field of a body. None leaves it out.
+fn ways_to_send(values: [Str]) -> List<Text?> {
+  var ways: List<Text?> = [none, "null"]
+  for value in values { ways.push(copy value) }
+  ways
+}
+
+test "a PUT changes exactly the parts of a motion that it gives, whatever the ruling" {
+  ruling = each(Status.all).name
+  with_server(() => {
+    (lawyer, _) = retaliation.open()
+    saved = lawyer.post("/motions", motion_json("Hearsay", ruling, hearsay))
+    other = lawyer.post("/motions", motion_json("Bias", ruling, carl_webb))
+    for title in ways_to_send([`"Late filing"`]) {
+      for status in ways_to_send([`"pending"`, `"granted"`, `"denied"`]) {
+        for targets in ways_to_send(["[{dina_shah},{ortiz_deposition}]"]) {
+          var sent = List<Text>(), wanted = `{"id":1`, gives_any = false
+          for (field, way) in [("title", title), ("status", status), ("targets", targets)] {
+            if way is some(value) { sent.push("\"{field}\":{value}") }
+            is_given = way is not none and way != "null"
+            wanted.add(
+              ",\"{field}\":{if is_given and way is some(value) { value } else { saved.json_at(field) }}"
+            )
+            gives_any = gives_any or is_given
+          }
+
+          wanted.add("}")
+          reply = lawyer.put("/motions/1", `{` + sent.join(",") + "}")
+          expect reply.status() == if gives_any { 200 } else { 400 }
+          if gives_any { expect reply.body == wanted }
+          expect lawyer.get("/motions").json_at("items") == "[{wanted},{other.body}]"
+
+          // The title that it now has is the one that's taken.
+          taken = json.parse(wanted).at("title").text()
+          expect lawyer.put("/motions/2", json.object().put("title", taken).finish()).status()
+            == 409
+          lawyer.put_motion(1, "Hearsay", ruling, hearsay)
+        }
+      }
+    }
   })
 }
 
