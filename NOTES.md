@@ -19,6 +19,7 @@
 12. After a merge, the two witnesses count as one source for every point.
 13. A merge loses no passage or link, and changes no other witness's passages.
 14. A merge is done whole or not at all, and any refusal changes nothing.
+15. An edit that gives a motion no status never changes its ruling.
 
 ## Other rules
 - A claim depends on one witness when that witness is the only source for at least one of its points, since a claim has to establish every point. That holds even if the lawyer asked for just one source.
@@ -27,6 +28,7 @@
 - A finding with no evidence cites nothing. It says that no document supports the point, or that the claim has no points.
 - A finding keeps all of its references, however many, grouped by document, with neighboring pages read as a range.
 - A motion's targets are shown as they were sent, in the same order and with any repeats. A field that's null counts as left out.
+- A PUT to a motion that gives none of its fields gets 400 before any 403, and before a 404 for the motion.
 - A merge puts the kept witness in each of the duplicate's places among a motion's targets, whatever its status. So a motion that targeted both has her twice, and one that targeted either covers the passages of both.
 - A merge whose body can't be read gets 400 first. Then come 404 for the duplicate, 400 for the kept witness, and 403 for a paralegal whose duplicate is barred, even if the kept witness is barred too.
 - A range of pages never makes its document an excluded one, even if it covers every passage there.

@@ -51,7 +51,7 @@ These are below /cases/ID. Each is plain text with one sentence on a line. With 
 Add `?claim_id=ID` to the first two to hear one claim.
 
 ## Keeping the file
-Every request needs a bearer token. Bodies are JSON, and a PUT takes the same fields as the POST. A list has `items`, and `next` if there are more, which you pass back as `?after=`. A write that's repeated with the same `Idempotency-Key` header is done once.
+Every request needs a bearer token. Bodies are JSON, and a PUT takes the same fields as the POST, though one to a motion may leave some out. A list has `items`, and `next` if there are more, which you pass back as `?after=`. A write that's repeated with the same `Idempotency-Key` header is done once.
 
 - Staff, such as the admin: `POST /accounts` with `name` and a `role` of member or staff, and `POST /accounts/ID/token`, which ends the account's last token. Staff are trusted: they can reach any case, by issuing a token for one of its members.
 - Any account: `GET /me`, `GET /cases`, and `POST /cases` with `title`.
@@ -89,6 +89,8 @@ A motion's `targets` may overlap, and each has one of these forms:
 | `{"witness_id": 1}` | Every passage that originates with that witness, in any document |
 
 A passage that shares a page with a range is covered whole, and cited by all of its own pages. To keep the rest, split the passage: shorten it to the pages that are struck, and enter and link the others as a new one.
+
+A POST needs `title`, `status` and `targets`. A PUT needs at least one of them, or gets 400, and its reply is the whole motion. What's left out or null stays as it's saved at that moment. A field that's sent always applies, so **send only what you're changing,** as in `{"title": "Double hearsay"}`. A `status` from an earlier list would undo any ruling that a colleague has entered since.
 
 A pending or denied motion excludes nothing. A granted one excludes the passages that it covers, including any that are entered or corrected later, and their links stay. Any status may change to any other. A passage counts again once no granted motion covers it and its document isn't excluded.
 

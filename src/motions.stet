@@ -19,7 +19,7 @@ import ./quotas
 pub fn add_routes(edit router: http.Router<Login>) {
   router.query("GET /cases/:case_id/motions", list_motions)
   router.change("POST /cases/:case_id/motions", add_motion)
-  router.change("PUT /cases/:case_id/motions/:id", replace_motion)
+  router.change("PUT /cases/:case_id/motions/:id", amend_motion)
   router.change("DELETE /cases/:case_id/motions/:id", delete_motion)
 }
 
@@ -50,6 +50,12 @@ fn TargetFields.target(self) -> Target? {
 type TargetList = List<TargetFields> where 1 <= it.size <= 100, "must have 1 to 100 targets"
 
 data MotionInput is Json { title: Name, status: Status, targets: TargetList }
+
+// A field that's left out or null stays as it's saved.
+data Amendment is Json { title: Name? = none, status: Status? = none, targets: TargetList? = none }
+  where title is not none or status is not none or targets is not none,
+    "must have a title, a status or targets"
+
 data Motion is Json { id: Id<Motions>, title: Text, status: Status, targets: List<TargetFields> }
 data MotionRow is Row { id: Id<Motions>, title: Text, status: Status }
 data TargetRow is Row { motion_id: Id<Motions>, position: Int, target: TargetFields }
@@ -85,16 +91,22 @@ fn add_motion(member: Member, edit tx: Tx, new: MotionInput) -> Created<Motion> 
   Created(added.with_targets(new.targets))
 }
 
-fn replace_motion(member: Member, edit tx: Tx, id: Int, new: MotionInput) -> Motion {
+fn amend_motion(member: Member, edit tx: Tx, id: Int, new: Amendment) -> Motion {
   motions = access.editable_motions(member)
-  check_targets(edit tx, member, new.targets)
-  replaced = error.found(tx.execute_one<MotionRow>("""
+  if new.targets is some(targets) { check_targets(edit tx, member, targets) }
+  name_key = new.title.map(title => names.key(title))
+  amended = error.found(tx.execute_one<MotionRow>("""
     update {motions}
-    set title = {new.title}, name_key = {names.key(new.title)}, status = {new.status}
+    set title = coalesce({new.title}, title), name_key = coalesce({name_key}, name_key),
+      status = coalesce({new.status}, status)
     where id = {id} returning *
     """))
-  set_targets(edit tx, member, replaced.id, new.targets)
-  replaced.with_targets(new.targets)
+  if new.targets is some(targets) { set_targets(edit tx, member, amended.id, targets) }
+  amended.with_targets(
+    tx.all<TargetFields>(
+      "select * from {access.targets(member)} where motion_id = {id} order by position"
+    )
+  )
 }
 
 // Its targets go with it.

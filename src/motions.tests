@@ -29,6 +29,7 @@ test "a lawyer adds, changes and deletes motions, which are shown as they were s
     expect lawyer.get("/motions").json_at("items") == "[{other.body}]"
     expect lawyer.delete("/motions/1").status() == 404
     expect lawyer.put("/motions/1", motion_json("Hearsay", "pending", hearsay)).status() == 404
+    expect lawyer.put("/motions/1", `{"status":"granted"}`).status() == 404
   })
 }
 
@@ -104,8 +105,8 @@ test "a motion that's refused changes nothing" {
     var refusals: List<(Text, Int)> = [
       (motion_json("Late", "granted", ""), 400),
       (motion_json("Late", "granted", "{hundred},{dina_shah}"), 400),
-      (`{"title":"Late","status":"granted"}`, 400),
-      (`{"title":"Late","targets":[{"document_id":2}]}`, 400),
+      (`{"title":"Late","targets":[]}`, 400),
+      (`{"title":"Late","ruling":"granted"}`, 400),
       (motion_json("Late", "withdrawn", hearsay), 400),
       (motion_json("Late\nfiling", "granted", hearsay), 400),
       (motion_json("HEARSAY.", "granted", hearsay), 409),
@@ -133,6 +134,13 @@ test "a motion that's refused changes nothing" {
     for (body, status) in refusals {
       expect lawyer.post("/motions", body).status() == status
       expect lawyer.put(motion, body).status() == status
+    }
+
+    for body in [
+      `{"title":"Late","status":"granted"}`,
+      `{"title":"Late","targets":[{"document_id":2}]}`,
+    ] {
+      expect lawyer.post("/motions", body).status() == 400
     }
 
     expect lawyer.get("/motions").body == listed
