@@ -1,9 +1,10 @@
 // A small edit mustn't undo a ruling, or make a weak point sound safe.
 import keys
 import tasks
-import server/scenarios
+import server/scenarios { Reply }
 import ./helpers {
-  Desk, add_account, created_id, heard, motion_json, open_case, test_keys, with_server,
+  Desk, add_account, created_id, heard, motion_json, open_case, passage_json, test_keys,
+  with_server,
 }
 
 with scenarios, Keys, keys.KeyChecks = test_keys()
@@ -105,5 +106,52 @@ test "a PUT needs some part of a motion, and a POST needs them all" {
     expect heard(lawyer, "/gaps")
       == ["1 finding follows on the gaps in the evidence.", gaps_without_ortiz[3]]
     expect lawyer.post("/motions", `{"title":"Bias","targets":[{"witness_id":3}]}`).status() == 400
+  })
+}
+
+// ## Passages
+
+const against_page_16: Str = `{"document_id":1,"first_page":16}`
+
+// Corrects the text of Ana Ortiz's passage. `pages` is the JSON of those fields.
+fn Desk.correct_ortiz(self, pages: Str) -> Reply {
+  @put("/passages/1", `{"witness_id":1,` + pages + `,"text":"I complained."}`)
+}
+
+test "correcting a passage's text keeps its pages, and so keeps it in a motion's reach" {
+  pages = each(`"first_page":14`, `"first_page":14,"last_page":null`)
+  with_server(() => {
+    (lawyer, paralegal) = open_complaint()
+    _ = lawyer.add_motion("Hearsay", "pending", against_page_16)
+    corrected = `{"id":1,"document_id":1,"witness_id":1,"first_page":14,"last_page":16,"text":"I complained."}`
+    expect paralegal.correct_ortiz(pages).body == corrected
+    expect heard(lawyer, "/worst-case") == [
+      "3 findings follow on what would fail if every pending motion were granted.",
+      `The claim "Retaliation" would fail without pages 14 to 16 of Ortiz deposition.`,
+      `In "Retaliation", the point "She complained" would have only 1 of the 2 sources wanted without pages 14 to 16 of Ortiz deposition.`,
+      `The claim "Retaliation" would depend on one witness, Dina Shah, for the point "She complained", at page 1 of Exhibit 12.`,
+    ]
+
+    lawyer.put_motion(1, "Hearsay", "granted", against_page_16)
+    expect paralegal.correct_ortiz(pages).body == corrected
+    expect heard(lawyer, "/gaps") == gaps_without_ortiz
+    expect paralegal.correct_ortiz(`"first_page":17`).status() == 403
+    expect lawyer.correct_ortiz(`"first_page":17`).status() == 400
+  })
+}
+
+test "a passage of several pages only moves if both ends are given" {
+  with_server(() => {
+    (_, paralegal) = open_complaint()
+    before = paralegal.get("/documents/1/passages").body
+    refusal = paralegal.correct_ortiz(`"first_page":15`)
+    expect refusal.status() == 400 and refusal.text_at("field") == "last_page"
+    expect paralegal.get("/documents/1/passages").body == before
+    expect paralegal.put("/passages/9", passage_json(1, 15)).status() == 404
+
+    shortened = paralegal.correct_ortiz(`"first_page":14,"last_page":14`)
+    expect shortened.int_at("first_page") == 14 and shortened.int_at("last_page") == 14
+    moved = paralegal.put("/passages/2", passage_json(dina_shah, 3))
+    expect moved.int_at("first_page") == 3 and moved.int_at("last_page") == 3
   })
 }
