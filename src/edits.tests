@@ -6,7 +6,7 @@ import server/scenarios { Reply, kill, start }
 import ./agreement {
   ask, enter, enter_link, enter_motion, enter_passage, passage_body, replace_motion,
 }
-import ./helpers { Desk, test_keys, with_server }
+import ./helpers { Desk, passage_json, test_keys, with_server }
 import ./model { Amendment, Case, Entity, Link, Motion, Passage, Point, Target }
 
 with scenarios, Keys, keys.KeyChecks = test_keys()
@@ -29,6 +29,7 @@ type Edit =
   | readmit
   | add_passage
   | replace_passage
+  | correct_passage
   | delete_passage
   | link
   | change_stance
@@ -198,6 +199,13 @@ fn apply(step: Edit, desk: Desk, edit case: Case, edit rng: Rng, name: Str) {
       new = any_passage(edit rng, passage_id, case.passages[passage_at].document_id, witness_id)
       expect desk.put("/passages/{passage_id}", passage_body(new)).status() == 200
       case.passages[passage_at] = new
+    }
+    :correct_passage => {
+      first_page = case.passages[passage_at].first_page + rng.below(2)
+      corrected = case.passages[passage_at].starting_at(first_page)
+      reply = desk.put("/passages/{passage_id}", passage_json(witness_id, first_page))
+      expect reply.status() == if corrected is none { 400 } else { 200 }
+      if corrected is some(new) { case.passages[passage_at] = Passage { ..new, witness_id } }
     }
     :delete_passage => {
       expect desk.delete("/passages/{passage_id}").status() == 204

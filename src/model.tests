@@ -100,6 +100,13 @@ pub fn Motion.amend(edit self, sent: Amendment) {
   if sent.targets is some(targets) { @targets = targets }
 }
 
+// Returns the passage after a PUT that has no last page, or none if that's refused.
+pub fn Passage.starting_at(self, first_page: Int) -> Passage? {
+  if first_page == @first_page { return self }
+  if @last_page > @first_page { return none }
+  Passage { ..self, first_page, last_page: first_page }
+}
+
 // Wherever the case named the duplicate, it now names the kept witness.
 pub fn Case.merge(edit self, duplicate_id: Int, kept_id: Int) {
   @witnesses.retain(each => each.id != duplicate_id)

@@ -48,6 +48,39 @@ fn PassageInput.checked_last_page(self) -> PageNumber {
   page
 }
 
+// Returns where a passage is after this edit, or none if the edit doesn't say where it would end.
+fn PassageInput.place_after(self, before: Place) -> Place? {
+  // An edit that gives a passage no new page never changes its pages.
+  claim if @first_page == before.first_page
+      and (@last_page is none or @last_page == before.last_page) {
+    result == Place { ..before, witness_id: @witness_id }
+  }
+
+  // A passage never shrinks or grows unless its last page is given.
+  claim if @last_page is none and result is some(after) {
+    after.last_page - after.first_page == before.last_page - before.first_page
+  }
+
+  // What's given always applies.
+  claim if result is some(after) {
+    after.witness_id == @witness_id
+      and after.first_page == @first_page
+      and (@last_page is none or @last_page == after.last_page)
+  }
+
+  claim (result is none)
+    == (@last_page is none
+      and @first_page != before.first_page
+      and before.first_page != before.last_page)
+
+  Place {
+    ..before,
+    witness_id: @witness_id,
+    first_page: @first_page,
+    last_page: @last_page else @first_page,
+  }
+}
+
 fn check_document(edit tx: Tx, member: Member, id: Int) {
   _ = error.found(tx.one<Int>("select id from {access.documents(member)} where id = {id}"))
 }
@@ -76,17 +109,19 @@ fn add_passage(member: Member, edit tx: Tx, id: Int, new: PassageInput) -> Creat
 // witness or other pages could get it past a granted motion, so those take a lawyer.
 fn replace_passage(member: Member, edit tx: Tx, id: Int, new: PassageInput) -> Passage {
   check_witness(edit tx, member, new.witness_id)
-  last_page = new.checked_last_page()
+  _ = new.checked_last_page()
   before = error.found(tx.one<Place>("select * from {access.passages(member)} where id = {id}"))
-  after = Place { ..before, witness_id: new.witness_id, first_page: new.first_page, last_page }
+  after = new.place_after(before)
   if after != before and motions.granted(edit tx, member).covers(before) {
     access.check_lawyer(member)
   }
 
+  place =
+    error.check_field("last_page", after, "is needed to move a passage that has several pages")
   error.found(tx.execute_one<Passage>("""
     update {access.passages(member)}
-    set witness_id = {new.witness_id}, first_page = {new.first_page},
-      last_page = {last_page}, text = {new.text}
+    set witness_id = {place.witness_id}, first_page = {place.first_page},
+      last_page = {place.last_page}, text = {new.text}
     where id = {id} returning *
     """))
 }

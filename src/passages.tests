@@ -1,3 +1,4 @@
+import json
 import keys
 import server/scenarios
 import ./helpers { add_account, open_case, passage_json, test_keys, with_server }
@@ -21,6 +22,53 @@ test "a passage has pages that run forward, and a witness in its own case" {
     expect desk.put(passage, backward).text_at("field") == "last_page"
     expect desk.put(passage, backward.replace(":3", ":6")).body
       == `{"id":1,"document_id":1,"witness_id":2,"first_page":4,"last_page":6,"text":"Yes."}`
+  })
+}
+
+fn placed(witness_id: Int, first_page: Int, last_page: Int?) -> Text {
+  var body = json.object().put("witness_id", witness_id).put("first_page", first_page)
+  if last_page is some(page) { body = body.put("last_page", page) }
+  body.put("text", "Yes.").finish()
+}
+
+test "a PUT changes only the pages that it gives, whoever sends it and whatever is struck" {
+  saved_last = each(2, 3)
+  is_lawyer = each(true, false)
+  ruling = each("pending", "granted")
+  with_server(() => {
+    lawyer = open_case(add_account("ann"))
+    desk = lawyer.add_member(add_account("bo"), if is_lawyer { "lawyer" } else { "paralegal" })
+    (memo, lee, cho) = (desk.add_document("Memo"), desk.add_witness("Lee"), desk.add_witness("Cho"))
+    passages = "/documents/{memo}/passages"
+    saved = desk.post(passages, placed(lee, 2, saved_last)).body
+    _ = lawyer.add_motion("Hearsay", ruling, `{"document_id":1,"first_page":2}`)
+    last_pages: List<Int?> = [none, 1, 2, 3, 4]
+    for witness in [lee, cho] {
+      for first in 1..=4 {
+        for last in last_pages {
+          is_in_place = witness == lee and first == 2 and (last is none or last == saved_last)
+          status = if last is some(page) and page < first {
+            400
+          } else if not is_in_place and ruling == "granted" and not is_lawyer {
+            403
+          } else if last is none and first != 2 and saved_last > 2 {
+            400
+          } else {
+            200
+          }
+
+          reply = desk.put("/passages/1", placed(witness, first, last))
+          expect reply.status() == status
+          if status == 400 { expect reply.text_at("field") == "last_page" }
+
+          end = last else if first == 2 { saved_last } else { first }
+          changed = `{"id":1,"document_id":1,` + placed(witness, first, end).trim_prefix(`{`)
+          expect desk.get(passages).json_at("items.0")
+            == if status == 200 { changed } else { saved }
+          expect lawyer.put("/passages/1", placed(lee, 2, saved_last)).body == saved
+        }
+      }
+    }
   })
 }
 
