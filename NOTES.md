@@ -19,7 +19,7 @@
 12. After a merge, the two witnesses count as one source for every point.
 13. A merge loses no passage or link, and changes no other witness's passages.
 14. A merge is done whole or not at all, and any refusal changes nothing.
-15. An edit that gives a motion no status never changes its ruling.
+15. An edit that gives a motion no status never changes its ruling, and one that gives a passage no new page never changes its pages.
 
 ## Other rules
 - A claim depends on one witness when that witness is the only source for at least one of its points, since a claim has to establish every point. That holds even if the lawyer asked for just one source.

@@ -70,6 +70,8 @@ The rest are below /cases/ID. All of its members may read them.
 | Any member | `/documents/ID/passages` | `/passages/ID` | `witness_id`, `text`, `first_page`, and `last_page` if it runs on |
 | Any member | `/points/ID/links` (GET only) | `/points/ID/links/PASSAGE_ID` | `stance`: supports or contradicts |
 
+A new passage with no `last_page`, or a null one, is on one page. A PUT without it keeps the passage's last page if `first_page` is unchanged. If `first_page` changes, a passage on one page moves to that page, and one on several gets 400 for `last_page`, after any 404 or 403.
+
 A name that's already in its list gets 409, even with other capitals, spaces, full stops, commas, apostrophes or closing punctuation, so "JR Ewing" can't join "J.R. Ewing". Other spellings, such as "A. Lee" and "Ann Lee", are two witnesses and count as two sources. So are two spellings of one name that a case already holds.
 
 ## Merging a witness who was entered twice
@@ -88,7 +90,7 @@ A motion's `targets` may overlap, and each has one of these forms:
 | `{"document_id": 1, "first_page": 16, "last_page": 21}` | Each of its passages that shares a page with that range. Leave out `last_page` for one page |
 | `{"witness_id": 1}` | Every passage that originates with that witness, in any document |
 
-A passage that shares a page with a range is covered whole, and cited by all of its own pages. To keep the rest, split the passage: shorten it to the pages that are struck, and enter and link the others as a new one.
+A passage that shares a page with a range is covered whole, and cited by all of its own pages. To keep the rest, split the passage: shorten it to the pages that are struck, by sending both `first_page` and `last_page`, and enter and link the others as a new one.
 
 A POST needs `title`, `status` and `targets`. A PUT needs at least one of them, or gets 400, and its reply is the whole motion. What's left out or null stays as it's saved at that moment. A field that's sent always applies, so **send only what you're changing,** as in `{"title": "Double hearsay"}`. A `status` from an earlier list would undo any ruling that a colleague has entered since.
 

@@ -39,13 +39,10 @@ data PassageInput is Json {
   text: Quotation,
 }
 
-fn PassageInput.checked_last_page(self) -> PageNumber {
-  page = @last_page else @first_page
-  if page < @first_page {
+fn PassageInput.check_page_order(self) {
+  if @last_page is some(page) and page < @first_page {
     fail error.with_field(error.bad_request("can't be before first_page"), "last_page")
   }
-
-  page
 }
 
 // Returns where a passage is after this edit, or none if the edit doesn't say where it would end.
@@ -73,12 +70,17 @@ fn PassageInput.place_after(self, before: Place) -> Place? {
       and @first_page != before.first_page
       and before.first_page != before.last_page)
 
-  Place {
-    ..before,
-    witness_id: @witness_id,
-    first_page: @first_page,
-    last_page: @last_page else @first_page,
+  last_page = if @last_page is some(page) {
+    page
+  } else if @first_page == before.first_page {
+    before.last_page
+  } else if before.first_page == before.last_page {
+    @first_page
+  } else {
+    return none
   }
+
+  Place { ..before, witness_id: @witness_id, first_page: @first_page, last_page }
 }
 
 fn check_document(edit tx: Tx, member: Member, id: Int) {
@@ -98,9 +100,11 @@ fn list_passages(member: Member, edit tx: Tx, id: Int, paging: Paging) -> Page<P
 fn add_passage(member: Member, edit tx: Tx, id: Int, new: PassageInput) -> Created<Passage> {
   check_document(edit tx, member, id)
   check_witness(edit tx, member, new.witness_id)
+  new.check_page_order()
+  last_page = new.last_page else new.first_page
   Created(row.required(tx.execute_one<Passage>("""
     insert into {access.passages(member)} (document_id, witness_id, first_page, last_page, text)
-    values ({id}, {new.witness_id}, {new.first_page}, {new.checked_last_page()}, {new.text})
+    values ({id}, {new.witness_id}, {new.first_page}, {last_page}, {new.text})
     returning *
     """)))
 }
@@ -109,7 +113,7 @@ fn add_passage(member: Member, edit tx: Tx, id: Int, new: PassageInput) -> Creat
 // witness or other pages could get it past a granted motion, so those take a lawyer.
 fn replace_passage(member: Member, edit tx: Tx, id: Int, new: PassageInput) -> Passage {
   check_witness(edit tx, member, new.witness_id)
-  _ = new.checked_last_page()
+  new.check_page_order()
   before = error.found(tx.one<Place>("select * from {access.passages(member)} where id = {id}"))
   after = new.place_after(before)
   if after != before and motions.granted(edit tx, member).covers(before) {

@@ -19,6 +19,7 @@ test "a passage has pages that run forward, and a witness in its own case" {
     passage = "/passages/{desk.add_passage(memo, lee, 4)}"
     expect desk.get(passages).int_at("items.0.last_page") == 4
     backward = `{"witness_id":2,"first_page":4,"last_page":3,"text":"Yes."}`
+    expect desk.post(passages, backward).text_at("field") == "last_page"
     expect desk.put(passage, backward).text_at("field") == "last_page"
     expect desk.put(passage, backward.replace(":3", ":6")).body
       == `{"id":1,"document_id":1,"witness_id":2,"first_page":4,"last_page":6,"text":"Yes."}`

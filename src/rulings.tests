@@ -146,7 +146,7 @@ test "only a lawyer renames what a granted motion targets, or moves a passage th
     _ = lawyer.add_motion("Bias", status, "{carl_webb},{dina_shah},{deposition_page_22}")
     for (path, body) in [
       ("/passages/4", `{"witness_id":1,"first_page":22,"last_page":22,"text":"I told him."}`),
-      ("/passages/1", `{"witness_id":1,"first_page":13,"text":"I saw it."}`),
+      ("/passages/1", `{"witness_id":1,"first_page":13,"last_page":13,"text":"I saw it."}`),
       ("/witnesses/1", `{"name":"Ana M. Ortiz"}`),
       ("/documents/3", `{"title":"Exhibit 13"}`),
     ] {
@@ -176,7 +176,8 @@ test "a paralegal may move a passage in an excluded document, or onto pages that
     lawyer.exclude(2)
     _ = lawyer.add_motion("Hearsay", "granted", deposition_page_22)
     expect paralegal.put("/passages/2", passage_json(2, 9)).status() == 200
-    expect paralegal.put("/passages/1", passage_json(1, 22)).status() == 200
+    page_22 = `{"witness_id":1,"first_page":22,"last_page":22,"text":"I saw it."}`
+    expect paralegal.put("/passages/1", page_22).status() == 200
     expect paralegal.exclusions("/points/{she_complained}/links") == [true, true, false]
     expect paralegal.put("/passages/1", passage_json(1, 14)).status() == 403
   })
