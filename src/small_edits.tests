@@ -9,6 +9,7 @@ import ./helpers {
 
 with scenarios, Keys, keys.KeyChecks = test_keys()
 
+const ana_ortiz = 1
 const dina_shah = 2
 const carl_webb = 3
 
@@ -153,5 +154,28 @@ test "a passage of several pages only moves if both ends are given" {
     expect shortened.int_at("first_page") == 14 and shortened.int_at("last_page") == 14
     moved = paralegal.put("/passages/2", passage_json(dina_shah, 3))
     expect moved.int_at("first_page") == 3 and moved.int_at("last_page") == 3
+  })
+}
+
+// ## Merges
+
+fn Desk.witnesses_and_passages(self) -> List<Text> {
+  ["/witnesses", "/documents/1/passages", "/documents/2/passages", "/documents/3/passages"].map(
+    path => copy @get(path).body
+  )
+}
+
+test "only a lawyer merges into a barred witness" {
+  with_server(() => {
+    (lawyer, paralegal) = open_complaint()
+    _ = lawyer.add_motion("Bias", "granted", against_webb)
+    before = lawyer.witnesses_and_passages()
+    expect paralegal.merge(ana_ortiz, carl_webb).status() == 403
+    expect lawyer.witnesses_and_passages() == before
+    expect heard(lawyer, "/gaps") == no_gaps
+
+    expect lawyer.merge(ana_ortiz, carl_webb).status() == 200
+    expect heard(lawyer, "/gaps")[0] == "2 findings follow on the gaps in the evidence."
+    expect heard(lawyer, "/gaps")[1..] == gaps_without_ortiz[1..3]
   })
 }
