@@ -179,3 +179,33 @@ test "only a lawyer merges into a barred witness" {
     expect heard(lawyer, "/gaps")[1..] == gaps_without_ortiz[1..3]
   })
 }
+
+test "a paralegal can't change whom a motion is against, even if it isn't granted" {
+  with_server(() => {
+    (lawyer, paralegal) = open_complaint()
+    _ = lawyer.add_motion("Bias", "pending", against_webb)
+    for ruling in ["pending", "denied"] {
+      lawyer.put_motion(1, "Bias", ruling, against_webb)
+      expect paralegal.merge(carl_webb, dina_shah).status() == 403
+      expect paralegal.merge(dina_shah, carl_webb).status() == 403
+      expect paralegal.merge(carl_webb, carl_webb).status() == 400
+      expect lawyer.get("/motions").json_at("items.0") == shown("Bias", ruling, against_webb)
+      expect lawyer.wanting_json().get("/worst-case").int_at("count") == 0
+    }
+
+    expect lawyer.delete("/motions/1").status() == 204
+    expect paralegal.merge(carl_webb, dina_shah).status() == 200
+  })
+}
+
+test "a paralegal may merge witnesses whom no motion targets, even on struck pages" {
+  with_server(() => {
+    (lawyer, paralegal) = open_complaint()
+    _ = lawyer.add_motion("Hearsay", "granted", against_page_16)
+    _ = lawyer.add_motion("Bias", "pending", against_webb)
+    motions = lawyer.get("/motions").body
+    expect paralegal.merge(ana_ortiz, paralegal.add_witness("A. Ortiz")).status() == 200
+    expect lawyer.get("/motions").body == motions
+    expect heard(lawyer, "/gaps") == gaps_without_ortiz
+  })
+}
