@@ -343,9 +343,7 @@ pub fn editable_targets(member: Member) -> sql.Writable<Targets> {
 // Has every motion that targets the duplicate target the kept witness instead. Moving a granted
 // motion's target decides whose evidence is excluded, so that takes a lawyer.
 pub fn move_targets(edit tx: Tx, member: Member, duplicate_id: Int, kept_id: Int) {
-  claim before Tx.execute(_, _) {
-    member.role == :lawyer or is_barred(witness_id: duplicate_id) returned false
-  }
+  claim before Tx.execute(_, _) { member.role == :lawyer }
 
   if is_barred(edit tx, member, duplicate_id) { check_lawyer(member) }
   tx.execute(

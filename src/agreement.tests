@@ -1,6 +1,7 @@
 // Compares the reports with model.tests, on generated cases.
 import json { Json }
 import keys
+import random
 import server/scenarios
 import ./coverage { Coverage, Pages }
 import ./evidence { Claim, Named, Point }
@@ -226,22 +227,55 @@ test "the server agrees with the model after a paralegal tries a merge, and then
     var case = sketch.case_with(filings)
     lawyer = enter(case)
     kept_id = 1 + (if is_next_kept { duplicate_id } else { duplicate_id + 1 }) % 3
-    is_barred = case.targets("granted").has(Target { witness_id: duplicate_id })
+    takes_lawyer = case.merge_takes_lawyer(duplicate_id, kept_id)
     before = exclusions_by_passage(lawyer, case)
     reply = lawyer.add_member(add_account("bo")).merge(duplicate_id, kept_id)
-    expect reply.status() == if is_barred { 403 } else { 200 }
+    expect reply.status() == if takes_lawyer { 403 } else { 200 }
 
-    // She never readmits a passage, and never excludes one that wasn't the duplicate's.
-    after = exclusions_by_passage(lawyer, case)
-    for at, passage in case.passages {
-      expect after[at] == before[at] or (after[at] and passage.witness_id == duplicate_id)
-    }
+    expect exclusions_by_passage(lawyer, case) == before
 
-    expect lawyer.merge(duplicate_id, kept_id).status() == if is_barred { 200 } else { 404 }
+    expect lawyer.merge(duplicate_id, kept_id).status() == if takes_lawyer { 200 } else { 404 }
     case.merge(duplicate_id, kept_id)
     expect ask(lawyer, "/gaps") == case.gaps()
     expect ask(lawyer, "/chart") == case.chart()
     expect ask(lawyer, "/worst-case") == case.worst_case()
+  })
+}
+
+// Returns the ids of the passages that each motion covers, as the server now has them.
+fn covered_by_each_motion(desk: Desk, case: Case) -> List<List<Int>> {
+  passages = case.documents.flat_map(each => {
+    json.decode<List<Passage>>(desk.get("/documents/{each.id}/passages").json_at("items"))
+  })
+
+  listed = desk.get("/motions")
+  List.filled_by(case.motions.size, at => {
+    targets = json.decode<List<Target>>(listed.json_at("items.{at}.targets"))
+    passages.filter(each => targets.any(target => target.covers(each))).map(each => each.id)
+  })
+}
+
+// This doesn't look at which merges are refused, so it doesn't share that rule's mistakes. Few
+// generated filings are against a witness, so each case gets one that is.
+test "no run of a paralegal's merges changes a motion, or which passages it covers" (
+  sketch: Sketch,
+  filings: Filings,
+  status: Status,
+  targeted: Id,
+  seed: u64,
+) with scenarios, Keys, keys.KeyChecks = test_keys() {
+  set_time_limit(5m)
+  with_server(() => {
+    case = sketch.case_with([Filing { status, aim: :witness(targeted), other_aims: [] }] + filings)
+    var rng = random.new(seed), merges = [(1, 2), (1, 3), (2, 1), (2, 3), (3, 1), (3, 2)]
+    rng.shuffle(edit merges)
+    paralegal = enter(case).add_member(add_account("bo"))
+    (motions, covered) = (paralegal.get("/motions").body, covered_by_each_motion(paralegal, case))
+    for (duplicate_id, kept_id) in merges {
+      _ = paralegal.merge(duplicate_id, kept_id)
+      expect paralegal.get("/motions").body == motions
+      expect covered_by_each_motion(paralegal, case) == covered
+    }
   })
 }
 

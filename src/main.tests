@@ -34,7 +34,7 @@ fn set_up_customer(name: Str) -> Customer {
   }
 
   bias = json.object().put("witness_id", witness_id).finish()
-  pending = lawyer.add_motion("{name}'s pending motion", "pending", bias)
+  _ = lawyer.add_motion("{name}'s pending motion", "pending", bias)
   case_id = lawyer.path.trim_prefix("/cases/")
   Customer {
     people: [lawyer.client, paralegal.client],
@@ -52,19 +52,7 @@ fn set_up_customer(name: Str) -> Customer {
       ([paralegal.client], "select * from point where case_id = {case_id}"),
       ([paralegal.client], "select * from document where case_id = {case_id} and is_excluded"),
       ([paralegal.client], "select * from motion where case_id = {case_id}"),
-      (
-        [paralegal.client],
-        "select * from target where case_id = {case_id} and motion_id <> {pending}",
-      ),
-      // This target's witness can only change by being merged away.
-      (
-        [paralegal.client],
-        """
-          select position, document_id, (witness_id = {witness_id}
-            or not exists (select 1 from witness where witness.id = {witness_id}))
-          from target where motion_id = {pending}
-          """,
-      ),
+      ([paralegal.client], "select * from target where case_id = {case_id}"),
       ([paralegal.client], "select * from witness where id = {silent_witness}"),
       ([paralegal.client], "select * from document where id = {diary}"),
       // She may delete this passage or merge its witness away, but not move it.

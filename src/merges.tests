@@ -197,6 +197,28 @@ test "a paralegal's merge reaches a motion that isn't granted, and keeps its ord
   })
 }
 
+test "a merge takes a lawyer exactly when a motion of any status targets either witness" {
+  status = each("pending", "granted", "denied")
+  targeted = each(a_ortiz, ana_ortiz, dina_shah)
+  with_server(() => {
+    (lawyer, paralegal) = open_with_duplicates()
+
+    // These documents have the same ids as the two witnesses, and all of their passages.
+    _ = lawyer.add_motion("Hearsay", status, `{"document_id":1},{"document_id":2,"first_page":2}`)
+    _ = lawyer.add_motion("Competence", status, "{webb_deposition},{barring(targeted)}")
+    before = lawyer.whole_file()
+    if targeted == dina_shah {
+      expect paralegal.merge(a_ortiz, ana_ortiz).status() == 200
+    } else {
+      expect paralegal.merge(a_ortiz, ana_ortiz).status() == 403
+      expect paralegal.merge(99, targeted).status() == 404
+      expect paralegal.merge(targeted, 99).status() == 400
+      expect lawyer.whole_file() == before
+      expect lawyer.merge(a_ortiz, ana_ortiz).status() == 200
+    }
+  })
+}
+
 test "only a lawyer merges away a barred witness, and the bar then covers the kept one" {
   with_server(() => {
     (lawyer, paralegal) = open_with_duplicates()

@@ -4,7 +4,7 @@ import json { Json }
 
 pub data Entity { id: Int, name: Text }
 pub data Point { id: Int, claim_id: Int, name: Text, wanted: Int }
-pub data Passage { id: Int, document_id: Int, witness_id: Int, first_page: Int, last_page: Int }
+pub data Passage is Json { id: Int, document_id: Int, witness_id: Int, first_page: Int, last_page: Int }
 pub data Link { point_id: Int, passage_id: Int, supports: Bool }
 
 pub data Target is Json {
@@ -54,7 +54,7 @@ fn Case.linked(self, point: Point, supports: Bool) -> List<Passage> {
     .sorted_by(passage => (passage.document_id, passage.first_page, passage.id))
 }
 
-fn Target.covers(self, passage: Passage) -> Bool {
+pub fn Target.covers(self, passage: Passage) -> Bool {
   if @witness_id is some(id) { return passage.witness_id == id }
   if @document_id != passage.document_id { return false }
   first_page = @first_page else return true
@@ -105,6 +105,10 @@ pub fn Passage.starting_at(self, first_page: Int) -> Passage? {
   if first_page == @first_page { return self }
   if @last_page > @first_page { return none }
   Passage { ..self, first_page, last_page: first_page }
+}
+
+pub fn Case.merge_takes_lawyer(self, duplicate_id: Int, kept_id: Int) -> Bool {
+  @motions.any(motion => motion.targets.any(target => target.witness_id == duplicate_id or target.witness_id == kept_id))
 }
 
 // Wherever the case named the duplicate, it now names the kept witness.
