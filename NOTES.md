@@ -1,9 +1,5 @@
 # Notes
 
-## Open questions
-- May a paralegal merge away a duplicate that a granted motion bars? The ticket lets any member merge. But that merge would move the bar onto a witness of her choosing, for good, and rule 6 leaves what's excluded to lawyers. So for now she gets 403, and a lawyer has to do it.
-- Should any other merge near a motion take a lawyer? For now none does. A paralegal may merge into a barred witness, which excludes the duplicate's passages, as correcting each would. She may merge a duplicate that a pending or denied motion targets. She may also merge one whose passages are on struck pages, which stay excluded, although she can't change their witness one at a time.
-
 ## Rules that must always hold
 1. A witness counts as one source for a point, however many passages and documents repeat them.
 2. Excluded evidence never supports a point.
@@ -20,6 +16,7 @@
 13. A merge loses no passage or link, and changes no other witness's passages.
 14. A merge is done whole or not at all, and any refusal changes nothing.
 15. An edit that gives a motion no status never changes its ruling, and one that gives a passage no new page never changes its pages.
+16. Nothing that a paralegal does changes a motion, and her merge never changes which passages any motion covers.
 
 ## Other rules
 - A claim depends on one witness when that witness is the only source for at least one of its points, since a claim has to establish every point. That holds even if the lawyer asked for just one source.
@@ -30,7 +27,7 @@
 - A motion's targets are shown as they were sent, in the same order and with any repeats. A field that's null counts as left out.
 - A PUT to a motion that gives none of its fields gets 400 before any 403, and before a 404 for the motion.
 - A merge puts the kept witness in each of the duplicate's places among a motion's targets, whatever its status. So a motion that targeted both has her twice, and one that targeted either covers the passages of both.
-- A merge whose body can't be read gets 400 first. Then come 404 for the duplicate, 400 for the kept witness, and 403 for a paralegal whose duplicate is barred, even if the kept witness is barred too.
+- A merge whose body can't be read gets 400 first. Then come 404 for the duplicate, 400 for the kept witness, and 403 for a paralegal if a motion targets either.
 - A range of pages never makes its document an excluded one, even if it covers every passage there.
 - Any member may correct a passage that no granted motion covers, even so that one then does.
 - Any member may delete any passage, even one that a granted motion covers or that's in an excluded document.

@@ -75,11 +75,11 @@ A new passage with no `last_page`, or a null one, is on one page. A PUT without 
 A name that's already in its list gets 409, even with other capitals, spaces, full stops, commas, apostrophes or closing punctuation, so "JR Ewing" can't join "J.R. Ewing". Other spellings, such as "A. Lee" and "Ann Lee", are two witnesses and count as two sources. So are two spellings of one name that a case already holds.
 
 ## Merging a witness who was entered twice
-Any member may `POST /witnesses/ID/merge`, with a body such as `{"into_witness_id": 1}`. The witness in the path is the duplicate, and the one in the body is kept. The reply has the kept witness's `id` and `name`. **There's no undoing a merge.**
+To merge two witnesses, `POST /witnesses/ID/merge`, with a body such as `{"into_witness_id": 1}`. The witness in the path is the duplicate, and the one in the body is kept. The reply has the kept witness's `id` and `name`. **There's no undoing a merge.**
 
 The duplicate's passages become the kept witness's, with the same ids, pages, text and links, so the two count as one source. A motion that targeted the duplicate now targets the kept witness, and a bar on either covers the passages of both. The duplicate is gone, and that name is free again.
 
-A duplicate that isn't in the case gets 404, and an `into_witness_id` that isn't another of its witnesses gets 400. Only a lawyer may merge away a duplicate that a granted motion bars, since that moves the bar, so a paralegal gets 403. A refusal changes nothing.
+A duplicate that isn't in the case gets 404, and an `into_witness_id` that isn't another of its witnesses gets 400. A merge takes a lawyer when a motion of any status has either witness as a target, so a paralegal then gets 403. Any member may make every other merge, even if the passages are on struck pages or in an excluded document. A refusal changes nothing.
 
 ## Motions
 A motion's `targets` may overlap, and each has one of these forms:
@@ -122,18 +122,18 @@ src/meaning.stet and src/loss_meaning.stet define what makes a finding true. The
 
 Three things are proved about who may change a case:
 
-- **The check for a lawyer** lets every lawyer through, and no paralegal. It guards changes to members, claims, points and motions, and excluding or readmitting a document. A paralegal can still get a passage excluded, by correcting it so that a granted motion covers it, or by merging its witness into a barred one.
-- **A paralegal's merge** changes a motion's targets only after a lookup has said that the duplicate isn't barred.
+- **The check for a lawyer** lets every lawyer through, and no paralegal. It guards changes to members, claims, points and motions, and excluding or readmitting a document. A paralegal can still get a passage excluded, by correcting it so that a granted motion covers it.
+- **The step of a merge that moves a motion's targets** writes nothing for a paralegal, and lets her go on only once a lookup has said of each witness that no motion targets them.
 - **Asking about a document or about motions** writes nothing to the database.
 
 Only tested:
 
-- That each route makes the check for a lawyer where it should, with the caller's real role. That a merge looks up the right witness, gets the right answer, and moves only the duplicate's targets.
+- That each route makes the check for a lawyer where it should, with the caller's real role. That a merge takes that step with the right witnesses, that the lookups give the right answers, and that only the duplicate's targets move.
 - Reading the case and its motions from the database, choosing what was asked about, and gathering each claim's findings into one report.
 - The wording, any order that isn't given above, and the rest of the JSON. All five reports are compared word for word with an independent model on generated cases, both directly and through the server, where the case is also put through every kind of edit.
 - That the answer about a document or a motion matches what excluding or granting it in the database then does.
 - That the granted motions, and no others, are applied to every report and to the lists of links and documents, and that denying or deleting one leaves no trace in the findings.
-- That a merge makes two witnesses one source, loses no passage or link, and changes nobody else's, and that it's done whole or not at all through crashes and lost replies. On generated cases, a paralegal's merge readmits no passage, and excludes none but the duplicate's.
+- That a merge makes two witnesses one source, loses no passage or link, and changes nobody else's, and that it's done whole or not at all through crashes and lost replies. On generated cases, a paralegal's merges change no motion, nor which passages any motion covers.
 - Which names are the same, on generated spellings for witnesses, documents, claims and points and on examples for motions, and that a saved case which holds a name twice keeps its findings.
 - That a name with no visible letter or digit, or with any kind of line break, is refused, and that a saved name's other line breaks, such as a carriage return, are read as spaces.
 - That a replaced token can't issue another.

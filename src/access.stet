@@ -292,7 +292,7 @@ pub fn excludable_documents(member: Member) -> sql.Writable<Documents> {
 }
 
 // ## Motions
-// A granted one excludes evidence, so only a lawyer writes them, except to merge a witness.
+// A granted one excludes evidence, so only a lawyer writes them.
 
 pub type Motions {}
 
@@ -340,18 +340,23 @@ pub fn editable_targets(member: Member) -> sql.Writable<Targets> {
   Targets.writable(member.as_lawyer())
 }
 
-// Has every motion that targets the duplicate target the kept witness instead. Moving a granted
-// motion's target decides whose evidence is excluded, so that takes a lawyer.
+// Has every motion that targets the duplicate target the kept witness instead. A motion against
+// either will then cover the passages of both, so if there's one, the merge takes a lawyer.
 pub fn move_targets(edit tx: Tx, member: Member, duplicate_id: Int, kept_id: Int) {
   claim before Tx.execute(_, _) { member.role == :lawyer }
+  claim if succeeds and member.role != :lawyer {
+    is_targeted(witness_id: duplicate_id) returned false
+      and is_targeted(witness_id: kept_id) returned false
+  }
 
-  if is_barred(edit tx, member, duplicate_id) { check_lawyer(member) }
-  tx.execute(
-    "update {Targets.writable(member.case)} set witness_id = {kept_id} where witness_id = {duplicate_id}"
-  )
+  if is_targeted(edit tx, member, duplicate_id) or is_targeted(edit tx, member, kept_id) {
+    tx.execute(
+      "update {editable_targets(member)} set witness_id = {kept_id} where witness_id = {duplicate_id}"
+    )
+  }
 }
 
-fn is_barred(edit tx: Tx, member: Member, witness_id: Int) -> Bool {
-  granted = targets_of(member, granted_motions(member))
-  tx.one<Int>("select motion_id from {granted} where witness_id = {witness_id} limit 1") is not none
+fn is_targeted(edit tx: Tx, member: Member, witness_id: Int) -> Bool {
+  tx.one<Int>("select motion_id from {targets(member)} where witness_id = {witness_id} limit 1")
+    is not none
 }

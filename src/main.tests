@@ -21,7 +21,8 @@ fn set_up_customer(name: Str) -> Customer {
   letter = paralegal.add_document("{name}'s letter")
   paralegal.link(point_id, paralegal.add_passage(letter, witness_id, 1))
   silent_witness = paralegal.add_witness("{name}'s silent witness")
-  expect paralegal.merge(paralegal.add_witness("{name}'s duplicate"), witness_id).status() == 200
+  untargeted = paralegal.add_witness("{name}'s untargeted witness")
+  expect paralegal.merge(paralegal.add_witness("{name}'s duplicate"), untargeted).status() == 200
   lawyer.exclude(paralegal.add_document("{name}'s memo"))
   diary = paralegal.add_document("{name}'s diary")
   struck = paralegal.add_passage(diary, witness_id, 2)

@@ -184,15 +184,15 @@ test "a motion that targeted the duplicate targets the kept witness" {
   })
 }
 
-test "a paralegal's merge reaches a motion that isn't granted, and keeps its order and repeats" {
+test "a merge reaches a motion that isn't granted, and keeps its order and repeats" {
   status = each("pending", "denied")
   with_server(() => {
-    (lawyer, paralegal) = open_with_duplicates()
+    (lawyer, _) = open_with_duplicates()
     targets = [a_ortiz, dina_shah, ana_ortiz, a_ortiz].map(barring).join(",")
     _ = lawyer.add_motion("Competence", status, targets)
     _ = lawyer.add_motion("Bias", "granted", barring(carl_webb))
     motions = lawyer.get("/motions").body
-    expect paralegal.merge(a_ortiz, ana_ortiz).status() == 200
+    expect lawyer.merge(a_ortiz, ana_ortiz).status() == 200
     expect lawyer.get("/motions").body == motions.replace(barring(a_ortiz), barring(ana_ortiz))
   })
 }
@@ -240,12 +240,12 @@ test "only a lawyer merges away a barred witness, and the bar then covers the ke
   })
 }
 
-test "a paralegal may merge into a barred witness, as she may correct each passage" {
+test "a merge into a barred witness leaves the motion as it is, and bars the duplicate's passages" {
   with_server(() => {
-    (lawyer, paralegal) = open_with_duplicates()
+    (lawyer, _) = open_with_duplicates()
     _ = lawyer.add_motion("Competence", "granted", barring(ana_ortiz))
     motions = lawyer.get("/motions").body
-    expect paralegal.merge(a_ortiz, ana_ortiz).status() == 200
+    expect lawyer.merge(a_ortiz, ana_ortiz).status() == 200
     expect lawyer.get("/motions").body == motions
     expect lawyer.exclusions("/points/{she_complained}/links") == [true, true]
   })
@@ -308,7 +308,7 @@ test "a passage that's entered for the duplicate during a merge is either moved 
 test "a paralegal's merge can't move a bar that's granted at the same time" {
   with_server(() => {
     (lawyer, paralegal) = open_with_duplicates()
-    id = lawyer.add_motion("Competence", "pending", barring(a_ortiz))
+    id = lawyer.add_motion("Competence", "pending", webb_deposition)
     ruling = motion_json("Competence", "granted", barring(a_ortiz))
     statuses = simulate(only: [], () => tasks.map_index(2, i => {
       if i == 0 {
@@ -326,9 +326,9 @@ test "a paralegal's merge can't move a bar that's granted at the same time" {
 test "whatever fails, a merge is done whole or not at all, and a retry finishes it" {
   set_time_limit(5m)
   with_server(() => {
-    (lawyer, paralegal) = open_with_duplicates()
+    (lawyer, _) = open_with_duplicates()
     _ = lawyer.add_motion("Competence", "pending", barring(a_ortiz))
-    keyed = Desk { client: paralegal.client.with_header("idempotency-key", "k"), path: lawyer.path }
+    keyed = Desk { client: lawyer.client.with_header("idempotency-key", "k"), path: lawyer.path }
     before = lawyer.whole_file()
     first = simulate(() => keyed.merge(a_ortiz, ana_ortiz))
     between = lawyer.whole_file()

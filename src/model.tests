@@ -4,7 +4,15 @@ import json { Json }
 
 pub data Entity { id: Int, name: Text }
 pub data Point { id: Int, claim_id: Int, name: Text, wanted: Int }
-pub data Passage is Json { id: Int, document_id: Int, witness_id: Int, first_page: Int, last_page: Int }
+
+pub data Passage is Json {
+  id: Int,
+  document_id: Int,
+  witness_id: Int,
+  first_page: Int,
+  last_page: Int,
+}
+
 pub data Link { point_id: Int, passage_id: Int, supports: Bool }
 
 pub data Target is Json {
@@ -108,7 +116,11 @@ pub fn Passage.starting_at(self, first_page: Int) -> Passage? {
 }
 
 pub fn Case.merge_takes_lawyer(self, duplicate_id: Int, kept_id: Int) -> Bool {
-  @motions.any(motion => motion.targets.any(target => target.witness_id == duplicate_id or target.witness_id == kept_id))
+  @motions.any(
+    motion => motion.targets.any(
+      target => target.witness_id == duplicate_id or target.witness_id == kept_id
+    )
+  )
 }
 
 // Wherever the case named the duplicate, it now names the kept witness.
