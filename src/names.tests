@@ -5,7 +5,7 @@ import sql
 import tasks
 import unicode
 import server/db { Schema }
-import server/scenarios
+import server/scenarios { Reply }
 import server/test_db
 import ./database
 import ./english
@@ -143,6 +143,31 @@ test "a mark that only modifies a letter needs one beside it" {
       expect not is_speakable("{c}") and is_speakable("a{c}")
     }
   }
+}
+
+// ## The reason for a refusal
+
+const hidden_reason: Str = "can't have a tab, line break, direction mark or other control character, which pasted text may hide"
+const plain_reason: Str = "must be one line of up to 200 characters, with a letter or a digit in it"
+
+fn expect_refusal(reply: Reply, field: Str, reason: Str) {
+  expect reply.status() == 400
+  expect reply.text_at("field") == field and reply.text_at("error") == "{field}: {reason}"
+}
+
+test "a pasted name is refused for the character that it hides" {
+  with_server(() => {
+    lawyer = open_case(add_account("ann"))
+    for title in ["\u{202a}Exhibit 7", "Exhibit\t7", "Exhibit 7\n", "\t"] {
+      expect_refusal(lawyer.post("/documents", titled(title)), "title", hidden_reason)
+    }
+
+    expect_refusal(lawyer.post("/witnesses", named("\u{200f}דנה לוי")), "name", hidden_reason)
+    _ = lawyer.add_witness("דנה לוי")
+    expect_refusal(lawyer.post("/documents", titled("...")), "title", plain_reason)
+    expect_refusal(lawyer.post("/documents", titled("a".repeat(201))), "title", plain_reason)
+    _ = lawyer.add_document("\u{200b}Exhibit 7")
+  })
 }
 
 // ## Cases that the first release saved
