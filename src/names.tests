@@ -9,7 +9,9 @@ import server/scenarios { Reply }
 import server/test_db
 import ./database
 import ./english
-import ./helpers { Desk, add_account, admin, open_case, passage_json, test_keys, with_server }
+import ./helpers {
+  Desk, add_account, admin, motion_json, open_case, passage_json, test_keys, with_server,
+}
 import ./main
 
 with scenarios, Keys, keys.KeyChecks = test_keys()
@@ -167,6 +169,69 @@ test "a pasted name is refused for the character that it hides" {
     expect_refusal(lawyer.post("/documents", titled("...")), "title", plain_reason)
     expect_refusal(lawyer.post("/documents", titled("a".repeat(201))), "title", plain_reason)
     _ = lawyer.add_document("\u{200b}Exhibit 7")
+  })
+}
+
+// These are the characters that NOTES.md lists.
+fn is_forbidden(code: Int) -> Bool {
+  code is 0..=0x1f | 0x7f..=0x9f | 0x61c | 0x200e | 0x200f | 0x2028..=0x202e | 0x2066..=0x2069
+    | 0x10fe80..=0x10feff
+}
+
+// Returns "" for a name that's accepted.
+fn complaint_about(name: Str) -> Text {
+  _ = json.decode<Name>(json.quote(name)) catch e { return "{e}" }
+  ""
+}
+
+test "a name is said to have a control character exactly when it has one that no name may hold" {
+  set_time_limit(2m)
+  for code in 0..0x110000 {
+    c = Char.of(u32(code)) else continue
+    if is_forbidden(code) {
+      for name in ["a{c}", "{c}a", "a{c}b", "{c}", "...{c}", "a".repeat(201) + "{c}"] {
+        expect complaint_about(name).ends_with(hidden_reason)
+      }
+    } else {
+      expect complaint_about("a{c}") == ""
+      alone = complaint_about("{c}")
+      expect alone == "" or alone.ends_with(plain_reason)
+    }
+  }
+}
+
+test "every route that takes a name gives the reason that's true of it" {
+  with_server(() => {
+    lawyer = open_case(add_account("ann"))
+    _ = lawyer.add_point(lawyer.add_claim("Breach"), "Late", 1)
+    _ = (lawyer.add_witness("Lee"), lawyer.add_document("Memo"))
+    lee = `{"witness_id":1}`
+    _ = lawyer.add_motion("Bias", "pending", lee)
+    for (name, reason) in [
+      ("a\tb", hidden_reason),
+      ("a\u{0}", hidden_reason),
+      ("\u{2067}...", hidden_reason),
+      ("\u{85}" + "a".repeat(201), hidden_reason),
+      ("", plain_reason),
+      ("\u{200b}...", plain_reason),
+      ("a".repeat(201), plain_reason),
+    ] {
+      for (list, entry, field, body) in [
+        ("/witnesses", "/witnesses/1", "name", named(name)),
+        ("/documents", "/documents/1", "title", titled(name)),
+        ("/claims", "/claims/1", "title", titled(name)),
+        ("/claims/1/points", "/points/1", "text", point(name)),
+        ("/motions", "/motions/1", "title", motion_json(name, "pending", lee)),
+      ] {
+        expect_refusal(lawyer.post(list, body), field, reason)
+        expect_refusal(lawyer.put(entry, body), field, reason)
+      }
+
+      expect_refusal(lawyer.put("/motions/1", titled(name)), "title", reason)
+      expect_refusal(lawyer.client.post("/cases", titled(name)), "title", reason)
+      account = json.object().put("name", name).put("role", "member").finish()
+      expect_refusal(admin().post("/accounts", account), "name", reason)
+    }
   })
 }
 
