@@ -1,5 +1,8 @@
 # Notes
 
+## Open questions
+- Should a name be allowed to hold U+10FE80 to U+10FEFF? They're private-use characters, which Stet reserves to stand for bytes that aren't text. They have always been refused, so for now they get the reason about control characters, although Unicode doesn't call them that.
+
 ## Rules that must always hold
 1. A witness counts as one source for a point, however many passages and documents repeat them.
 2. Excluded evidence never supports a point.
@@ -17,6 +20,7 @@
 14. A merge is done whole or not at all, and any refusal changes nothing.
 15. An edit that gives a motion no status never changes its ruling, and one that gives a passage no new page never changes its pages.
 16. Nothing that a paralegal does changes a motion, and her merge never changes which passages any motion covers.
+17. The reason given for refusing a name is true of that name.
 
 ## Other rules
 - A claim depends on one witness when that witness is the only source for at least one of its points, since a claim has to establish every point. That holds even if the lawyer asked for just one source.
@@ -41,6 +45,8 @@
 - The letters i, I, ı and İ differ only in case, since Turkish and English pair them differently. So "Kır" and "Kir" are one name, as both are "KIR".
 - Adding or renaming to a name that's in the list gets 409, and changes nothing. The lists are a case's witnesses, its documents, its claims and its motions, and each claim's points. An entry may be renamed to another spelling of its own name.
 - Where a saved list already holds the same name twice, both entries stay, and an edit that leaves the name exactly as it is works. Respelling either gets 409 until the other is renamed, deleted or merged away.
+- No name, title or point's text may hold a control character (U+0000 to U+001F and U+007F to U+009F, which include the tab and most line breaks), a line or paragraph separator (U+2028 and U+2029), a direction mark (U+061C, U+200E, U+200F, U+202A to U+202E and U+2066 to U+2069), or U+10FE80 to U+10FEFF. Other invisible characters, such as U+200B, are allowed.
+- A name that holds one of those gets 400 with the reason "can't have a tab, line break, direction mark or other control character, which pasted text may hide", whatever else is wrong with it. Any other name that's too long or has no letter or digit gets "must be one line of up to 200 characters, with a letter or a digit in it".
 - A name is read as it was typed, without the closing punctuation and invisible characters at its end. If another program has saved any kind of line break in one, it's read as a space.
 - A passage has one witness, and one stance on each point. It can't be moved to another document.
 - Only a lawyer may rename or delete an excluded document, including one that a granted motion targets whole. So a paralegal who deletes that gets 403, where a lawyer gets 409.

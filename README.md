@@ -135,7 +135,7 @@ Only tested:
 - That the granted motions, and no others, are applied to every report and to the lists of links and documents, and that denying or deleting one leaves no trace in the findings.
 - That a merge makes two witnesses one source, loses no passage or link, and changes nobody else's, and that it's done whole or not at all through crashes and lost replies. On generated cases, a paralegal's merges change no motion, nor which passages any motion covers.
 - Which names are the same, on generated spellings for witnesses, documents, claims and points and on examples for motions, and that a saved case which holds a name twice keeps its findings.
-- That a name with no visible letter or digit, or with any kind of line break, is refused, and that a saved name's other line breaks, such as a carriage return, are read as spaces.
+- That a name with no visible letter or digit, or with a tab, a line break, a direction mark or another control character, is refused with the right reason, and that a saved name's other line breaks, such as a carriage return, are read as spaces.
 - That a replaced token can't issue another.
 - Who may see and change a case, on every route, including what a ruling leaves to a lawyer, and what happens when people act at the same time.
 - That an outsider gets the same replies whether a case's entries exist or not. That leaves out timing and the ids of new entries, which count up across cases.

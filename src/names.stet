@@ -1,15 +1,18 @@
 // The texts that people type and that findings read aloud.
 import unicode
 
-pub type Name = Text
+// A line break would split a finding in two. This is tested before the rest of a name's rules,
+// since someone who listens can't find such a character unless she's told of it.
+type Printable = Text
+  where not it.chars.any(c => c.is_unsafe_to_print()),
+    "can't have a tab, line break, direction mark or other control character, which pasted text may hide"
+
+pub type Name = Printable
   where it.char_count() <= 200 and is_speakable(it),
     "must be one line of up to 200 characters, with a letter or a digit in it"
 
-// A line break would split a finding in two, and a name of punctuation alone would be silent.
-fn is_speakable(text: Str) -> Bool {
-  chars = text.char_list()
-  chars.any(has_sound) and not chars.any(c => c.is_unsafe_to_print())
-}
+// A name of punctuation alone would be silent.
+fn is_speakable(text: Str) -> Bool { text.chars.any(has_sound) }
 
 // Unicode's letters include invisible ones, such as the Hangul filler, and marks such as ʼ.
 fn has_sound(c: Char) -> Bool {
@@ -19,7 +22,7 @@ fn has_sound(c: Char) -> Bool {
 }
 
 expect is_speakable("Dr. Zoë O'Neil") and is_speakable("王伟") and is_speakable("7")
-expect not is_speakable(each("", " ", "...", "a\nb", "a\rb", "a\u{85}b", "a\u{2028}b", "a\u{0}"))
+expect Name.of(each("", " ", "...", "a\nb", "a\rb", "a\u{85}b", "a\u{2028}b", "a\u{0}")) is none
 
 // Returns the name_key that is saved with a name. It evens out case, accent encodings and invisible
 // characters, and has one space for each run of spacing, full stops and commas.
