@@ -231,6 +231,23 @@ def check_rulings():
     expect_status(201, "POST", "/cases/1/motions", motion)
 
 
+def check_small_edits():
+    for change in [{"status": "denied"}, {"title": "\U00020003" * 200}, {"targets": [{"document_id": 1}] * TARGETS}]:
+        status, text = call("PUT", "/cases/1/motions/3", change)
+        assert status == 200 and len(json.loads(text)["targets"]) == TARGETS, (status, text[:200])
+    assert json.loads(text)["status"] == "denied"
+
+    passage = {"witness_id": 1, "first_page": 1, "text": "\U00020000" * 10_000}
+    expect_status(200, "PUT", "/cases/1/passages/4", {**passage, "last_page": 999_999_999})
+    status, text = call("PUT", "/cases/1/passages/4", passage)
+    assert status == 200 and json.loads(text)["last_page"] == 999_999_999, (status, text[:200])
+    expect_status(400, "PUT", "/cases/1/passages/4", {**passage, "first_page": 2})
+
+    # This is nearly the largest body, and only its last character is one that no name may hold.
+    status, text = call("POST", "/cases/1/witnesses", {"name": "a" * 130_000 + "\t"})
+    assert status == 400 and "control character" in text, (status, text[:200])
+
+
 def check_lists():
     for entries in ["motions", "claims", "claims/2/points", "witnesses", "documents", "documents/1/passages", "points/1/links"]:
         expect_status(200, "GET", f"/cases/1/{entries}")
@@ -242,13 +259,15 @@ def check_deletions():
         expect_status(204, "DELETE", f"/cases/1/{entry}")
 
 
-# The duplicate has every passage and every target. The witness who is kept was added last.
-def check_merge():
-    sql("update passage set witness_id = 3 where case_id = 1")
+# Each duplicate has every passage. Witness 3 has every target, and is in turn neither of the pair,
+# the one who is kept and the duplicate. The witness who is kept in the end was added last.
+def check_merges():
+    sql("update passage set witness_id = 4 where case_id = 1")
     sql("update target set document_id = null, first_page = null, last_page = null, witness_id = 3 where case_id = 1")
-    started = time.monotonic()
-    expect_status(200, "POST", "/cases/1/witnesses/3/merge", {"into_witness_id": LINKS})
-    print(f"merge in {time.monotonic() - started:.2f} s")
+    for duplicate, kept in [(4, 5), (5, 3), (3, LINKS)]:
+        started = time.monotonic()
+        expect_status(200, "POST", f"/cases/1/witnesses/{duplicate}/merge", {"into_witness_id": kept})
+        print(f"merge in {time.monotonic() - started:.2f} s")
     expect_findings(POINTS, "gaps")  # The kept witness is now barred, so no point has support.
 
 
@@ -261,7 +280,8 @@ def check_case():
     check_lists()
     check_renames()
     check_rulings()
-    check_merge()
+    check_small_edits()
+    check_merges()
     check_deletions()
 
 
