@@ -120,10 +120,11 @@ Proved:
 
 src/meaning.stet and src/loss_meaning.stet define what makes a finding true. The proofs don't rule out a request that fails or runs out of memory.
 
-Three things are proved about who may change a case:
+These are proved about changes to a case:
 
 - **The check for a lawyer** lets every lawyer through, and no paralegal. It guards changes to members, claims, points and motions, and excluding or readmitting a document. A paralegal can still get a passage excluded, by correcting it so that a granted motion covers it.
 - **The step of a merge that moves a motion's targets** writes nothing for a paralegal, and lets her go on only once a lookup has said of each witness that no motion targets them.
+- **An edit to a passage** that gives it no new page keeps its pages, and any page that it gives applies. Without `last_page`, a passage never shrinks or grows, and the only edit that can't be placed is a new `first_page` for one on several pages. This covers working out the pages. Reading the old ones, saving the new ones and sending the 400 are only tested.
 - **Asking about a document or about motions** writes nothing to the database.
 
 Only tested:
@@ -133,6 +134,7 @@ Only tested:
 - The wording, any order that isn't given above, and the rest of the JSON. All five reports are compared word for word with an independent model on generated cases, both directly and through the server, where the case is also put through every kind of edit.
 - That the answer about a document or a motion matches what excluding or granting it in the database then does.
 - That the granted motions, and no others, are applied to every report and to the lists of links and documents, and that denying or deleting one leaves no trace in the findings.
+- That a PUT to a motion changes just the parts that it gives, for every mix of them and each status, and that a ruling and a new title sent at once both take effect.
 - That a merge makes two witnesses one source, loses no passage or link, and changes nobody else's, and that it's done whole or not at all through crashes and lost replies. On generated cases, a paralegal's merges change no motion, nor which passages any motion covers.
 - Which names are the same, on generated spellings for witnesses, documents, claims and points and on examples for motions, and that a saved case which holds a name twice keeps its findings.
 - That a name with no visible letter or digit, or with a tab, a line break, a direction mark or another control character, is refused with the right reason, and that a saved name's other line breaks, such as a carriage return, are read as spaces.
