@@ -6,7 +6,7 @@ import json { Json }
 import keys
 import sql { Row }
 import server/auth
-import server/db { Tx }
+import server/db { Db, Tx }
 import server/http { SignedIn, Staff }
 import server/owned
 import server/row_ids { Id }
@@ -343,6 +343,7 @@ pub fn editable_targets(member: Member) -> sql.Writable<Targets> {
 // Has every motion that targets the duplicate target the kept witness instead. A motion against
 // either will then cover the passages of both, so if there's one, the merge takes a lawyer.
 pub fn move_targets(edit tx: Tx, member: Member, duplicate_id: Int, kept_id: Int) {
+  claim never uses Db.write except [Tx.execute]
   claim before Tx.execute(_, _) { member.role == :lawyer }
   claim if succeeds and member.role != :lawyer {
     is_targeted(witness_id: duplicate_id) returned false
