@@ -8,6 +8,7 @@ import ./evidence { Claim, Named, Point }
 import ./findings { Finding }
 import ./helpers { Desk, add_account, created_id, open_case, test_keys, with_server }
 import ./model { Case, Entity, Entry, Link, Motion, Passage, Target, name_of }
+import ./model_steps { ask, enter, entries, replace_motion }
 import ./report { Report }
 import ./what_if
 
@@ -105,67 +106,7 @@ fn Sketch.case_with(self, filings: [Filing]) -> Case {
   case
 }
 
-data Answer is Json { opening: Text, count: Int, findings: List<Entry> }
-
-// This also checks that the spoken form has the same findings, after their count.
-fn entries(as_json: Str, spoken: Str) -> List<Entry> {
-  answer = json.decode<Answer>(as_json)
-  expect answer.count == answer.findings.size
-    and answer.opening.starts_with("{answer.count} finding")
-  expect spoken
-    == answer.opening + "\n" + answer.findings.map(entry => entry.sentence + "\n").join("")
-  answer.findings
-}
-
 // ## Through the server
-
-pub fn ask(desk: Desk, path: Str) -> List<Entry> {
-  entries(desk.wanting_json().get(path).body, desk.get(path).body)
-}
-
-pub fn passage_body(passage: Passage) -> Text {
-  json.object()
-    .put("witness_id", passage.witness_id)
-    .put("first_page", passage.first_page)
-    .put("last_page", passage.last_page)
-    .put("text", "I saw it.")
-    .finish()
-}
-
-pub fn enter_passage(desk: Desk, passage: Passage) -> Int {
-  created_id(desk.post("/documents/{passage.document_id}/passages", passage_body(passage)))
-}
-
-pub fn enter_link(desk: Desk, link: Link) {
-  desk.link(link.point_id, link.passage_id, if link.supports { "supports" } else { "contradicts" })
-}
-
-fn targets_json(motion: Motion) -> Text {
-  motion.targets.map(target => json.encode(target)).join(",")
-}
-
-pub fn enter_motion(desk: Desk, motion: Motion) -> Int {
-  desk.add_motion(motion.name, motion.status, targets_json(motion))
-}
-
-pub fn replace_motion(desk: Desk, motion: Motion) {
-  desk.put_motion(motion.id, motion.name, motion.status, targets_json(motion))
-}
-
-pub fn enter(case: Case) -> Desk {
-  desk = open_case(add_account("ann"))
-  for each in case.claims { expect desk.add_claim(each.name) == each.id }
-  for each in case.points {
-    expect desk.add_point(each.claim_id, each.name, each.wanted) == each.id
-  }
-
-  for each in case.witnesses { expect desk.add_witness(each.name) == each.id }
-  for each in case.documents { expect desk.add_document(each.name) == each.id }
-  for each in case.passages { expect enter_passage(desk, each) == each.id }
-  for each in case.links { enter_link(desk, each) }
-  for each in case.motions { expect enter_motion(desk, each) == each.id }
-  desk
-}
 
 test "the server agrees with the model as each document is asked about, and then excluded" (
   sketch: Sketch,

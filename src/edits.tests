@@ -3,11 +3,11 @@ import json
 import keys
 import random { Rng }
 import server/scenarios { Reply, kill, start }
-import ./agreement {
-  ask, enter, enter_link, enter_motion, enter_passage, passage_body, replace_motion,
-}
 import ./helpers { Desk, passage_json, test_keys, with_server }
 import ./model { Amendment, Case, Entity, Link, Motion, Passage, Point, Target }
+import ./model_steps {
+  ask, enter, enter_link, enter_motion, enter_passage, passage_body, replace_motion,
+}
 
 with scenarios, Keys, keys.KeyChecks = test_keys()
 

@@ -1,5 +1,5 @@
 // A slow model of the reports, down to their words and their order. It shares none of the server's
-// code. agreement.tests compares the two.
+// code. agreement.tests and edits.tests compare the two.
 import json { Json }
 
 pub data Entity { id: Int, name: Text }
