@@ -3,11 +3,10 @@ import json
 import keys
 import random { Rng }
 import server/scenarios { Reply, kill, start }
-import ./helpers { Desk, passage_json, test_keys, with_server }
+import ./bodies { name_json, passage_json, point_json }
+import ./helpers { Desk, test_keys, with_server }
 import ./model { Amendment, Case, Entity, Link, Motion, Passage, Point, Target }
-import ./model_steps {
-  ask, enter, enter_link, enter_motion, enter_passage, passage_body, replace_motion,
-}
+import ./model_steps { ask, enter, enter_link, enter_motion, enter_passage, replace_motion }
 
 with scenarios, Keys, keys.KeyChecks = test_keys()
 
@@ -96,8 +95,6 @@ fn busy_case(edit rng: Rng) -> Case {
   case
 }
 
-fn with_name(field: Str, name: Str) -> Text { json.object().put(field, name).finish() }
-
 fn rename(edit entities: List<Entity>, edit rng: Rng, name: Str) -> Int {
   edit chosen = entities[rng.below(entities.size)]
   chosen.name = name
@@ -127,7 +124,7 @@ fn apply(step: Edit, desk: Desk, edit case: Case, edit rng: Rng, name: Str) {
     :add_claim => case.claims.push(Entity { id: desk.add_claim(name), name })
     :rename_claim => {
       id = rename(edit case.claims, edit rng, name)
-      expect desk.put("/claims/{id}", with_name("title", name)).status() == 200
+      expect desk.put("/claims/{id}", name_json("title", name)).status() == 200
     }
     :delete_claim => {
       expect desk.delete("/claims/{claim_id}").status() == 204
@@ -137,8 +134,7 @@ fn apply(step: Edit, desk: Desk, edit case: Case, edit rng: Rng, name: Str) {
     :add_point =>
       case.points.push(Point { id: desk.add_point(claim_id, name, wanted), claim_id, name, wanted })
     :replace_point => {
-      body = json.object().put("text", name).put("sources_wanted", wanted).finish()
-      expect desk.put("/points/{point_id}", body).status() == 200
+      expect desk.put("/points/{point_id}", point_json(name, wanted)).status() == 200
       case.points[point_at] = Point { ..case.points[point_at], name, wanted }
     }
     :delete_point => {
@@ -148,7 +144,7 @@ fn apply(step: Edit, desk: Desk, edit case: Case, edit rng: Rng, name: Str) {
     :add_witness => case.witnesses.push(Entity { id: desk.add_witness(name), name })
     :rename_witness => {
       id = rename(edit case.witnesses, edit rng, name)
-      expect desk.put("/witnesses/{id}", with_name("name", name)).status() == 200
+      expect desk.put("/witnesses/{id}", name_json("name", name)).status() == 200
     }
     :delete_witness => {
       is_used = case.passages.any(each => each.witness_id == witness_id)
@@ -168,7 +164,7 @@ fn apply(step: Edit, desk: Desk, edit case: Case, edit rng: Rng, name: Str) {
     :add_document => case.documents.push(Entity { id: desk.add_document(name), name })
     :rename_document => {
       id = rename(edit case.documents, edit rng, name)
-      expect desk.put("/documents/{id}", with_name("title", name)).status() == 200
+      expect desk.put("/documents/{id}", name_json("title", name)).status() == 200
     }
     :delete_document => {
       is_used = case.passages.any(each => each.document_id == document_id)
@@ -197,7 +193,8 @@ fn apply(step: Edit, desk: Desk, edit case: Case, edit rng: Rng, name: Str) {
     }
     :replace_passage => {
       new = any_passage(edit rng, passage_id, case.passages[passage_at].document_id, witness_id)
-      expect desk.put("/passages/{passage_id}", passage_body(new)).status() == 200
+      body = passage_json(witness_id, new.first_page, new.last_page)
+      expect desk.put("/passages/{passage_id}", body).status() == 200
       case.passages[passage_at] = new
     }
     :correct_passage => {

@@ -5,6 +5,7 @@ import keys { FakeKeys }
 import server/db { Schema }
 import server/scenarios { Reply, TestClient, as_user }
 import server/test_db
+import ./bodies { motion_json, name_json, passage_json, point_json }
 import ./database
 import ./main
 
@@ -41,7 +42,7 @@ pub fn created_id(reply: Reply) -> Int {
 pub data Desk { client: TestClient, path: Text }
 
 pub fn open_case(lawyer: Person, title: Str = "Lee v Acme") -> Desk {
-  id = created_id(lawyer.client.post("/cases", json.object().put("title", title).finish()))
+  id = created_id(lawyer.client.post("/cases", name_json("title", title)))
   Desk { client: lawyer.client, path: "/cases/{id}" }
 }
 
@@ -62,16 +63,15 @@ pub fn Desk.add_member(self, person: Person, role: Str = "paralegal") -> Desk {
 }
 
 pub fn Desk.add_claim(self, title: Str) -> Int {
-  created_id(@post("/claims", json.object().put("title", title).finish()))
+  created_id(@post("/claims", name_json("title", title)))
 }
 
 pub fn Desk.add_point(self, claim_id: Int, text: Str, sources_wanted: Int) -> Int {
-  body = json.object().put("text", text).put("sources_wanted", sources_wanted).finish()
-  created_id(@post("/claims/{claim_id}/points", body))
+  created_id(@post("/claims/{claim_id}/points", point_json(text, sources_wanted)))
 }
 
 pub fn Desk.add_witness(self, name: Str) -> Int {
-  created_id(@post("/witnesses", json.object().put("name", name).finish()))
+  created_id(@post("/witnesses", name_json("name", name)))
 }
 
 pub fn Desk.merge(self, duplicate_id: Int, kept_id: Int) -> Reply {
@@ -79,33 +79,27 @@ pub fn Desk.merge(self, duplicate_id: Int, kept_id: Int) -> Reply {
 }
 
 pub fn Desk.add_document(self, title: Str) -> Int {
-  created_id(@post("/documents", json.object().put("title", title).finish()))
+  created_id(@post("/documents", name_json("title", title)))
 }
 
 pub fn Desk.exclude(self, document_id: Int) {
   expect @put("/documents/{document_id}/exclusion").status() == 200
 }
 
-pub fn passage_json(witness_id: Int, page: Int) -> Text {
-  json.object()
-    .put("witness_id", witness_id)
-    .put("first_page", page)
-    .put("text", "I saw it.")
-    .finish()
-}
-
-pub fn Desk.add_passage(self, document_id: Int, witness_id: Int, page: Int) -> Int {
-  created_id(@post("/documents/{document_id}/passages", passage_json(witness_id, page)))
+pub fn Desk.add_passage(
+  self,
+  document_id: Int,
+  witness_id: Int,
+  first_page: Int,
+  last_page: Int? = none,
+) -> Int {
+  body = passage_json(witness_id, first_page, last_page)
+  created_id(@post("/documents/{document_id}/passages", body))
 }
 
 pub fn Desk.link(self, point_id: Int, passage_id: Int, stance: Str = "supports") {
   body = json.object().put("stance", stance).finish()
   expect @put("/points/{point_id}/links/{passage_id}", body).status() == 204
-}
-
-// `targets` is the JSON of each, with commas between them.
-pub fn motion_json(title: Str, status: Str, targets: Str) -> Text {
-  `{"title":` + json.quote(title) + `,"status":"` + status + `","targets":[` + targets + "]}"
 }
 
 pub fn Desk.add_motion(self, title: Str, status: Str, targets: Str) -> Int {

@@ -1,12 +1,10 @@
 // Tests of the server as a whole. Each module's own tests are beside it.
-import json
 import server/access_test { Customer }
 import server/scenarios
 import server/test_db
 import server/two_worlds
-import ./helpers {
-  Desk, Person, add_account, motion_json, open_case, passage_json, test_keys, with_server,
-}
+import ./bodies { barring, motion_json, passage_json, striking }
+import ./helpers { Desk, Person, add_account, open_case, test_keys, with_server }
 
 with scenarios, Keys, KeyChecks = test_keys()
 
@@ -26,16 +24,14 @@ fn set_up_customer(name: Str) -> Customer {
   lawyer.exclude(paralegal.add_document("{name}'s memo"))
   diary = paralegal.add_document("{name}'s diary")
   struck = paralegal.add_passage(diary, witness_id, 2)
-  pages = json.object().put("document_id", diary).put("first_page", 2).put("last_page", 3).finish()
-  targets = pages + "," + json.object().put("witness_id", silent_witness).finish()
+  targets = "{striking(diary, 2, 3)},{barring(silent_witness)}"
   for (before, after) in [("granted", "denied"), ("denied", "granted")] {
     motion = lawyer.add_motion("{name}'s {before} motion", before, targets)
     ruling = motion_json("{name}'s motion, now {after}", after, targets)
     expect lawyer.put("/motions/{motion}", ruling).status() == 200
   }
 
-  bias = json.object().put("witness_id", witness_id).finish()
-  _ = lawyer.add_motion("{name}'s pending motion", "pending", bias)
+  _ = lawyer.add_motion("{name}'s pending motion", "pending", barring(witness_id))
   case_id = lawyer.path.trim_prefix("/cases/")
   Customer {
     people: [lawyer.client, paralegal.client],
@@ -123,5 +119,5 @@ fn enter_one_of_each(desk: Desk, name: Str) {
   point = desk.add_point(desk.add_claim(name), name, 1)
   witness = desk.add_witness(name)
   desk.link(point, desk.add_passage(desk.add_document(name), witness, 1))
-  _ = desk.add_motion(name, "granted", json.object().put("witness_id", witness).finish())
+  _ = desk.add_motion(name, "granted", barring(witness))
 }

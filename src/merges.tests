@@ -1,12 +1,9 @@
 // Merging a witness who was entered twice.
-import json
 import keys
 import tasks
 import server/scenarios
-import ./helpers {
-  Desk, Person, add_account, created_id, heard, motion_json, open_case, passage_json, test_keys,
-  with_server,
-}
+import ./bodies { barring, motion_json, passage_json }
+import ./helpers { Desk, Person, add_account, heard, open_case, test_keys, with_server }
 
 with scenarios, Keys, keys.KeyChecks = test_keys()
 
@@ -33,8 +30,7 @@ fn open_with_duplicates() -> (Desk, Desk) {
     _ = lawyer.add_document(title)
   }
 
-  pages_14_to_16 = `{"witness_id":1,"first_page":14,"last_page":16,"text":"I complained."}`
-  a = created_id(lawyer.post("/documents/1/passages", pages_14_to_16))
+  a = lawyer.add_passage(1, ana_ortiz, 14, 16)
   (b, c) = (lawyer.add_passage(2, a_ortiz, 2), lawyer.add_passage(3, dina_shah, 1))
   d = lawyer.add_passage(1, a_ortiz, 22)
   (e, f) = (lawyer.add_passage(4, carl_webb, 40), lawyer.add_passage(4, mr_webb, 41))
@@ -164,8 +160,6 @@ test "a merge that's refused changes nothing, in this case or another" {
 }
 
 // ## Motions
-
-fn barring(witness_id: Int) -> Text { json.object().put("witness_id", witness_id).finish() }
 
 const webb_deposition: Str = `{"document_id":4}`
 

@@ -1,7 +1,7 @@
 // Steps that enter a case from model.tests on the server, and read its reports back in the model's
 // terms.
 import json { Json }
-import ./helpers { Desk, add_account, created_id, open_case }
+import ./helpers { Desk, add_account, open_case }
 import ./model { Case, Entry, Link, Motion, Passage }
 
 data Answer is Json { opening: Text, count: Int, findings: List<Entry> }
@@ -20,17 +20,8 @@ pub fn ask(desk: Desk, path: Str) -> List<Entry> {
   entries(desk.wanting_json().get(path).body, desk.get(path).body)
 }
 
-pub fn passage_body(passage: Passage) -> Text {
-  json.object()
-    .put("witness_id", passage.witness_id)
-    .put("first_page", passage.first_page)
-    .put("last_page", passage.last_page)
-    .put("text", "I saw it.")
-    .finish()
-}
-
 pub fn enter_passage(desk: Desk, passage: Passage) -> Int {
-  created_id(desk.post("/documents/{passage.document_id}/passages", passage_body(passage)))
+  desk.add_passage(passage.document_id, passage.witness_id, passage.first_page, passage.last_page)
 }
 
 pub fn enter_link(desk: Desk, link: Link) {

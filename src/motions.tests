@@ -2,7 +2,8 @@ import json
 import keys
 import tasks
 import server/scenarios
-import ./helpers { add_account, motion_json, open_case, test_keys, with_server }
+import ./bodies { motion_json, name_json }
+import ./helpers { add_account, open_case, test_keys, with_server }
 import ./retaliation { carl_webb, dina_shah, hearsay, ortiz_declaration, ortiz_deposition }
 
 with scenarios, Keys, keys.KeyChecks = test_keys()
@@ -67,8 +68,7 @@ test "a PUT changes exactly the parts of a motion that it gives, whatever the ru
 
           // The title that it now has is the one that's taken.
           taken = json.parse(wanted).at("title").text()
-          expect lawyer.put("/motions/2", json.object().put("title", taken).finish()).status()
-            == 409
+          expect lawyer.put("/motions/2", name_json("title", taken)).status() == 409
           lawyer.put_motion(1, "Hearsay", ruling, hearsay)
         }
       }

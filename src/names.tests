@@ -7,35 +7,27 @@ import unicode
 import server/db { Schema }
 import server/scenarios { Reply }
 import server/test_db
+import ./bodies { barring, motion_json, name_json, passage_json, point_json }
 import ./database
 import ./english
-import ./helpers {
-  Desk, add_account, admin, motion_json, open_case, passage_json, test_keys, with_server,
-}
+import ./helpers { Desk, add_account, admin, open_case, test_keys, with_server }
 import ./main
 
 with scenarios, Keys, keys.KeyChecks = test_keys()
-
-fn named(name: Str) -> Text { json.object().put("name", name).finish() }
-fn titled(title: Str) -> Text { json.object().put("title", title).finish() }
-
-fn point(text: Str, sources_wanted: Int = 1) -> Text {
-  json.object().put("text", text).put("sources_wanted", sources_wanted).finish()
-}
 
 test "a witness can't be entered again with other full stops, spaces or closing punctuation" {
   with_server(() => {
     ann = add_account("ann")
     lawyer = open_case(ann)
     _ = lawyer.add_witness("J.R. Ewing")
-    exact_repeat = lawyer.post("/witnesses", named("J.R. Ewing"))
+    exact_repeat = lawyer.post("/witnesses", name_json("name", "J.R. Ewing"))
     for name in ["JR Ewing", "j r ewing", "J.R. Ewing;"] {
-      refusal = lawyer.post("/witnesses", named(name))
+      refusal = lawyer.post("/witnesses", name_json("name", name))
       expect refusal.status() == 409 and refusal.body == exact_repeat.body
     }
 
     expect lawyer.get("/witnesses").json_at("items") == `[{"id":1,"name":"J.R. Ewing"}]`
-    expect open_case(ann).post("/witnesses", named("JR Ewing")).status() == 201
+    expect open_case(ann).post("/witnesses", name_json("name", "JR Ewing")).status() == 201
   })
 }
 
@@ -44,7 +36,7 @@ test "initials, a split surname or a curly apostrophe don't make a second witnes
     lawyer = open_case(add_account("ann"))
     for name in ["Acme, L.L.C.", "Maria De Souza", "Pat O'Neil"] { _ = lawyer.add_witness(name) }
     for name in ["Acme LLC", "Maria DeSouza", "Pat O’Neil"] {
-      expect lawyer.post("/witnesses", named(name)).status() == 409
+      expect lawyer.post("/witnesses", name_json("name", name)).status() == 409
     }
   })
 }
@@ -54,7 +46,7 @@ test "a Turkish name in capitals doesn't make a second witness" {
     lawyer = open_case(add_account("ann"))
     for name in ["Ayşe Yılmaz", "Ali Şahin"] { _ = lawyer.add_witness(name) }
     for name in ["AYŞE YILMAZ", "ALİ ŞAHİN"] {
-      expect lawyer.post("/witnesses", named(name)).status() == 409
+      expect lawyer.post("/witnesses", name_json("name", name)).status() == 409
     }
   })
 }
@@ -65,7 +57,7 @@ test "an excluded document can't be entered afresh, but one with another number 
     paralegal = lawyer.add_member(add_account("bo"))
     lawyer.exclude(lawyer.add_document("Exhibit 12"))
     titles = ["Exhibit12", "Exhibit 12:", "Exhibit 1.2", "Exhibit 1 2", "Exhibit 1, 2"]
-    expect titles.map(title => paralegal.post("/documents", titled(title)).status())
+    expect titles.map(title => paralegal.post("/documents", name_json("title", title)).status())
       == [409, 409, 201, 409, 409]
   })
 }
@@ -74,10 +66,10 @@ test "a witness can be renamed to a spelling of their own name, but not of anoth
   with_server(() => {
     lawyer = open_case(add_account("ann"))
     (bank, lee) = (lawyer.add_witness("U.S. Bank"), lawyer.add_witness("Ann Lee"))
-    expect lawyer.put("/witnesses/{lee}", named("US Bank")).status() == 409
+    expect lawyer.put("/witnesses/{lee}", name_json("name", "US Bank")).status() == 409
     expect lawyer.get("/witnesses").text_at("items.1.name") == "Ann Lee"
-    expect lawyer.put("/witnesses/{bank}", named("US Bank")).status() == 200
-    expect lawyer.post("/witnesses", named("A. Lee")).status() == 201
+    expect lawyer.put("/witnesses/{bank}", name_json("name", "US Bank")).status() == 200
+    expect lawyer.post("/witnesses", name_json("name", "A. Lee")).status() == 201
   })
 }
 
@@ -86,9 +78,11 @@ test "a claim is compared with its case's claims, and a point with its claim's p
     lawyer = open_case(add_account("ann"))
     (warranty, fraud) = (lawyer.add_claim("U.C.C. warranty"), lawyer.add_claim("Fraud"))
     _ = lawyer.add_point(warranty, "It was made in the U.S.", 1)
-    expect lawyer.post("/claims", titled("UCC warranty")).status() == 409
-    expect lawyer.post("/claims/{warranty}/points", point("It was made in the US")).status() == 409
-    expect lawyer.post("/claims/{fraud}/points", point("It was made in the US")).status() == 201
+    expect lawyer.post("/claims", name_json("title", "UCC warranty")).status() == 409
+    expect lawyer.post("/claims/{warranty}/points", point_json("It was made in the US")).status()
+      == 409
+    expect lawyer.post("/claims/{fraud}/points", point_json("It was made in the US")).status()
+      == 201
   })
 }
 
@@ -100,9 +94,9 @@ test "when several people give one name to entries at once, only one entry gets 
     names = ["J.R. Ewing", "JR Ewing", "JREwing", "J R Ewing;"]
     statuses = tasks.map_index(4, i => {
       if i < 2 {
-        desks[i].post("/witnesses", named(names[i])).status()
+        desks[i].post("/witnesses", name_json("name", names[i])).status()
       } else {
-        desks[i - 2].put("/witnesses/{ids[i - 2]}", named(names[i])).status()
+        desks[i - 2].put("/witnesses/{ids[i - 2]}", name_json("name", names[i])).status()
       }
     })
 
@@ -120,10 +114,10 @@ test "no list takes a name that would be silent or would split a line" {
     // The last two are letters to Unicode, but have no shape and no sound.
     for name in ["...", "a\nb", "a\rb", "a\u{2028}b", "\u{3164}", "\u{115f}."] {
       for (list, entry, body) in [
-        ("/witnesses", "/witnesses/1", named(name)),
-        ("/documents", "/documents/1", titled(name)),
-        ("/claims", "/claims/1", titled(name)),
-        ("/claims/1/points", "/points/1", point(name, 1)),
+        ("/witnesses", "/witnesses/1", name_json("name", name)),
+        ("/documents", "/documents/1", name_json("title", name)),
+        ("/claims", "/claims/1", name_json("title", name)),
+        ("/claims/1/points", "/points/1", point_json(name, 1)),
       ] {
         expect lawyer.post(list, body).status() == 400 and lawyer.put(entry, body).status() == 400
       }
@@ -133,7 +127,7 @@ test "no list takes a name that would be silent or would split a line" {
 
 test "an apostrophe alone isn't a name" {
   with_server(() => {
-    expect open_case(add_account("ann")).post("/documents", titled("ʼ")).status() == 400
+    expect open_case(add_account("ann")).post("/documents", name_json("title", "ʼ")).status() == 400
   })
 }
 
@@ -161,13 +155,21 @@ test "a pasted name is refused for the character that it hides" {
   with_server(() => {
     lawyer = open_case(add_account("ann"))
     for title in ["\u{202a}Exhibit 7", "Exhibit\t7", "Exhibit 7\n", "\t"] {
-      expect_refusal(lawyer.post("/documents", titled(title)), "title", hidden_reason)
+      expect_refusal(lawyer.post("/documents", name_json("title", title)), "title", hidden_reason)
     }
 
-    expect_refusal(lawyer.post("/witnesses", named("\u{200f}דנה לוי")), "name", hidden_reason)
+    expect_refusal(
+      lawyer.post("/witnesses", name_json("name", "\u{200f}דנה לוי")),
+      "name",
+      hidden_reason,
+    )
     _ = lawyer.add_witness("דנה לוי")
-    expect_refusal(lawyer.post("/documents", titled("...")), "title", plain_reason)
-    expect_refusal(lawyer.post("/documents", titled("a".repeat(201))), "title", plain_reason)
+    expect_refusal(lawyer.post("/documents", name_json("title", "...")), "title", plain_reason)
+    expect_refusal(
+      lawyer.post("/documents", name_json("title", "a".repeat(201))),
+      "title",
+      plain_reason,
+    )
     _ = lawyer.add_document("\u{200b}Exhibit 7")
   })
 }
@@ -205,7 +207,7 @@ test "every route that takes a name gives the reason that's true of it" {
     lawyer = open_case(add_account("ann"))
     _ = lawyer.add_point(lawyer.add_claim("Breach"), "Late", 1)
     _ = (lawyer.add_witness("Lee"), lawyer.add_document("Memo"))
-    lee = `{"witness_id":1}`
+    lee = barring(1)
     _ = lawyer.add_motion("Bias", "pending", lee)
     for (name, reason) in [
       ("a\tb", hidden_reason),
@@ -217,18 +219,18 @@ test "every route that takes a name gives the reason that's true of it" {
       ("a".repeat(201), plain_reason),
     ] {
       for (list, entry, field, body) in [
-        ("/witnesses", "/witnesses/1", "name", named(name)),
-        ("/documents", "/documents/1", "title", titled(name)),
-        ("/claims", "/claims/1", "title", titled(name)),
-        ("/claims/1/points", "/points/1", "text", point(name)),
+        ("/witnesses", "/witnesses/1", "name", name_json("name", name)),
+        ("/documents", "/documents/1", "title", name_json("title", name)),
+        ("/claims", "/claims/1", "title", name_json("title", name)),
+        ("/claims/1/points", "/points/1", "text", point_json(name)),
         ("/motions", "/motions/1", "title", motion_json(name, "pending", lee)),
       ] {
         expect_refusal(lawyer.post(list, body), field, reason)
         expect_refusal(lawyer.put(entry, body), field, reason)
       }
 
-      expect_refusal(lawyer.put("/motions/1", titled(name)), "title", reason)
-      expect_refusal(lawyer.client.post("/cases", titled(name)), "title", reason)
+      expect_refusal(lawyer.put("/motions/1", name_json("title", name)), "title", reason)
+      expect_refusal(lawyer.client.post("/cases", name_json("title", name)), "title", reason)
       account = json.object().put("name", name).put("role", "member").finish()
       expect_refusal(admin().post("/accounts", account), "name", reason)
     }
@@ -252,7 +254,7 @@ fn with_saved_case(rows: Sql, scene: fn(Desk)) {
 test "a name that's already saved is compared in the same way" {
   ewing: Sql = "insert into witness (case_id, name, name_key) values (1, 'J.R. Ewing', 'j r ewing')"
   with_saved_case(ewing, lawyer => {
-    expect lawyer.post("/witnesses", named("JR Ewing")).status() == 409
+    expect lawyer.post("/witnesses", name_json("name", "JR Ewing")).status() == 409
   })
 }
 
@@ -290,22 +292,22 @@ test "a case that holds a name twice has the findings that it had" {
 
 test "a name that's saved twice can be kept or merged, but not entered a third time" {
   with_saved_case(saved_twins, lawyer => {
-    expect lawyer.put("/points/1", point("Made in the U.S.", 3)).status() == 200
-    expect lawyer.put("/points/2", point("Made in the US", 3)).status() == 200
-    expect lawyer.put("/witnesses/2", named("JR Ewing")).status() == 200
-    expect lawyer.put("/claims/2", titled("UCC warranty")).status() == 200
-    expect lawyer.put("/documents/2", titled("Exhibit12")).status() == 200
+    expect lawyer.put("/points/1", point_json("Made in the U.S.", 3)).status() == 200
+    expect lawyer.put("/points/2", point_json("Made in the US", 3)).status() == 200
+    expect lawyer.put("/witnesses/2", name_json("name", "JR Ewing")).status() == 200
+    expect lawyer.put("/claims/2", name_json("title", "UCC warranty")).status() == 200
+    expect lawyer.put("/documents/2", name_json("title", "Exhibit12")).status() == 200
     lawyer.exclude(2)
 
-    expect lawyer.post("/witnesses", named("J R Ewing")).status() == 409
-    expect lawyer.put("/witnesses/2", named("JR EWING")).status() == 409
-    expect lawyer.put("/points/2", point("Made in the US!", 9)).status() == 409
+    expect lawyer.post("/witnesses", name_json("name", "J R Ewing")).status() == 409
+    expect lawyer.put("/witnesses/2", name_json("name", "JR EWING")).status() == 409
+    expect lawyer.put("/points/2", point_json("Made in the US!", 9)).status() == 409
     expect lawyer.get("/claims/1/points").int_at("items.1.sources_wanted") == 3
 
     expect lawyer.put("/passages/2", passage_json(1, 7)).status() == 200
     expect lawyer.delete("/witnesses/2").status() == 204
-    expect lawyer.post("/witnesses", named("JR Ewing")).status() == 409
-    expect lawyer.put("/witnesses/1", named("JR Ewing")).status() == 200
+    expect lawyer.post("/witnesses", name_json("name", "JR Ewing")).status() == 409
+    expect lawyer.put("/witnesses/1", name_json("name", "JR Ewing")).status() == 200
   })
 }
 
@@ -354,11 +356,7 @@ table NameList | path: Str          | entry_path: Str | field: Str {
 }
 
 fn NameList.body(self, name: Str) -> Text {
-  match self {
-    :witnesses => named(name)
-    :documents | :claims => titled(name)
-    :points => point(name)
-  }
+  if self == :points { point_json(name) } else { name_json(@field, name) }
 }
 
 data Entry { id: Int, bare_name: Text, typed: Text }
@@ -425,7 +423,7 @@ test "a name is the same in capitals and in small letters, in every alphabet" {
       name = "{index} " + run.map(c => "{c}").join("")
       _ = lawyer.add_witness(name)
       for respelled in [unicode.upper(name), unicode.lower(name)] {
-        expect lawyer.post("/witnesses", named(respelled)).status() == 409
+        expect lawyer.post("/witnesses", name_json("name", respelled)).status() == 409
       }
     }
   })
@@ -441,9 +439,9 @@ test "an ending makes another name only if findings read it out" {
       if c.is_unsafe_to_print() { continue }
       name = "Ana Ortiz{c}"
       if english.inside_sentence(name) == "Ana Ortiz" {
-        expect lawyer.post("/witnesses", named(name)).status() == 409
+        expect lawyer.post("/witnesses", name_json("name", name)).status() == 409
       } else if code < 128 and not c.is_digit() and not unicode.is_letter(c) {
-        expect lawyer.post("/witnesses", named(name)).status() == 201
+        expect lawyer.post("/witnesses", name_json("name", name)).status() == 201
       }
     }
   })
@@ -460,7 +458,7 @@ test "spacing keeps two numbers apart in every script" {
       }
 
       _ = lawyer.add_document("Exhibit {first}{last}")
-      expect lawyer.post("/documents", titled("Exhibit {first}.{last}")).status() == 201
+      expect lawyer.post("/documents", name_json("title", "Exhibit {first}.{last}")).status() == 201
     }
   })
 }

@@ -1,7 +1,7 @@
-import json
 import keys
 import server/scenarios
-import ./helpers { add_account, open_case, passage_json, test_keys, with_server }
+import ./bodies { passage_json, striking }
+import ./helpers { add_account, open_case, test_keys, with_server }
 
 with scenarios, Keys, keys.KeyChecks = test_keys()
 
@@ -18,18 +18,12 @@ test "a passage has pages that run forward, and a witness in its own case" {
 
     passage = "/passages/{desk.add_passage(memo, lee, 4)}"
     expect desk.get(passages).int_at("items.0.last_page") == 4
-    backward = `{"witness_id":2,"first_page":4,"last_page":3,"text":"Yes."}`
+    backward = passage_json(lee, 4, 3)
     expect desk.post(passages, backward).text_at("field") == "last_page"
     expect desk.put(passage, backward).text_at("field") == "last_page"
-    expect desk.put(passage, backward.replace(":3", ":6")).body
+    expect desk.put(passage, passage_json(lee, 4, 6, "Yes.")).body
       == `{"id":1,"document_id":1,"witness_id":2,"first_page":4,"last_page":6,"text":"Yes."}`
   })
-}
-
-fn placed(witness_id: Int, first_page: Int, last_page: Int?) -> Text {
-  var body = json.object().put("witness_id", witness_id).put("first_page", first_page)
-  if last_page is some(page) { body = body.put("last_page", page) }
-  body.put("text", "Yes.").finish()
 }
 
 test "a PUT changes only the pages that it gives, whoever sends it and whatever is struck" {
@@ -41,8 +35,8 @@ test "a PUT changes only the pages that it gives, whoever sends it and whatever 
     desk = lawyer.add_member(add_account("bo"), if is_lawyer { "lawyer" } else { "paralegal" })
     (memo, lee, cho) = (desk.add_document("Memo"), desk.add_witness("Lee"), desk.add_witness("Cho"))
     passages = "/documents/{memo}/passages"
-    saved = desk.post(passages, placed(lee, 2, saved_last)).body
-    _ = lawyer.add_motion("Hearsay", ruling, `{"document_id":1,"first_page":2}`)
+    saved = desk.post(passages, passage_json(lee, 2, saved_last)).body
+    _ = lawyer.add_motion("Hearsay", ruling, striking(memo, 2))
     last_pages: List<Int?> = [none, 1, 2, 3, 4]
     for witness in [lee, cho] {
       for first in 1..=4 {
@@ -58,15 +52,15 @@ test "a PUT changes only the pages that it gives, whoever sends it and whatever 
             200
           }
 
-          reply = desk.put("/passages/1", placed(witness, first, last))
+          reply = desk.put("/passages/1", passage_json(witness, first, last))
           expect reply.status() == status
           if status == 400 { expect reply.text_at("field") == "last_page" }
 
           end = last else if first == 2 { saved_last } else { first }
-          changed = `{"id":1,"document_id":1,` + placed(witness, first, end).trim_prefix(`{`)
+          changed = `{"id":1,"document_id":1,` + passage_json(witness, first, end).trim_prefix(`{`)
           expect desk.get(passages).json_at("items.0")
             == if status == 200 { changed } else { saved }
-          expect lawyer.put("/passages/1", placed(lee, 2, saved_last)).body == saved
+          expect lawyer.put("/passages/1", passage_json(lee, 2, saved_last)).body == saved
         }
       }
     }

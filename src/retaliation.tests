@@ -1,5 +1,5 @@
 // The case that the scenes about motions start from.
-import ./helpers { Desk, add_account, created_id, open_case }
+import ./helpers { Desk, add_account, open_case }
 
 // Its points, documents and witnesses. The last two are written as a motion's targets.
 pub const she_complained = 1
@@ -29,8 +29,7 @@ pub fn open() -> (Desk, Desk) {
     _ = lawyer.add_document(title)
   }
 
-  pages_14_to_16 = `{"witness_id":1,"first_page":14,"last_page":16,"text":"I saw it."}`
-  a = created_id(lawyer.post("/documents/1/passages", pages_14_to_16))
+  a = lawyer.add_passage(1, 1, 14, 16)
   (b, c) = (lawyer.add_passage(2, 1, 2), lawyer.add_passage(3, 2, 1))
   (d, e) = (lawyer.add_passage(1, 1, 22), lawyer.add_passage(4, 3, 40))
   for passage in [a, b, c] { lawyer.link(she_complained, passage) }

@@ -2,7 +2,8 @@
 import keys
 import tasks
 import server/scenarios { kill, start }
-import ./helpers { heard, motion_json, passage_json, test_keys, with_server }
+import ./bodies { barring, motion_json, passage_json }
+import ./helpers { heard, test_keys, with_server }
 import ./retaliation {
   carl_webb, deposition_page_22, dina_shah, gaps_at_the_start, hearsay, manager_knew,
   ortiz_declaration, ortiz_deposition, she_complained,
@@ -145,8 +146,8 @@ test "only a lawyer renames what a granted motion targets, or moves a passage th
     (lawyer, paralegal) = retaliation.open()
     _ = lawyer.add_motion("Bias", status, "{carl_webb},{dina_shah},{deposition_page_22}")
     for (path, body) in [
-      ("/passages/4", `{"witness_id":1,"first_page":22,"last_page":22,"text":"I told him."}`),
-      ("/passages/1", `{"witness_id":1,"first_page":13,"last_page":13,"text":"I saw it."}`),
+      ("/passages/4", passage_json(1, 22, 22, "I told him.")),
+      ("/passages/1", passage_json(1, 13, 13)),
       ("/witnesses/1", `{"name":"Ana M. Ortiz"}`),
       ("/documents/3", `{"title":"Exhibit 13"}`),
     ] {
@@ -156,9 +157,9 @@ test "only a lawyer renames what a granted motion targets, or moves a passage th
     for (path, body) in [
       ("/witnesses/2", `{"name":"Dina Shaw"}`),
       ("/documents/1", `{"title":"Ortiz transcript"}`),
-      ("/passages/4", `{"witness_id":1,"first_page":22,"last_page":23,"text":"I saw it."}`),
-      ("/passages/4", `{"witness_id":1,"first_page":23,"last_page":23,"text":"I saw it."}`),
-      ("/passages/3", `{"witness_id":1,"first_page":1,"text":"I saw it."}`),
+      ("/passages/4", passage_json(1, 22, 23)),
+      ("/passages/4", passage_json(1, 23, 23)),
+      ("/passages/3", passage_json(1, 1)),
     ] {
       chart = heard(lawyer, "/chart")
       expect paralegal.put(path, body).status() == if status == "granted" { 403 } else { 200 }
@@ -176,7 +177,7 @@ test "a paralegal may move a passage in an excluded document, or onto pages that
     lawyer.exclude(2)
     _ = lawyer.add_motion("Hearsay", "granted", deposition_page_22)
     expect paralegal.put("/passages/2", passage_json(2, 9)).status() == 200
-    page_22 = `{"witness_id":1,"first_page":22,"last_page":22,"text":"I saw it."}`
+    page_22 = passage_json(1, 22, 22)
     expect paralegal.put("/passages/1", page_22).status() == 200
     expect paralegal.exclusions("/points/{she_complained}/links") == [true, true, false]
     expect paralegal.put("/passages/1", passage_json(1, 14)).status() == 403
@@ -188,7 +189,7 @@ test "a witness who is deleted as a motion is made against her is either kept or
   with_server(() => {
     (lawyer, paralegal) = retaliation.open()
     roe = lawyer.add_witness("Dr. Roe")
-    motion = motion_json("Bias", "granted", "\{\"witness_id\":{roe}}")
+    motion = motion_json("Bias", "granted", barring(roe))
     statuses = tasks.map_index(2, i => {
       if i == first {
         lawyer.post("/motions", motion).status()

@@ -2,10 +2,8 @@
 import keys
 import tasks
 import server/scenarios { Reply }
-import ./helpers {
-  Desk, add_account, created_id, heard, motion_json, open_case, passage_json, test_keys,
-  with_server,
-}
+import ./bodies { motion_json, passage_json }
+import ./helpers { Desk, add_account, heard, open_case, test_keys, with_server }
 
 with scenarios, Keys, keys.KeyChecks = test_keys()
 
@@ -26,8 +24,7 @@ fn open_complaint() -> (Desk, Desk) {
     _ = lawyer.add_document(title)
   }
 
-  pages_14_to_16 = `{"witness_id":1,"first_page":14,"last_page":16,"text":"I complaned."}`
-  lawyer.link(point, created_id(lawyer.post("/documents/1/passages", pages_14_to_16)))
+  lawyer.link(point, lawyer.add_passage(1, ana_ortiz, 14, 16))
   lawyer.link(point, lawyer.add_passage(2, dina_shah, 1))
   lawyer.link(point, lawyer.add_passage(3, carl_webb, 40), "contradicts")
   (lawyer, lawyer.add_member(add_account("bo")))
