@@ -4,11 +4,12 @@ import tasks
 import server/db { Schema }
 import server/scenarios { kill, start }
 import server/test_db
+import ./bodies { barring, excluding, striking }
 import ./database
 import ./helpers { Desk, add_account, heard, open_case, test_keys, with_server }
 import ./main
 import ./retaliation {
-  carl_webb, deposition_page_22, dina_shah, gaps_at_the_start, hearsay, ortiz_declaration,
+  carl_webb, dina_shah, gaps_with_second_point, hearsay, ortiz_declaration, ortiz_deposition,
 }
 
 with scenarios, Keys, keys.KeyChecks = test_keys()
@@ -178,17 +179,18 @@ test "an empty report gives a reason exactly when it had nothing to judge" {
 test "asking about a motion takes its targets together, and changes nothing" {
   status = each("pending", "denied")
   with_server(() => {
-    (lawyer, paralegal) = retaliation.open()
+    (lawyer, paralegal) = retaliation.open_with_second_point()
     id = lawyer.add_motion("Hearsay", status, hearsay)
     listed = lawyer.get("/motions").body
-    expect heard(lawyer, "/gaps") == gaps_at_the_start
+    expect heard(lawyer, "/gaps") == gaps_with_second_point
     expect heard(paralegal, "/motions/{id}/if-granted") == [
       `3 findings follow on what would fail if the motion "Hearsay" were granted.`,
       `The claim "Retaliation" would fail without pages 14 to 16 of Ortiz deposition, and page 2 of Ortiz declaration.`,
       `In "Retaliation", the point "She complained" would have only 1 of the 2 sources wanted without pages 14 to 16 of Ortiz deposition, and page 2 of Ortiz declaration.`,
       `The claim "Retaliation" would depend on one witness, Dina Shah, for the point "She complained", at page 1 of Exhibit 12.`,
     ]
-    expect heard(lawyer, "/gaps") == gaps_at_the_start and lawyer.get("/motions").body == listed
+    expect heard(lawyer, "/gaps") == gaps_with_second_point
+      and lawyer.get("/motions").body == listed
 
     lawyer.put_motion(id, "Hearsay", status, hearsay.replace("16", "17"))
     expect heard(lawyer, "/motions/{id}/if-granted")
@@ -204,10 +206,10 @@ test "asking about a motion takes its targets together, and changes nothing" {
 
 test "the worst case takes every pending motion together, and no other" {
   with_server(() => {
-    (lawyer, paralegal) = retaliation.open()
-    _ = lawyer.add_motion("Bias", "pending", dina_shah)
-    _ = lawyer.add_motion("Hearsay", "pending", deposition_page_22)
-    _ = lawyer.add_motion("Late filing", "denied", ortiz_declaration)
+    (lawyer, paralegal) = retaliation.open_with_second_point()
+    _ = lawyer.add_motion("Bias", "pending", barring(dina_shah))
+    _ = lawyer.add_motion("Hearsay", "pending", striking(ortiz_deposition, 22))
+    _ = lawyer.add_motion("Late filing", "denied", excluding(ortiz_declaration))
     expect heard(paralegal, "/worst-case") == [
       "4 findings follow on what would fail if every pending motion were granted.",
       `The claim "Retaliation" would fail without page 22 of Ortiz deposition, and page 1 of Exhibit 12.`,
@@ -215,14 +217,14 @@ test "the worst case takes every pending motion together, and no other" {
       `In "Retaliation", the point "Her manager knew" would have no support without page 22 of Ortiz deposition, and page 1 of Exhibit 12.`,
       `The claim "Retaliation" would depend on one witness, Ana Ortiz, for the point "She complained", at pages 14 to 16 of Ortiz deposition, and page 2 of Ortiz declaration.`,
     ]
-    expect heard(lawyer, "/gaps") == gaps_at_the_start
+    expect heard(lawyer, "/gaps") == gaps_with_second_point
   })
 }
 
 test "a question about motions says if there's nothing to grant, or else if there are no claims" {
   has_claim = each(false, true)
   with_server(() => {
-    (lawyer, _) = retaliation.open()
+    (lawyer, _) = retaliation.open_with_second_point()
     if not has_claim { expect lawyer.delete("/claims/1").status() == 204 }
     none_pending: List<Text> = ["0 findings follow because no motion is pending."]
     expect heard(lawyer, "/worst-case") == none_pending
@@ -232,7 +234,7 @@ test "a question about motions says if there's nothing to grant, or else if ther
     expect heard(lawyer, "/motions/{granted}/if-granted")
       == [`0 findings follow because the motion "Hearsay" is already granted.`]
 
-    pending = lawyer.add_motion("Bias!", "pending", carl_webb)
+    pending = lawyer.add_motion("Bias!", "pending", barring(carl_webb))
     for (path, subject) in [
       ("/motions/{pending}/if-granted", `the motion "Bias"`),
       ("/worst-case", "every pending motion"),
@@ -249,13 +251,13 @@ test "a question about motions says if there's nothing to grant, or else if ther
 
 test "a worst case that races a ruling is wholly before or after it" {
   with_server(() => {
-    (lawyer, paralegal) = retaliation.open()
+    (lawyer, paralegal) = retaliation.open_with_second_point()
     id = lawyer.add_motion("Hearsay", "pending", hearsay)
-    _ = lawyer.add_motion("Bias", "pending", dina_shah)
+    _ = lawyer.add_motion("Bias", "pending", barring(dina_shah))
     before = heard(paralegal, "/worst-case")
     during = tasks.map_index(4, i => {
       if i == 1 {
-        lawyer.put_motion(id, "Hearsay", "granted", ortiz_declaration)
+        lawyer.put_motion(id, "Hearsay", "granted", excluding(ortiz_declaration))
       }
 
       heard(paralegal, "/worst-case")

@@ -102,6 +102,10 @@ pub fn Desk.link(self, point_id: Int, passage_id: Int, stance: Str = "supports")
   expect @put("/points/{point_id}/links/{passage_id}", body).status() == 204
 }
 
+pub fn Desk.unlink(self, point_id: Int, passage_id: Int) {
+  expect @delete("/points/{point_id}/links/{passage_id}").status() == 204
+}
+
 pub fn Desk.add_motion(self, title: Str, status: Str, targets: Str) -> Int {
   created_id(@post("/motions", motion_json(title, status, targets)))
 }

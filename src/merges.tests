@@ -2,43 +2,14 @@
 import keys
 import tasks
 import server/scenarios
-import ./bodies { barring, motion_json, passage_json }
+import ./bodies { barring, excluding, motion_json, passage_json, striking }
 import ./helpers { Desk, Person, add_account, heard, open_case, test_keys, with_server }
+import ./retaliation {
+  a_ortiz, ana_ortiz, carl_webb, dina_shah, exhibit_12, manager_knew, mr_webb, ortiz_declaration,
+  ortiz_deposition, she_complained, webb_deposition,
+}
 
 with scenarios, Keys, keys.KeyChecks = test_keys()
-
-const ana_ortiz = 1
-const a_ortiz = 2
-const dina_shah = 3
-const carl_webb = 4
-const mr_webb = 5
-
-const she_complained = 1
-const manager_knew = 2
-
-// Returns the desks of its lawyer and its paralegal. The passages A to F have the ids 1 to 6.
-fn open_with_duplicates() -> (Desk, Desk) {
-  lawyer = open_case(add_account("ann"))
-  retaliation = lawyer.add_claim("Retaliation")
-  expect lawyer.add_point(retaliation, "She complained", 2) == she_complained
-  expect lawyer.add_point(retaliation, "Her manager knew", 1) == manager_knew
-  for name in ["Ana Ortiz", "A. Ortiz", "Dina Shah", "Carl Webb", "Mr. Webb"] {
-    _ = lawyer.add_witness(name)
-  }
-
-  for title in ["Ortiz deposition", "Ortiz declaration", "Exhibit 12", "Webb deposition"] {
-    _ = lawyer.add_document(title)
-  }
-
-  a = lawyer.add_passage(1, ana_ortiz, 14, 16)
-  (b, c) = (lawyer.add_passage(2, a_ortiz, 2), lawyer.add_passage(3, dina_shah, 1))
-  d = lawyer.add_passage(1, a_ortiz, 22)
-  (e, f) = (lawyer.add_passage(4, carl_webb, 40), lawyer.add_passage(4, mr_webb, 41))
-  for passage in [a, b] { lawyer.link(she_complained, passage) }
-  for passage in [c, d] { lawyer.link(manager_knew, passage) }
-  for passage in [e, f] { lawyer.link(manager_knew, passage, "contradicts") }
-  (lawyer, lawyer.add_member(add_account("bo")))
-}
 
 fn Desk.read_all(self, paths: [Str]) -> Text {
   paths
@@ -51,13 +22,13 @@ fn Desk.read_all(self, paths: [Str]) -> Text {
 }
 
 fn Desk.passages(self) -> Text {
-  @read_all([
-    "/documents/1/passages", "/documents/2/passages", "/documents/3/passages",
-    "/documents/4/passages",
-  ])
+  documents = [ortiz_deposition, exhibit_12, webb_deposition, ortiz_declaration]
+  documents.map(id => @read_all(["/documents/{id}/passages"])).join("\n")
 }
 
-fn Desk.links(self) -> Text { @read_all(["/points/1/links", "/points/2/links"]) }
+fn Desk.links(self) -> Text {
+  @read_all(["/points/{she_complained}/links", "/points/{manager_knew}/links"])
+}
 
 fn Desk.whole_file(self) -> Text {
   @read_all(["/witnesses", "/motions", "/gaps"]) + @passages() + @links()
@@ -73,26 +44,27 @@ const gaps_with_one_ortiz: List<Text> = [
 
 test "two sources become one, and their passages and links differ only in the witness" {
   with_server(() => {
-    (_, paralegal) = open_with_duplicates()
+    (_, paralegal) = retaliation.open_with_duplicates()
     expect heard(paralegal, "/gaps")[1..] == gaps_with_one_ortiz[3..]
-    expect heard(paralegal, "/documents/2/if-excluded")[0].starts_with("3 findings follow")
+    expect heard(paralegal, "/documents/{ortiz_declaration}/if-excluded")[0]
+      .starts_with("3 findings follow")
     (passages, links) = (paralegal.passages(), paralegal.links())
 
     merged = paralegal.merge(a_ortiz, ana_ortiz)
     expect merged.status() == 200 and merged.body == `{"id":1,"name":"Ana Ortiz"}`
     expect paralegal.get("/witnesses").json_at("items")
-      == `[{"id":1,"name":"Ana Ortiz"},{"id":3,"name":"Dina Shah"},{"id":4,"name":"Carl Webb"},{"id":5,"name":"Mr. Webb"}]`
-    expect paralegal.passages() == passages.replace(`"witness_id":2`, `"witness_id":1`)
+      == `[{"id":1,"name":"Ana Ortiz"},{"id":2,"name":"Dina Shah"},{"id":3,"name":"Carl Webb"},{"id":5,"name":"Mr. Webb"}]`
+    expect paralegal.passages() == passages.replace(`"witness_id":4`, `"witness_id":1`)
     expect paralegal.links() == links.replace("A. Ortiz", "Ana Ortiz")
     expect heard(paralegal, "/gaps") == gaps_with_one_ortiz
-    expect heard(paralegal, "/documents/2/if-excluded")
+    expect heard(paralegal, "/documents/{ortiz_declaration}/if-excluded")
       == ["0 findings follow on what would fail without Ortiz declaration."]
   })
 }
 
 test "the later entry may be the one that's kept" {
   with_server(() => {
-    (lawyer, _) = open_with_duplicates()
+    (lawyer, _) = retaliation.open_with_duplicates()
     expect lawyer.merge(carl_webb, mr_webb).body == `{"id":5,"name":"Mr. Webb"}`
     expect heard(lawyer, "/gaps") == [
       "1 finding follows on the gaps in the evidence.",
@@ -103,10 +75,12 @@ test "the later entry may be the one that's kept" {
 
 test "the duplicate is gone, and her name is free again" {
   with_server(() => {
-    (_, paralegal) = open_with_duplicates()
+    (_, paralegal) = retaliation.open_with_duplicates()
     expect paralegal.merge(a_ortiz, ana_ortiz).status() == 200
     expect paralegal.merge(a_ortiz, ana_ortiz).status() == 404
-    expect paralegal.post("/documents/1/passages", passage_json(a_ortiz, 1)).status() == 400
+    expect paralegal.post("/documents/{ortiz_deposition}/passages", passage_json(a_ortiz, 1))
+        .status()
+      == 400
 
     passages = paralegal.passages()
     _ = paralegal.add_witness("A. Ortiz")
@@ -117,21 +91,21 @@ test "the duplicate is gone, and her name is free again" {
 
 test "either witness may have no passages" {
   with_server(() => {
-    (_, paralegal) = open_with_duplicates()
+    (_, paralegal) = retaliation.open_with_duplicates()
     (short, long) = (paralegal.add_witness("D. Shah"), paralegal.add_witness("Dina R. Shah"))
     chart = paralegal.get("/chart").body
     expect paralegal.merge(short, dina_shah).status() == 200
     expect paralegal.get("/chart").body == chart
 
     expect paralegal.merge(dina_shah, long).status() == 200
-    expect paralegal.get("/documents/3/passages").int_at("items.0.witness_id") == long
+    expect paralegal.get("/documents/{exhibit_12}/passages").int_at("items.0.witness_id") == long
     expect paralegal.get("/chart").body == chart.replace("Dina Shah", "Dina R. Shah")
   })
 }
 
 test "a merge that's refused changes nothing, in this case or another" {
   with_server(() => {
-    (lawyer, _) = open_with_duplicates()
+    (lawyer, _) = retaliation.open_with_duplicates()
     other = open_case(Person { id: 2, client: lawyer.client }, "Roe v Doe")
     (roe, memo) = (other.add_witness("Roe"), other.add_document("Memo"))
     other.link(
@@ -139,13 +113,13 @@ test "a merge that's refused changes nothing, in this case or another" {
       other.add_passage(memo, roe, 1),
     )
     outsider = lawyer.used_by(add_account("cy"))
-    others_lists = ["/witnesses", "/documents/5/passages", "/gaps"]
+    others_lists = ["/witnesses", "/documents/{memo}/passages", "/gaps"]
     before = (lawyer.whole_file(), other.read_all(others_lists))
 
     for (desk, duplicate, body, status) in [
       (lawyer, a_ortiz, `{}`, 400),
       (lawyer, a_ortiz, `{"into_witness_id":null}`, 400),
-      (lawyer, a_ortiz, `{"into_witness_id":2}`, 400),
+      (lawyer, a_ortiz, `{"into_witness_id":4}`, 400),
       (lawyer, a_ortiz, `{"into_witness_id":6}`, 400),
       (lawyer, a_ortiz, `{"into_witness_id":9223372036854775807}`, 400),
       (lawyer, roe, `{"into_witness_id":1}`, 404),
@@ -161,15 +135,17 @@ test "a merge that's refused changes nothing, in this case or another" {
 
 // ## Motions
 
-const webb_deposition: Str = `{"document_id":4}`
-
 test "a motion that targeted the duplicate targets the kept witness" {
   with_server(() => {
-    (lawyer, _) = open_with_duplicates()
-    id = lawyer.add_motion("Competence", "pending", "{barring(a_ortiz)},{webb_deposition}")
+    (lawyer, _) = retaliation.open_with_duplicates()
+    id = lawyer.add_motion(
+      "Competence",
+      "pending",
+      "{barring(a_ortiz)},{excluding(webb_deposition)}",
+    )
     expect lawyer.merge(a_ortiz, ana_ortiz).status() == 200
     expect lawyer.get("/motions").json_at("items")
-      == `[{"id":1,"title":"Competence","status":"pending","targets":[{"witness_id":1},{"document_id":4}]}]`
+      == `[{"id":1,"title":"Competence","status":"pending","targets":[{"witness_id":1},{"document_id":3}]}]`
     expect heard(lawyer, "/motions/{id}/if-granted") == [
       `2 findings follow on what would fail if the motion "Competence" were granted.`,
       `In "Retaliation", the point "She complained" would have no support without pages 14 to 16 of Ortiz deposition, and page 2 of Ortiz declaration.`,
@@ -181,7 +157,7 @@ test "a motion that targeted the duplicate targets the kept witness" {
 test "a merge reaches a motion that isn't granted, and keeps its order and repeats" {
   status = each("pending", "denied")
   with_server(() => {
-    (lawyer, _) = open_with_duplicates()
+    (lawyer, _) = retaliation.open_with_duplicates()
     targets = [a_ortiz, dina_shah, ana_ortiz, a_ortiz].map(barring).join(",")
     _ = lawyer.add_motion("Competence", status, targets)
     _ = lawyer.add_motion("Bias", "granted", barring(carl_webb))
@@ -195,11 +171,15 @@ test "a merge takes a lawyer exactly when a motion of any status targets either 
   status = each("pending", "granted", "denied")
   targeted = each(a_ortiz, ana_ortiz, dina_shah)
   with_server(() => {
-    (lawyer, paralegal) = open_with_duplicates()
+    (lawyer, paralegal) = retaliation.open_with_duplicates()
 
     // These documents have the same ids as the two witnesses, and all of their passages.
-    _ = lawyer.add_motion("Hearsay", status, `{"document_id":1},{"document_id":2,"first_page":2}`)
-    _ = lawyer.add_motion("Competence", status, "{webb_deposition},{barring(targeted)}")
+    _ = lawyer.add_motion(
+      "Hearsay",
+      status,
+      "{excluding(ortiz_deposition)},{striking(ortiz_declaration, 2)}",
+    )
+    _ = lawyer.add_motion("Competence", status, "{excluding(webb_deposition)},{barring(targeted)}")
     before = lawyer.whole_file()
     if targeted == dina_shah {
       expect paralegal.merge(a_ortiz, ana_ortiz).status() == 200
@@ -215,7 +195,7 @@ test "a merge takes a lawyer exactly when a motion of any status targets either 
 
 test "only a lawyer merges away a barred witness, and the bar then covers the kept one" {
   with_server(() => {
-    (lawyer, paralegal) = open_with_duplicates()
+    (lawyer, paralegal) = retaliation.open_with_duplicates()
     id = lawyer.add_motion("Competence", "granted", barring(a_ortiz))
     _ = lawyer.add_motion("Bias", "granted", barring(carl_webb))
     silent = paralegal.add_witness("Dr. Roe")
@@ -236,7 +216,7 @@ test "only a lawyer merges away a barred witness, and the bar then covers the ke
 
 test "a merge into a barred witness leaves the motion as it is, and bars the duplicate's passages" {
   with_server(() => {
-    (lawyer, _) = open_with_duplicates()
+    (lawyer, _) = retaliation.open_with_duplicates()
     _ = lawyer.add_motion("Competence", "granted", barring(ana_ortiz))
     motions = lawyer.get("/motions").body
     expect lawyer.merge(a_ortiz, ana_ortiz).status() == 200
@@ -247,12 +227,12 @@ test "a merge into a barred witness leaves the motion as it is, and bars the dup
 
 test "a paralegal may merge a witness whose passages are struck or excluded, and they stay so" {
   with_server(() => {
-    (lawyer, paralegal) = open_with_duplicates()
-    lawyer.exclude(2)
+    (lawyer, paralegal) = retaliation.open_with_duplicates()
+    lawyer.exclude(ortiz_declaration)
     _ = lawyer.add_motion(
       "Hearsay",
       "granted",
-      `{"document_id":1,"first_page":22},{"document_id":4}`,
+      "{striking(ortiz_deposition, 22)},{excluding(webb_deposition)}",
     )
     links = lawyer.links()
     expect paralegal.merge(a_ortiz, ana_ortiz).status() == 200
@@ -265,7 +245,7 @@ test "a paralegal may merge a witness whose passages are struck or excluded, and
 
 test "when two people merge the same pair in opposite ways, one witness is left with it all" {
   with_server(() => {
-    (lawyer, paralegal) = open_with_duplicates()
+    (lawyer, paralegal) = retaliation.open_with_duplicates()
     statuses = simulate(only: [], () => tasks.map_index(2, i => {
       if i == 0 {
         lawyer.merge(a_ortiz, ana_ortiz).status()
@@ -283,17 +263,17 @@ test "when two people merge the same pair in opposite ways, one witness is left 
 
 test "a passage that's entered for the duplicate during a merge is either moved or refused" {
   with_server(() => {
-    (lawyer, paralegal) = open_with_duplicates()
+    (lawyer, paralegal) = retaliation.open_with_duplicates()
     statuses = simulate(only: [], () => tasks.map_index(2, i => {
       if i == 0 {
         lawyer.merge(a_ortiz, ana_ortiz).status()
       } else {
-        paralegal.post("/documents/3/passages", passage_json(a_ortiz, 9)).status()
+        paralegal.post("/documents/{exhibit_12}/passages", passage_json(a_ortiz, 9)).status()
       }
     }))
 
     expect statuses is [200, 201] | [200, 400]
-    listed = lawyer.get("/documents/3/passages")
+    listed = lawyer.get("/documents/{exhibit_12}/passages")
     expect listed.int_at("items.size") == if statuses[1] == 201 { 2 } else { 1 }
     if statuses[1] == 201 { expect listed.int_at("items.1.witness_id") == ana_ortiz }
   })
@@ -301,8 +281,8 @@ test "a passage that's entered for the duplicate during a merge is either moved 
 
 test "a paralegal's merge can't move a bar that's granted at the same time" {
   with_server(() => {
-    (lawyer, paralegal) = open_with_duplicates()
-    id = lawyer.add_motion("Competence", "pending", webb_deposition)
+    (lawyer, paralegal) = retaliation.open_with_duplicates()
+    id = lawyer.add_motion("Competence", "pending", excluding(webb_deposition))
     ruling = motion_json("Competence", "granted", barring(a_ortiz))
     statuses = simulate(only: [], () => tasks.map_index(2, i => {
       if i == 0 {
@@ -320,7 +300,7 @@ test "a paralegal's merge can't move a bar that's granted at the same time" {
 test "whatever fails, a merge is done whole or not at all, and a retry finishes it" {
   set_time_limit(5m)
   with_server(() => {
-    (lawyer, _) = open_with_duplicates()
+    (lawyer, _) = retaliation.open_with_duplicates()
     _ = lawyer.add_motion("Competence", "pending", barring(a_ortiz))
     keyed = Desk { client: lawyer.client.with_header("idempotency-key", "k"), path: lawyer.path }
     before = lawyer.whole_file()

@@ -2,22 +2,30 @@ import json
 import keys
 import tasks
 import server/scenarios
-import ./bodies { motion_json, name_json }
+import ./bodies { barring, excluding, motion_json, name_json, striking }
 import ./helpers { add_account, open_case, test_keys, with_server }
-import ./retaliation { carl_webb, dina_shah, hearsay, ortiz_declaration, ortiz_deposition }
+import ./retaliation {
+  carl_webb, dina_shah, exhibit_12, hearsay, ortiz_declaration, ortiz_deposition,
+}
 
 with scenarios, Keys, keys.KeyChecks = test_keys()
 
 test "a lawyer adds, changes and deletes motions, which are shown as they were sent" {
   with_server(() => {
-    (lawyer, _) = retaliation.open()
+    (lawyer, _) = retaliation.open_with_second_point()
     added = lawyer.post("/motions", motion_json("Hearsay", "pending", hearsay))
     expect added.status() == 201
-    expect added.body == `{"id":1,"title":"Hearsay","status":"pending","targets":[` + hearsay + "]}"
-    other = lawyer.post("/motions", motion_json("Bias", "denied", carl_webb))
+    expect added.body
+      == `{"id":1,"title":"Hearsay","status":"pending","targets":[{"document_id":1,"first_page":16,"last_page":21},{"document_id":4}]}`
+    other = lawyer.post("/motions", motion_json("Bias", "denied", barring(carl_webb)))
     expect lawyer.get("/motions").json_at("items") == "[{added.body},{other.body}]"
 
-    targets = `{"document_id":3,"first_page":1},` + "{dina_shah},{ortiz_deposition},{dina_shah}"
+    targets = [
+      striking(exhibit_12, 1),
+      barring(dina_shah),
+      excluding(ortiz_deposition),
+      barring(dina_shah),
+    ].join(",")
     changed = lawyer.put("/motions/1", motion_json("HEARSAY", "granted", targets))
     expect changed.body
       == `{"id":1,"title":"HEARSAY","status":"granted","targets":[` + targets + "]}"
@@ -44,12 +52,12 @@ fn ways_to_send(values: [Str]) -> List<Text?> {
 test "a PUT changes exactly the parts of a motion that it gives, whatever the ruling" {
   ruling = each(Status.all).name
   with_server(() => {
-    (lawyer, _) = retaliation.open()
+    (lawyer, _) = retaliation.open_with_second_point()
     saved = lawyer.post("/motions", motion_json("Hearsay", ruling, hearsay))
-    other = lawyer.post("/motions", motion_json("Bias", ruling, carl_webb))
+    other = lawyer.post("/motions", motion_json("Bias", ruling, barring(carl_webb)))
     for title in ways_to_send([`"Late filing"`]) {
       for status in ways_to_send([`"pending"`, `"granted"`, `"denied"`]) {
-        for targets in ways_to_send(["[{dina_shah},{ortiz_deposition}]"]) {
+        for targets in ways_to_send(["[{barring(dina_shah)},{excluding(ortiz_deposition)}]"]) {
           var sent = List<Text>(), wanted = `{"id":1`, gives_any = false
           for (field, way) in [("title", title), ("status", status), ("targets", targets)] {
             if way is some(value) { sent.push("\"{field}\":{value}") }
@@ -78,9 +86,9 @@ test "a PUT changes exactly the parts of a motion that it gives, whatever the ru
 
 test "a paralegal only reads motions, and an outsider finds none" {
   with_server(() => {
-    (lawyer, paralegal) = retaliation.open()
+    (lawyer, paralegal) = retaliation.open_with_second_point()
     outsider = lawyer.used_by(add_account("cy"))
-    motion = "/motions/{lawyer.add_motion("Bias", "granted", carl_webb)}"
+    motion = "/motions/{lawyer.add_motion("Bias", "granted", barring(carl_webb))}"
     listed = lawyer.get("/motions").body
     body = motion_json("Hearsay", "denied", hearsay)
     for (desk, status) in [(paralegal, 403), (outsider, 404)] {
@@ -94,17 +102,17 @@ test "a paralegal only reads motions, and an outsider finds none" {
 
 test "a motion that's refused changes nothing" {
   with_server(() => {
-    (lawyer, _) = retaliation.open()
+    (lawyer, _) = retaliation.open_with_second_point()
     other_case = open_case(add_account("cy"))
     expect other_case.add_witness("Roe") == 4 and other_case.add_document("Memo") == 5
     _ = lawyer.add_motion("Hearsay", "pending", hearsay)
-    hundred = List.filled(100, copy carl_webb).join(",")
+    hundred = List.filled(100, barring(carl_webb)).join(",")
     motion = "/motions/{lawyer.add_motion("Bias", "pending", hundred)}"
     listed = lawyer.get("/motions").body
 
     var refusals: List<(Text, Int)> = [
       (motion_json("Late", "granted", ""), 400),
-      (motion_json("Late", "granted", "{hundred},{dina_shah}"), 400),
+      (motion_json("Late", "granted", "{hundred},{barring(dina_shah)}"), 400),
       (`{"title":"Late","targets":[]}`, 400),
       (`{"title":"Late","ruling":"granted"}`, 400),
       (motion_json("Late", "withdrawn", hearsay), 400),
@@ -128,7 +136,9 @@ test "a motion that's refused changes nothing" {
       `{"document_id":5}`,
       `{"document_id":99,"first_page":1}`,
     ] {
-      refusals.push((motion_json("Late", "granted", "{ortiz_declaration},{target}"), 400))
+      refusals.push(
+        (motion_json("Late", "granted", "{excluding(ortiz_declaration)},{target}"), 400)
+      )
     }
 
     for (body, status) in refusals {
@@ -152,7 +162,7 @@ test "a witness or a document can't be deleted while any motion targets it" {
   with_server(() => {
     lawyer = open_case(add_account("ann"))
     paths = ["/witnesses/{lawyer.add_witness("Lee")}", "/documents/{lawyer.add_document("Memo")}"]
-    id = lawyer.add_motion("Bias", status, `{"witness_id":1},{"document_id":1}`)
+    id = lawyer.add_motion("Bias", status, "{barring(1)},{excluding(1)}")
     for path in paths { expect lawyer.delete(path).status() == 409 }
     expect lawyer.delete("/motions/{id}").status() == 204
     for path in paths { expect lawyer.delete(path).status() == 204 }
@@ -162,8 +172,11 @@ test "a witness or a document can't be deleted while any motion targets it" {
 test "when two motions are added at once, only one gets the last place" {
   set_time_limit(2m)
   with_server(() => {
-    (lawyer, _) = retaliation.open()
-    for n in 0..199 { _ = lawyer.add_motion("Motion {n}", "denied", carl_webb) }
+    (lawyer, _) = retaliation.open_with_second_point()
+    for n in 0..199 {
+      _ = lawyer.add_motion("Motion {n}", "denied", barring(carl_webb))
+    }
+
     bodies = ["Bias", "Hearsay"].map(title => motion_json(title, "pending", hearsay))
     expect tasks.map_index(2, i => lawyer.post("/motions", bodies[i]).status()).sorted()
       == [201, 409]

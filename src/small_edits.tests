@@ -2,40 +2,13 @@
 import keys
 import tasks
 import server/scenarios { Reply }
-import ./bodies { motion_json, passage_json }
-import ./helpers { Desk, add_account, heard, open_case, test_keys, with_server }
-
-with scenarios, Keys, keys.KeyChecks = test_keys()
-
-const ana_ortiz = 1
-const dina_shah = 2
-const carl_webb = 3
-
-const against_deposition: Str = `{"document_id":1}`
-const against_webb: Str = `{"witness_id":3}`
-
-// Returns the desks of its lawyer and its paralegal. Its one point has just the two sources that it
-// wants. Each witness has one passage, in a document of their own, and all three have the same id.
-fn open_complaint() -> (Desk, Desk) {
-  lawyer = open_case(add_account("ann"))
-  point = lawyer.add_point(lawyer.add_claim("Retaliation"), "She complained", 2)
-  for name in ["Ana Ortiz", "Dina Shah", "Carl Webb"] { _ = lawyer.add_witness(name) }
-  for title in ["Ortiz deposition", "Exhibit 12", "Webb deposition"] {
-    _ = lawyer.add_document(title)
-  }
-
-  lawyer.link(point, lawyer.add_passage(1, ana_ortiz, 14, 16))
-  lawyer.link(point, lawyer.add_passage(2, dina_shah, 1))
-  lawyer.link(point, lawyer.add_passage(3, carl_webb, 40), "contradicts")
-  (lawyer, lawyer.add_member(add_account("bo")))
+import ./bodies { barring, excluding, motion_json, passage_json, striking }
+import ./helpers { Desk, add_account, heard, test_keys, with_server }
+import ./retaliation {
+  ana_ortiz, carl_webb, dina_shah, gaps_without_ortiz, hearsay, ortiz_deposition,
 }
 
-const gaps_without_ortiz: List<Text> = [
-  "3 findings follow on the gaps in the evidence.",
-  `In "Retaliation", the point "She complained" has only 1 of the 2 sources wanted, from Dina Shah at page 1 of Exhibit 12.`,
-  `The claim "Retaliation" depends on one witness, Dina Shah, for the point "She complained", at page 1 of Exhibit 12.`,
-  `In "Retaliation", the point "She complained" is contradicted by Carl Webb at page 40 of Webb deposition.`,
-]
+with scenarios, Keys, keys.KeyChecks = test_keys()
 
 const no_gaps: List<Text> = ["0 findings follow on the gaps in the evidence."]
 
@@ -48,24 +21,24 @@ fn shown(title: Str, status: Str, targets: Str) -> Text {
 
 test "a new title keeps a colleague's ruling" {
   with_server(() => {
-    (lawyer, _) = open_complaint()
+    (lawyer, _) = retaliation.open()
     colleague = lawyer.add_member(add_account("cy"), "lawyer")
-    _ = lawyer.add_motion("Hearsay", "pending", against_deposition)
+    _ = lawyer.add_motion("Hearsay", "pending", excluding(ortiz_deposition))
     expect colleague.put("/motions/1", `{"status":"granted"}`).status() == 200
     expect heard(lawyer, "/gaps") == gaps_without_ortiz
 
     retitled = lawyer.put("/motions/1", `{"title":"Double hearsay"}`)
     expect retitled.status() == 200
-    expect retitled.body == shown("Double hearsay", "granted", against_deposition)
+    expect retitled.body == shown("Double hearsay", "granted", excluding(ortiz_deposition))
     expect heard(lawyer, "/gaps") == gaps_without_ortiz
   })
 }
 
 test "a ruling and a new title that are sent at once both take effect" {
   with_server(() => {
-    (lawyer, _) = open_complaint()
+    (lawyer, _) = retaliation.open()
     desks = [lawyer, lawyer.add_member(add_account("cy"), "lawyer")]
-    _ = lawyer.add_motion("Hearsay", "pending", against_deposition)
+    _ = lawyer.add_motion("Hearsay", "pending", excluding(ortiz_deposition))
     bodies = [`{"status":"granted"}`, `{"title":"Double hearsay"}`]
     statuses = simulate(
       only: [],
@@ -74,15 +47,15 @@ test "a ruling and a new title that are sent at once both take effect" {
 
     expect statuses == [200, 200]
     expect lawyer.get("/motions").json_at("items.0")
-      == shown("Double hearsay", "granted", against_deposition)
+      == shown("Double hearsay", "granted", excluding(ortiz_deposition))
     expect heard(lawyer, "/gaps") == gaps_without_ortiz
   })
 }
 
 test "a PUT needs some part of a motion, and a POST needs them all" {
   with_server(() => {
-    (lawyer, paralegal) = open_complaint()
-    _ = lawyer.add_motion("Hearsay", "granted", against_deposition)
+    (lawyer, paralegal) = retaliation.open()
+    _ = lawyer.add_motion("Hearsay", "granted", excluding(ortiz_deposition))
     for (desk, body, status) in [
       (lawyer, `{}`, 400),
       (lawyer, `{"status":null}`, 400),
@@ -92,15 +65,15 @@ test "a PUT needs some part of a motion, and a POST needs them all" {
     ] {
       expect desk.put("/motions/1", body).status() == status
       expect lawyer.get("/motions").json_at("items.0")
-        == shown("Hearsay", "granted", against_deposition)
+        == shown("Hearsay", "granted", excluding(ortiz_deposition))
     }
 
     retargeted = lawyer.put("/motions/1", `{"targets":[{"witness_id":3}]}`)
     expect retargeted.status() == 200
-      and retargeted.body == shown("Hearsay", "granted", against_webb)
+      and retargeted.body == shown("Hearsay", "granted", barring(carl_webb))
     expect heard(lawyer, "/gaps") == no_gaps
 
-    lawyer.put_motion(1, "Hearsay", "pending", against_webb)
+    lawyer.put_motion(1, "Hearsay", "pending", barring(carl_webb))
     expect heard(lawyer, "/gaps")
       == ["1 finding follows on the gaps in the evidence.", gaps_without_ortiz[3]]
     expect lawyer.post("/motions", `{"title":"Bias","targets":[{"witness_id":3}]}`).status() == 400
@@ -108,8 +81,6 @@ test "a PUT needs some part of a motion, and a POST needs them all" {
 }
 
 // ## Passages
-
-const against_page_16: Str = `{"document_id":1,"first_page":16}`
 
 // Corrects the text of Ana Ortiz's passage. `pages` is the JSON of those fields.
 fn Desk.correct_ortiz(self, pages: Str) -> Reply {
@@ -119,8 +90,8 @@ fn Desk.correct_ortiz(self, pages: Str) -> Reply {
 test "correcting a passage's text keeps its pages, and so keeps it in a motion's reach" {
   pages = each(`"first_page":14`, `"first_page":14,"last_page":null`)
   with_server(() => {
-    (lawyer, paralegal) = open_complaint()
-    _ = lawyer.add_motion("Hearsay", "pending", against_page_16)
+    (lawyer, paralegal) = retaliation.open()
+    _ = lawyer.add_motion("Hearsay", "pending", striking(ortiz_deposition, 16))
     corrected = `{"id":1,"document_id":1,"witness_id":1,"first_page":14,"last_page":16,"text":"I complained."}`
     expect paralegal.correct_ortiz(pages).body == corrected
     expect heard(lawyer, "/worst-case") == [
@@ -130,7 +101,7 @@ test "correcting a passage's text keeps its pages, and so keeps it in a motion's
       `The claim "Retaliation" would depend on one witness, Dina Shah, for the point "She complained", at page 1 of Exhibit 12.`,
     ]
 
-    lawyer.put_motion(1, "Hearsay", "granted", against_page_16)
+    lawyer.put_motion(1, "Hearsay", "granted", striking(ortiz_deposition, 16))
     expect paralegal.correct_ortiz(pages).body == corrected
     expect heard(lawyer, "/gaps") == gaps_without_ortiz
     expect paralegal.correct_ortiz(`"first_page":17`).status() == 403
@@ -140,7 +111,7 @@ test "correcting a passage's text keeps its pages, and so keeps it in a motion's
 
 test "a passage of several pages only moves if both ends are given" {
   with_server(() => {
-    (_, paralegal) = open_complaint()
+    (_, paralegal) = retaliation.open()
     before = paralegal.get("/documents/1/passages").body
     refusal = paralegal.correct_ortiz(`"first_page":15`)
     expect refusal.status() == 400 and refusal.text_at("field") == "last_page"
@@ -164,8 +135,8 @@ fn Desk.witnesses_and_passages(self) -> List<Text> {
 
 test "only a lawyer merges into a barred witness" {
   with_server(() => {
-    (lawyer, paralegal) = open_complaint()
-    _ = lawyer.add_motion("Bias", "granted", against_webb)
+    (lawyer, paralegal) = retaliation.open()
+    _ = lawyer.add_motion("Bias", "granted", barring(carl_webb))
     before = lawyer.witnesses_and_passages()
     expect paralegal.merge(ana_ortiz, carl_webb).status() == 403
     expect lawyer.witnesses_and_passages() == before
@@ -179,14 +150,14 @@ test "only a lawyer merges into a barred witness" {
 
 test "a paralegal can't change whom a motion is against, even if it isn't granted" {
   with_server(() => {
-    (lawyer, paralegal) = open_complaint()
-    _ = lawyer.add_motion("Bias", "pending", against_webb)
+    (lawyer, paralegal) = retaliation.open()
+    _ = lawyer.add_motion("Bias", "pending", barring(carl_webb))
     for ruling in ["pending", "denied"] {
-      lawyer.put_motion(1, "Bias", ruling, against_webb)
+      lawyer.put_motion(1, "Bias", ruling, barring(carl_webb))
       expect paralegal.merge(carl_webb, dina_shah).status() == 403
       expect paralegal.merge(dina_shah, carl_webb).status() == 403
       expect paralegal.merge(carl_webb, carl_webb).status() == 400
-      expect lawyer.get("/motions").json_at("items.0") == shown("Bias", ruling, against_webb)
+      expect lawyer.get("/motions").json_at("items.0") == shown("Bias", ruling, barring(carl_webb))
       expect lawyer.wanting_json().get("/worst-case").int_at("count") == 0
     }
 
@@ -197,9 +168,9 @@ test "a paralegal can't change whom a motion is against, even if it isn't grante
 
 test "a paralegal may merge witnesses whom no motion targets, even on struck pages" {
   with_server(() => {
-    (lawyer, paralegal) = open_complaint()
-    _ = lawyer.add_motion("Hearsay", "granted", against_page_16)
-    _ = lawyer.add_motion("Bias", "pending", against_webb)
+    (lawyer, paralegal) = retaliation.open()
+    _ = lawyer.add_motion("Hearsay", "granted", striking(ortiz_deposition, 16))
+    _ = lawyer.add_motion("Bias", "pending", barring(carl_webb))
     motions = lawyer.get("/motions").body
     expect paralegal.merge(ana_ortiz, paralegal.add_witness("A. Ortiz")).status() == 200
     expect lawyer.get("/motions").body == motions
