@@ -31,7 +31,7 @@ fn Desk.links(self) -> Text {
 }
 
 fn Desk.whole_file(self) -> Text {
-  @read_all(["/witnesses", "/motions", "/gaps"]) + @passages() + @links()
+  @read_all(["/witnesses", "/motions", "/gaps", "/worst-case"]) + @passages() + @links()
 }
 
 const gaps_with_one_ortiz: List<Text> = [
@@ -187,9 +187,20 @@ test "a merge takes a lawyer exactly when a motion of any status targets either 
       expect paralegal.merge(a_ortiz, ana_ortiz).status() == 403
       expect paralegal.merge(99, targeted).status() == 404
       expect paralegal.merge(targeted, 99).status() == 400
+      expect paralegal.merge(targeted, targeted).status() == 400
       expect lawyer.whole_file() == before
       expect lawyer.merge(a_ortiz, ana_ortiz).status() == 200
     }
+  })
+}
+
+test "a paralegal may merge a witness once the motion that targeted him is deleted" {
+  with_server(() => {
+    (lawyer, paralegal) = retaliation.open()
+    id = lawyer.add_motion("Bias", "pending", barring(carl_webb))
+    expect paralegal.merge(carl_webb, dina_shah).status() == 403
+    expect lawyer.delete("/motions/{id}").status() == 204
+    expect paralegal.merge(carl_webb, dina_shah).status() == 200
   })
 }
 
@@ -222,6 +233,12 @@ test "a merge into a barred witness leaves the motion as it is, and bars the dup
     expect lawyer.merge(a_ortiz, ana_ortiz).status() == 200
     expect lawyer.get("/motions").body == motions
     expect lawyer.exclusions("/points/{she_complained}/links") == [true, true]
+    expect heard(lawyer, "/gaps")
+      == [
+        "4 findings follow on the gaps in the evidence.",
+        `In "Retaliation", the point "She complained" has no support, because its evidence at pages 14 to 16 of Ortiz deposition, and page 2 of Ortiz declaration is excluded.`,
+        `The claim "Retaliation" depends on one witness, Dina Shah, for the point "Her manager knew", at page 1 of Exhibit 12.`,
+      ] + gaps_with_one_ortiz[3..]
   })
 }
 
@@ -234,10 +251,12 @@ test "a paralegal may merge a witness whose passages are struck or excluded, and
       "granted",
       "{striking(ortiz_deposition, 22)},{excluding(webb_deposition)}",
     )
-    links = lawyer.links()
+    _ = lawyer.add_motion("Bias", "pending", barring(dina_shah))
+    (links, motions) = (lawyer.links(), lawyer.get("/motions").body)
     expect paralegal.merge(a_ortiz, ana_ortiz).status() == 200
     expect paralegal.merge(mr_webb, carl_webb).status() == 200
     expect lawyer.links() == links.replace("A. Ortiz", "Ana Ortiz").replace("Mr. Webb", "Carl Webb")
+    expect lawyer.get("/motions").body == motions
   })
 }
 

@@ -3,9 +3,10 @@ import keys
 import tasks
 import server/scenarios
 import ./bodies { barring, excluding, motion_json, name_json, striking }
-import ./helpers { add_account, open_case, test_keys, with_server }
+import ./helpers { add_account, heard, open_case, test_keys, with_server }
 import ./retaliation {
-  carl_webb, dina_shah, exhibit_12, hearsay, ortiz_declaration, ortiz_deposition,
+  carl_webb, dina_shah, exhibit_12, gaps_without_ortiz, hearsay, ortiz_declaration,
+  ortiz_deposition,
 }
 
 with scenarios, Keys, keys.KeyChecks = test_keys()
@@ -39,48 +40,6 @@ test "a lawyer adds, changes and deletes motions, which are shown as they were s
     expect lawyer.delete("/motions/1").status() == 404
     expect lawyer.put("/motions/1", motion_json("Hearsay", "pending", hearsay)).status() == 404
     expect lawyer.put("/motions/1", `{"status":"granted"}`).status() == 404
-  })
-}
-
-// The ways to fill in one field of a body. None leaves it out.
-fn ways_to_send(values: [Str]) -> List<Text?> {
-  var ways: List<Text?> = [none, "null"]
-  for value in values { ways.push(copy value) }
-  ways
-}
-
-test "a PUT changes exactly the parts of a motion that it gives, whatever the ruling" {
-  ruling = each(Status.all).name
-  with_server(() => {
-    (lawyer, _) = retaliation.open_with_second_point()
-    saved = lawyer.post("/motions", motion_json("Hearsay", ruling, hearsay))
-    other = lawyer.post("/motions", motion_json("Bias", ruling, barring(carl_webb)))
-    for title in ways_to_send([`"Late filing"`]) {
-      for status in ways_to_send([`"pending"`, `"granted"`, `"denied"`]) {
-        for targets in ways_to_send(["[{barring(dina_shah)},{excluding(ortiz_deposition)}]"]) {
-          var sent = List<Text>(), wanted = `{"id":1`, gives_any = false
-          for (field, way) in [("title", title), ("status", status), ("targets", targets)] {
-            if way is some(value) { sent.push("\"{field}\":{value}") }
-            is_given = way is not none and way != "null"
-            wanted.add(
-              ",\"{field}\":{if is_given and way is some(value) { value } else { saved.json_at(field) }}"
-            )
-            gives_any = gives_any or is_given
-          }
-
-          wanted.add("}")
-          reply = lawyer.put("/motions/1", `{` + sent.join(",") + "}")
-          expect reply.status() == if gives_any { 200 } else { 400 }
-          if gives_any { expect reply.body == wanted }
-          expect lawyer.get("/motions").json_at("items") == "[{wanted},{other.body}]"
-
-          // The title that it now has is the one that's taken.
-          taken = json.parse(wanted).at("title").text()
-          expect lawyer.put("/motions/2", name_json("title", taken)).status() == 409
-          lawyer.put_motion(1, "Hearsay", ruling, hearsay)
-        }
-      }
-    }
   })
 }
 
@@ -181,5 +140,112 @@ test "when two motions are added at once, only one gets the last place" {
     expect tasks.map_index(2, i => lawyer.post("/motions", bodies[i]).status()).sorted()
       == [201, 409]
     expect lawyer.put("/motions/1", motion_json("Late", "granted", hearsay)).status() == 200
+  })
+}
+
+// ## Changing part of a motion
+
+// The ways to fill in one field of a body. None leaves it out.
+fn ways_to_send(values: [Str]) -> List<Text?> {
+  var ways: List<Text?> = [none, "null"]
+  for value in values { ways.push(copy value) }
+  ways
+}
+
+test "a PUT changes exactly the parts of a motion that it gives, whatever the ruling" {
+  ruling = each(Status.all).name
+  with_server(() => {
+    (lawyer, _) = retaliation.open_with_second_point()
+    saved = lawyer.post("/motions", motion_json("Hearsay", ruling, hearsay))
+    other = lawyer.post("/motions", motion_json("Bias", ruling, barring(carl_webb)))
+    for title in ways_to_send([`"Late filing"`]) {
+      for status in ways_to_send([`"pending"`, `"granted"`, `"denied"`]) {
+        for targets in ways_to_send(["[{barring(dina_shah)},{excluding(ortiz_deposition)}]"]) {
+          var sent = List<Text>(), wanted = `{"id":1`, gives_any = false
+          for (field, way) in [("title", title), ("status", status), ("targets", targets)] {
+            if way is some(value) { sent.push("\"{field}\":{value}") }
+            is_given = way is not none and way != "null"
+            wanted.add(
+              ",\"{field}\":{if is_given and way is some(value) { value } else { saved.json_at(field) }}"
+            )
+            gives_any = gives_any or is_given
+          }
+
+          wanted.add("}")
+          reply = lawyer.put("/motions/1", `{` + sent.join(",") + "}")
+          expect reply.status() == if gives_any { 200 } else { 400 }
+          if gives_any { expect reply.body == wanted }
+          expect lawyer.get("/motions").json_at("items") == "[{wanted},{other.body}]"
+
+          // The title that it now has is the one that's taken.
+          taken = json.parse(wanted).at("title").text()
+          expect lawyer.put("/motions/2", name_json("title", taken)).status() == 409
+          lawyer.put_motion(1, "Hearsay", ruling, hearsay)
+        }
+      }
+    }
+  })
+}
+
+// The reply for the case's first motion.
+fn shown(title: Str, status: Str, targets: Str) -> Text {
+  `{"id":1,` + motion_json(title, status, targets).trim_prefix(`{`)
+}
+
+test "a new title keeps a colleague's ruling" {
+  with_server(() => {
+    (lawyer, _) = retaliation.open()
+    colleague = lawyer.add_member(add_account("cy"), "lawyer")
+    _ = lawyer.add_motion("Hearsay", "pending", excluding(ortiz_deposition))
+    expect colleague.put("/motions/1", `{"status":"granted"}`).status() == 200
+    expect heard(lawyer, "/gaps") == gaps_without_ortiz
+
+    retitled = lawyer.put("/motions/1", `{"title":"Double hearsay"}`)
+    expect retitled.status() == 200
+    expect retitled.body == shown("Double hearsay", "granted", excluding(ortiz_deposition))
+    expect heard(lawyer, "/gaps") == gaps_without_ortiz
+  })
+}
+
+test "a ruling and a new title that are sent at once both take effect" {
+  with_server(() => {
+    (lawyer, _) = retaliation.open()
+    desks = [lawyer, lawyer.add_member(add_account("cy"), "lawyer")]
+    _ = lawyer.add_motion("Hearsay", "pending", excluding(ortiz_deposition))
+    bodies = [`{"status":"granted"}`, `{"title":"Double hearsay"}`]
+    statuses = simulate(
+      only: [],
+      () => tasks.map_index(2, i => desks[i].put("/motions/1", bodies[i]).status()),
+    )
+
+    expect statuses == [200, 200]
+    expect lawyer.get("/motions").json_at("items.0")
+      == shown("Double hearsay", "granted", excluding(ortiz_deposition))
+    expect heard(lawyer, "/gaps") == gaps_without_ortiz
+  })
+}
+
+test "a PUT that's refused keeps a motion, and new targets or a new ruling reach the findings" {
+  with_server(() => {
+    (lawyer, paralegal) = retaliation.open()
+    _ = lawyer.add_motion("Hearsay", "granted", excluding(ortiz_deposition))
+    for (desk, body, status) in [
+      (lawyer, `{"targets":[]}`, 400),
+      (paralegal, `{}`, 400),
+      (paralegal, `{"title":"Mine"}`, 403),
+    ] {
+      expect desk.put("/motions/1", body).status() == status
+      expect lawyer.get("/motions").json_at("items.0")
+        == shown("Hearsay", "granted", excluding(ortiz_deposition))
+    }
+
+    retargeted = lawyer.put("/motions/1", `{"targets":[` + barring(carl_webb) + "]}")
+    expect retargeted.status() == 200
+      and retargeted.body == shown("Hearsay", "granted", barring(carl_webb))
+    expect heard(lawyer, "/gaps") == ["0 findings follow on the gaps in the evidence."]
+
+    lawyer.put_motion(1, "Hearsay", "pending", barring(carl_webb))
+    expect heard(lawyer, "/gaps")
+      == ["1 finding follows on the gaps in the evidence.", gaps_without_ortiz[3]]
   })
 }

@@ -1,7 +1,8 @@
 import keys
 import server/scenarios
 import ./bodies { passage_json, striking }
-import ./helpers { add_account, open_case, test_keys, with_server }
+import ./helpers { add_account, heard, open_case, test_keys, with_server }
+import ./retaliation { ana_ortiz, gaps_without_ortiz, ortiz_at_14, ortiz_deposition }
 
 with scenarios, Keys, keys.KeyChecks = test_keys()
 
@@ -21,6 +22,7 @@ test "a passage has pages that run forward, and a witness in its own case" {
     backward = passage_json(lee, 4, 3)
     expect desk.post(passages, backward).text_at("field") == "last_page"
     expect desk.put(passage, backward).text_at("field") == "last_page"
+    expect desk.put("/passages/9", passage_json(lee, 15)).status() == 404
     expect desk.put(passage, passage_json(lee, 4, 6, "Yes.")).body
       == `{"id":1,"document_id":1,"witness_id":2,"first_page":4,"last_page":6,"text":"Yes."}`
   })
@@ -76,5 +78,29 @@ test "a document or a witness can't be deleted while it has a passage" {
     for path in paths { expect desk.delete(path).status() == 409 }
     expect desk.delete("/passages/{passage}").status() == 204
     for path in paths { expect desk.delete(path).status() == 204 }
+  })
+}
+
+test "correcting a passage's text keeps its pages, and so keeps it in a motion's reach" {
+  left_out = passage_json(ana_ortiz, 14, text: "I complained.")
+  correction = each(left_out, left_out.replace(`"text"`, `"last_page":null,"text"`))
+  with_server(() => {
+    (lawyer, paralegal) = retaliation.open()
+    id = lawyer.add_motion("Hearsay", "pending", striking(ortiz_deposition, 16))
+    passage = "/passages/{ortiz_at_14}"
+    corrected = `{"id":1,"document_id":1,"witness_id":1,"first_page":14,"last_page":16,"text":"I complained."}`
+    expect paralegal.put(passage, correction).body == corrected
+    expect heard(lawyer, "/worst-case") == [
+      "3 findings follow on what would fail if every pending motion were granted.",
+      `The claim "Retaliation" would fail without pages 14 to 16 of Ortiz deposition.`,
+      `In "Retaliation", the point "She complained" would have only 1 of the 2 sources wanted without pages 14 to 16 of Ortiz deposition.`,
+      `The claim "Retaliation" would depend on one witness, Dina Shah, for the point "She complained", at page 1 of Exhibit 12.`,
+    ]
+
+    lawyer.put_motion(id, "Hearsay", "granted", striking(ortiz_deposition, 16))
+    expect paralegal.put(passage, correction).body == corrected
+    expect heard(lawyer, "/gaps") == gaps_without_ortiz
+    expect paralegal.put(passage, passage_json(ana_ortiz, 17)).status() == 403
+    expect lawyer.put(passage, passage_json(ana_ortiz, 17)).status() == 400
   })
 }
