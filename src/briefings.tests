@@ -53,6 +53,27 @@ test "a client that asks for JSON gets each sentence with its references" {
   })
 }
 
+test "a report is plain text unless its caller prefers JSON" {
+  with_server(() => {
+    (lawyer, _) = retaliation.open()
+    opening = "1 finding follows on the gaps in the evidence."
+    for accept in ["text/html", "*/*", "application/json;q=0.5, text/plain", "application/json"] {
+      reply = lawyer.client.with_header("accept", accept).get("{lawyer.path}/gaps")
+      expect reply.status() == 200 and reply.header("vary") == "accept"
+      if accept == "application/json" {
+        expect reply.header("content-type").starts_with("application/json")
+        expect reply.text_at("opening") == opening
+      } else {
+        expect reply.header("content-type").starts_with("text/plain")
+        expect reply.body.lines()[0] == opening
+      }
+    }
+
+    refusal = lawyer.get("/gaps?claim_id=abc")
+    expect refusal.status() == 400 and refusal.text_at("field") == "claim_id"
+  })
+}
+
 test "asking what would fail without a document changes nothing" {
   with_server(() => {
     desk = open_case(add_account("ann"))

@@ -38,6 +38,12 @@ pub fn created_id(reply: Reply) -> Int {
   reply.int_at("id")
 }
 
+// The reply has to be a 400 for this field.
+pub fn expect_refusal(reply: Reply, field: Str, reason: Str) {
+  expect reply.status() == 400
+  expect reply.text_at("field") == field and reply.text_at("error") == "{field}: {reason}"
+}
+
 // One person's way into one case. Its methods take paths below the case's own.
 pub data Desk { client: TestClient, path: Text }
 

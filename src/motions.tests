@@ -3,7 +3,7 @@ import keys
 import tasks
 import server/scenarios
 import ./bodies { barring, excluding, motion_json, name_json, striking }
-import ./helpers { add_account, heard, open_case, test_keys, with_server }
+import ./helpers { add_account, expect_refusal, heard, open_case, test_keys, with_server }
 import ./retaliation {
   carl_webb, dina_shah, exhibit_12, gaps_without_ortiz, hearsay, ortiz_declaration,
   ortiz_deposition,
@@ -113,6 +113,42 @@ test "a motion that's refused changes nothing" {
     }
 
     expect lawyer.get("/motions").body == listed
+  })
+}
+
+test "a refusal says which target is wrong, and why" {
+  with_server(() => {
+    (lawyer, _) = retaliation.open()
+    for (target, reason) in [
+      (barring(99), "isn't a witness in this case"),
+      (excluding(99), "isn't a document in this case"),
+      (
+        striking(ortiz_deposition, 16, 14),
+        "must be a witness, a document, or a document's pages from first to last",
+      ),
+    ] {
+      motion = motion_json("Bias", "pending", "{barring(carl_webb)},{target}")
+      expect_refusal(lawyer.post("/motions", motion), "targets[1]", reason)
+    }
+
+    with_nulls = `{"document_id":1,"first_page":null,"witness_id":null}`
+    added =
+      lawyer.post("/motions", motion_json("Bias", "pending", "{barring(carl_webb)},{with_nulls}"))
+    expect added.status() == 201 and added.json_at("targets.1") == excluding(ortiz_deposition)
+  })
+}
+
+test "a PUT to a missing motion is refused for being empty, then its caller, then its targets" {
+  with_server(() => {
+    (lawyer, paralegal) = retaliation.open()
+    for (body, lawyers_status, paralegals_status) in [
+      (`{}`, 400, 400),
+      (`{"title":"Bias"}`, 404, 403),
+      (`{"targets":[{"witness_id":99}]}`, 400, 403),
+    ] {
+      expect lawyer.put("/motions/99", body).status() == lawyers_status
+      expect paralegal.put("/motions/99", body).status() == paralegals_status
+    }
   })
 }
 

@@ -10,7 +10,7 @@ import server/test_db
 import ./bodies { barring, motion_json, name_json, passage_json, point_json }
 import ./database
 import ./english
-import ./helpers { Desk, add_account, admin, open_case, test_keys, with_server }
+import ./helpers { Desk, add_account, admin, expect_refusal, open_case, test_keys, with_server }
 import ./main
 
 with scenarios, Keys, keys.KeyChecks = test_keys()
@@ -145,11 +145,6 @@ test "a mark that only modifies a letter needs one beside it" {
 
 const hidden_reason: Str = "can't have a tab, line break, direction mark or other control character, which pasted text may hide"
 const plain_reason: Str = "must be one line of up to 200 characters, with a letter or a digit in it"
-
-fn expect_refusal(reply: Reply, field: Str, reason: Str) {
-  expect reply.status() == 400
-  expect reply.text_at("field") == field and reply.text_at("error") == "{field}: {reason}"
-}
 
 test "a pasted name is refused for the character that it hides" {
   with_server(() => {

@@ -1,7 +1,7 @@
 import keys
 import server/scenarios
 import ./bodies { passage_json, striking }
-import ./helpers { add_account, heard, open_case, test_keys, with_server }
+import ./helpers { add_account, expect_refusal, heard, open_case, test_keys, with_server }
 import ./retaliation { ana_ortiz, gaps_without_ortiz, ortiz_at_14, ortiz_deposition }
 
 with scenarios, Keys, keys.KeyChecks = test_keys()
@@ -102,5 +102,35 @@ test "correcting a passage's text keeps its pages, and so keeps it in a motion's
     expect heard(lawyer, "/gaps") == gaps_without_ortiz
     expect paralegal.put(passage, passage_json(ana_ortiz, 17)).status() == 403
     expect lawyer.put(passage, passage_json(ana_ortiz, 17)).status() == 400
+  })
+}
+
+test "a passage's refusals come in a fixed order, even on pages that are struck" {
+  with_server(() => {
+    (lawyer, paralegal) = retaliation.open()
+    _ = lawyer.add_motion("Hearsay", "granted", striking(ortiz_deposition, 16))
+    expect_refusal(
+      paralegal.put("/passages/99", passage_json(99, 14)),
+      "witness_id",
+      "isn't a witness in this case",
+    )
+    expect paralegal.put("/passages/99", passage_json(ana_ortiz, 14)).status() == 404
+    expect paralegal.post("/documents/99/passages", passage_json(99, 14)).status() == 404
+
+    struck = "/passages/{ortiz_at_14}"
+    expect_refusal(
+      paralegal.put(struck, passage_json(ana_ortiz, 17, 13)),
+      "last_page",
+      "can't be before first_page",
+    )
+    expect_refusal(
+      paralegal.put(struck, passage_json(ana_ortiz, 14, text: "   ")),
+      "text",
+      "must have 1 to 10,000 characters",
+    )
+
+    corrected = paralegal.put(struck, passage_json(ana_ortiz, 14, text: "I\n\tcomplained."))
+    expect corrected.status() == 200 and corrected.text_at("text") == "I\n\tcomplained."
+    expect corrected.int_at("first_page") == 14 and corrected.int_at("last_page") == 16
   })
 }

@@ -2,7 +2,7 @@
 import keys
 import tasks
 import server/scenarios { kill, start }
-import ./bodies { barring, excluding, motion_json, passage_json, striking }
+import ./bodies { barring, excluding, motion_json, name_json, passage_json, striking }
 import ./helpers { heard, test_keys, with_server }
 import ./retaliation {
   ana_ortiz, carl_webb, dina_shah, exhibit_12, gaps_with_second_point, hearsay, manager_knew,
@@ -114,6 +114,27 @@ test "a document that a granted motion targets whole is an excluded document" {
   })
 }
 
+test "a ruling shows on a later page of a list" {
+  with_server(() => {
+    (lawyer, _) = retaliation.open()
+    _ = lawyer.add_motion(`The {title} rule.`, "granted", excluding(exhibit_12))
+    for (list, id_field, id) in [
+      ("/documents", "id", exhibit_12),
+      ("/points/{she_complained}/links", "passage_id", shah_at_1),
+    ] {
+      first_page = "{list}?limit=1"
+      second_page = "{first_page}&after={lawyer.get(first_page).text_at("next")}"
+      expect lawyer.get(second_page).int_at("items.0.{id_field}") == id
+      expect lawyer.exclusions(first_page) == [false] and lawyer.exclusions(second_page) == [true]
+    }
+
+    refusal = lawyer.delete("/documents/{exhibit_12}/exclusion")
+    expect refusal.status() == 409 and refusal.text_at("code") == "motion_granted"
+    expect refusal.text_at("error")
+      == `This document can't be readmitted while the motion "The {title} rule" is granted.`
+  })
+}
+
 test "a refusal to readmit names the earliest-added motion that keeps the document out" {
   with_server(() => {
     (lawyer, _) = retaliation.open_with_second_point()
@@ -181,6 +202,42 @@ test "only a lawyer renames what a granted motion targets, or moves a passage th
     }
 
     expect lawyer.exclusions("/points/{manager_knew}/links") == [false, status == "granted", false]
+  })
+}
+
+test "a paralegal can't rename what a granted motion targets, even to the name that it has" {
+  with_server(() => {
+    (lawyer, paralegal) = retaliation.open()
+    _ = lawyer.add_motion(
+      "Bias",
+      "granted",
+      "{barring(carl_webb)},{striking(ortiz_deposition, 16)}",
+    )
+    (witness, document) = ("/witnesses/{carl_webb}", "/documents/{ortiz_deposition}")
+    for (path, body, lawyers_status) in [
+      (witness, name_json("name", "Carl Webb"), 200),
+      (document, name_json("title", "Ortiz deposition"), 200),
+      (witness, name_json("name", "Dina Shah"), 409),
+    ] {
+      refusal = paralegal.put(path, body)
+      expect refusal.status() == 403
+      expect refusal.text_at("error") == "Only a lawyer on this case may do that."
+
+      reply = lawyer.put(path, body)
+      expect reply.status() == lawyers_status
+      if path == document { expect reply.json_at("is_excluded") == "false" }
+    }
+  })
+}
+
+test "a paralegal may delete a struck passage, and its document then stays for the motion's sake" {
+  with_server(() => {
+    (lawyer, paralegal) = retaliation.open()
+    _ = lawyer.add_motion("Hearsay", "granted", striking(ortiz_deposition, 16))
+    expect paralegal.delete("/passages/{ortiz_at_14}").status() == 204
+    for desk in [paralegal, lawyer] {
+      expect desk.delete("/documents/{ortiz_deposition}").status() == 409
+    }
   })
 }
 
