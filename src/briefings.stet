@@ -15,8 +15,8 @@ import ./documents
 import ./english { Line }
 import ./evidence { Claim }
 import ./findings
-import ./motions
 import ./report { Report }
+import ./rulings
 import ./sentences
 import ./what_if
 
@@ -83,7 +83,7 @@ fn read_if_granted(member: Member, request: http.Request, id: Int) -> http.Respo
   claim never uses Db.write
 
   (motion, claims) =
-    db.snapshot(tx => (motions.find(edit tx, member, id), case_file.load(edit tx, member)))
+    db.snapshot(tx => (rulings.find_motion(edit tx, member, id), case_file.load(edit tx, member)))
   title = sentences.quoted(motion.subject)
   topic: Line = if motion.status == :granted {
     "because the motion {title} is already granted"
@@ -98,7 +98,7 @@ fn read_worst_case(member: Member, request: http.Request) -> http.Response {
   claim never uses Db.write
 
   (pending, claims) =
-    db.snapshot(tx => (motions.pending(edit tx, member), case_file.load(edit tx, member)))
+    db.snapshot(tx => (rulings.pending(edit tx, member), case_file.load(edit tx, member)))
 
   // Every motion has at least one target.
   topic: Line = if pending.targets.is_empty() {

@@ -5,7 +5,7 @@ import ./access { Member }
 import ./database
 import ./english
 import ./evidence { Claim, Link, Named, Point, SourceCount, Stance }
-import ./motions
+import ./rulings
 
 data ClaimRow is Row { id: Int, title: Text }
 data PointRow is Row { id: Int, claim_id: Int, text: Text, sources_wanted: SourceCount }
@@ -64,7 +64,7 @@ fn links_by_point(edit tx: Tx, member: Member) -> Map<Int, List<Link>> {
     order by passage.document_id, passage.first_page, passage.id
     """)
 
-  granted = motions.granted(edit tx, member)
+  granted = rulings.granted(edit tx, member)
   var links = Map<Int, List<Link>>()
   for row in rows {
     link = Link {

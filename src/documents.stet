@@ -10,9 +10,9 @@ import server/verbs { Verbs }
 import ./access { Documents, Login, Member }
 import ./cases { Paging }
 import ./coverage { Coverage }
-import ./motions
 import ./names { Name }
 import ./refusals
+import ./rulings
 
 pub fn add_routes(edit router: http.Router<Login>) {
   router.query("GET /cases/:case_id/documents", list_documents)
@@ -33,12 +33,12 @@ fn Document.under(self, granted: Coverage) -> Document {
 
 pub fn find(edit tx: Tx, member: Member, id: Int) -> Document {
   error.found(tx.find<Document>(access.documents(member), id))
-    .under(motions.granted(edit tx, member))
+    .under(rulings.granted(edit tx, member))
 }
 
 fn list_documents(member: Member, edit tx: Tx, paging: Paging) -> Page<Document> {
   page = tx.page<Document>(access.documents(member), "id", paging.page())
-  granted = motions.granted(edit tx, member)
+  granted = rulings.granted(edit tx, member)
   Page { items: page.items.map(document => document.under(granted)), next: page.next }
 }
 
@@ -50,7 +50,7 @@ fn add_document(member: Member, edit tx: Tx, new: DocumentInput) -> Created<Docu
 }
 
 fn rename_document(member: Member, edit tx: Tx, id: Int, new: DocumentInput) -> Document {
-  if motions.granted(edit tx, member).has_part_of_document(id) { access.check_lawyer(member) }
+  if rulings.granted(edit tx, member).has_part_of_document(id) { access.check_lawyer(member) }
   documents = changeable_documents(edit tx, member, id)
   tx.must_change("""
     update {documents} set title = {new.title}, name_key = {names.key(new.title)} where id = {id}
@@ -80,7 +80,7 @@ fn exclude(member: Member, edit tx: Tx, id: Int) -> Document {
 
 fn readmit(member: Member, edit tx: Tx, id: Int) -> Document {
   documents = access.excludable_documents(member)
-  if motions.first_to_exclude(edit tx, member, id) is some(motion) {
+  if rulings.first_to_exclude(edit tx, member, id) is some(motion) {
     fail refusals.excluded_by(motion)
   }
 

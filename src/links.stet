@@ -10,8 +10,8 @@ import ./cases { Paging }
 import ./coverage { Coverage, Place }
 import ./database
 import ./evidence { Stance }
-import ./motions
 import ./quotas
+import ./rulings
 
 pub fn add_routes(edit router: http.Router<Login>) {
   router.query("GET /cases/:case_id/points/:id/links", list_links)
@@ -62,7 +62,7 @@ fn list_links(member: Member, edit tx: Tx, id: Int, paging: Paging) -> Page<Link
     where link.point_id = {id}
     """
   page = tx.page<LinkRow>(linked, "passage_id", paging.page())
-  granted = motions.granted(edit tx, member)
+  granted = rulings.granted(edit tx, member)
   Page { items: page.items.map(row => row.under(granted)), next: page.next }
 }
 

@@ -10,41 +10,15 @@ import server/row_ids { Id }
 import server/verbs { Verbs }
 import ./access { Login, Member, Motions }
 import ./cases { Paging }
-import ./coverage { Coverage, Pages, Target }
-import ./english
-import ./evidence { Named, PageNumber }
 import ./names { Name }
 import ./quotas
+import ./rulings { MotionRow, Status, TargetFields }
 
 pub fn add_routes(edit router: http.Router<Login>) {
   router.query("GET /cases/:case_id/motions", list_motions)
   router.change("POST /cases/:case_id/motions", add_motion)
   router.change("PUT /cases/:case_id/motions/:id", amend_motion)
   router.change("DELETE /cases/:case_id/motions/:id", delete_motion)
-}
-
-pub type Status = pending | granted | denied
-pub Status is Json
-pub Status is Row
-
-data TargetFields is Json, Row {
-  document_id: Int? = none,
-  first_page: PageNumber? = none,
-  last_page: PageNumber? = none,
-  witness_id: Int? = none,
-}
-
-// Returns none unless the fields have one of a target's forms.
-fn TargetFields.target(self) -> Target? {
-  match (@document_id, @first_page, @last_page, @witness_id) {
-    (some(id), none, none, none) => :document(id)
-    (some(document_id), some(first), none, none) =>
-      :pages(Pages { document_id, first, last: first })
-    (some(document_id), some(first), some(last), none) if first <= last =>
-      :pages(Pages { document_id, first, last })
-    (none, none, none, some(id)) => :witness(id)
-    else => none
-  }
 }
 
 type TargetList = List<TargetFields> where 1 <= it.size <= 100, "must have 1 to 100 targets"
@@ -57,14 +31,11 @@ data Amendment is Json { title: Name? = none, status: Status? = none, targets: T
     "must have a title, a status or targets"
 
 data Motion is Json { id: Id<Motions>, title: Text, status: Status, targets: List<TargetFields> }
-data MotionRow is Row { id: Id<Motions>, title: Text, status: Status }
 data TargetRow is Row { motion_id: Id<Motions>, position: Int, target: TargetFields }
 
-fn MotionRow.with_targets(self, take targets: List<TargetFields>) -> Motion {
-  Motion { id: @id, title: @title, status: @status, targets }
+fn with_targets(motion: MotionRow, take targets: List<TargetFields>) -> Motion {
+  Motion { id: motion.id, title: motion.title, status: motion.status, targets }
 }
-
-fn MotionRow.named(self) -> Named { Named { id: @id.value, name: english.on_one_line(@title) } }
 
 fn list_motions(member: Member, edit tx: Tx, paging: Paging) -> Page<Motion> {
   page = tx.page<MotionRow>(access.motions(member), "id", paging.page())
@@ -73,7 +44,7 @@ fn list_motions(member: Member, edit tx: Tx, paging: Paging) -> Page<Motion> {
     "select * from {access.targets(member)} where motion_id = any({ids}) order by position"
   )
   items = page.items.map(motion => {
-    motion.with_targets(rows.filter(each => each.motion_id == motion.id).map(each => each.target))
+    with_targets(motion, rows.filter(each => each.motion_id == motion.id).map(each => each.target))
   })
 
   Page { items, next: page.next }
@@ -88,7 +59,7 @@ fn add_motion(member: Member, edit tx: Tx, new: MotionInput) -> Created<Motion> 
     values ({new.title}, {names.key(new.title)}, {new.status}) returning *
     """))
   set_targets(edit tx, member, added.id, new.targets)
-  Created(added.with_targets(new.targets))
+  Created(with_targets(added, new.targets))
 }
 
 fn amend_motion(member: Member, edit tx: Tx, id: Int, new: Amendment) -> Motion {
@@ -102,11 +73,10 @@ fn amend_motion(member: Member, edit tx: Tx, id: Int, new: Amendment) -> Motion 
     where id = {id} returning *
     """))
   if new.targets is some(targets) { set_targets(edit tx, member, amended.id, targets) }
-  amended.with_targets(
-    tx.all<TargetFields>(
-      "select * from {access.targets(member)} where motion_id = {id} order by position"
-    )
+  saved_targets = tx.all<TargetFields>(
+    "select * from {access.targets(member)} where motion_id = {id} order by position"
   )
+  with_targets(amended, saved_targets)
 }
 
 // Its targets go with it.
@@ -141,39 +111,4 @@ fn set_targets(edit tx: Tx, member: Member, motion_id: Id<Motions>, targets: [Ta
   rows =
     List.filled_by(targets.size, at => TargetRow { motion_id, position: at, target: targets[at] })
   _ = tx.insert_all(saved, rows)
-}
-
-// ## What motions cover
-// This is worked out afresh for each request. A ruling is never copied to a passage or a document,
-// so it reaches those that are entered later, and reversing it leaves nothing to undo.
-
-pub fn granted(edit tx: Tx, member: Member) -> Coverage {
-  covered_by(edit tx, member, access.granted_motions(member))
-}
-
-pub fn pending(edit tx: Tx, member: Member) -> Coverage {
-  covered_by(edit tx, member, access.motions(member).where("status = 'pending'"))
-}
-
-pub data Summary { subject: Named, status: Status, coverage: Coverage }
-
-pub fn find(edit tx: Tx, member: Member, id: Int) -> Summary {
-  found = error.found(tx.find<MotionRow>(access.motions(member), id))
-  coverage = covered_by(edit tx, member, access.motions(member).where("id = {id}"))
-  Summary { subject: found.named(), status: found.status, coverage }
-}
-
-fn covered_by(edit tx: Tx, member: Member, motions: sql.Rows<Motions>) -> Coverage {
-  rows = tx.all<TargetFields>("select * from {access.targets_of(member, motions)}")
-  Coverage(rows.map(each => each.target() else panic("the table's checks allow no other form")))
-}
-
-// Returns the earliest-added granted motion that targets the whole of this document.
-pub fn first_to_exclude(edit tx: Tx, member: Member, document_id: Int) -> Named? {
-  whole = access.targets(member).where("document_id = {document_id} and first_page is null")
-  found = try tx.one<MotionRow>("""
-    select * from {access.granted_motions(member)}
-    where id = any(array(select target.motion_id from {whole})) order by id limit 1
-    """)
-  found.named()
 }

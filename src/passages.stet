@@ -11,7 +11,7 @@ import ./access { Login, Member, Passages }
 import ./cases { Paging }
 import ./coverage { Place }
 import ./evidence { PageNumber }
-import ./motions
+import ./rulings
 
 pub fn add_routes(edit router: http.Router<Login>) {
   router.query("GET /cases/:case_id/documents/:id/passages", list_passages)
@@ -116,7 +116,7 @@ fn replace_passage(member: Member, edit tx: Tx, id: Int, new: PassageInput) -> P
   new.check_page_order()
   before = error.found(tx.one<Place>("select * from {access.passages(member)} where id = {id}"))
   after = new.place_after(before)
-  if after != before and motions.granted(edit tx, member).covers(before) {
+  if after != before and rulings.granted(edit tx, member).covers(before) {
     access.check_lawyer(member)
   }
 

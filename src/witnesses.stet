@@ -9,8 +9,8 @@ import server/row_ids { Id }
 import server/verbs { Verbs }
 import ./access { Login, Member, Witnesses }
 import ./cases { Paging }
-import ./motions
 import ./names { Name }
+import ./rulings
 
 pub fn add_routes(edit router: http.Router<Login>) {
   router.query("GET /cases/:case_id/witnesses", list_witnesses)
@@ -38,7 +38,7 @@ fn add_witness(member: Member, edit tx: Tx, new: WitnessInput) -> Created<Witnes
 // Renaming a barred witness frees their name, and they could then be entered again as if they had
 // never been barred. So that takes a lawyer.
 fn rename_witness(member: Member, edit tx: Tx, id: Int, new: WitnessInput) -> Witness {
-  if motions.granted(edit tx, member).has_witness(id) { access.check_lawyer(member) }
+  if rulings.granted(edit tx, member).has_witness(id) { access.check_lawyer(member) }
   error.found(tx.execute_one<Witness>("""
     update {access.witnesses(member)} set name = {new.name}, name_key = {names.key(new.name)}
     where id = {id} returning *
