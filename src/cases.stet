@@ -3,11 +3,11 @@ import json { Json }
 import sql { Row }
 import server/db { Page, Tx }
 import server/http { Created, SignedIn }
-import server/owned
 import server/row
 import server/row_ids { Id }
 import server/verbs { Verbs }
 import ./access { CaseRole, Cases, Login, Member }
+import ./entries { Paging }
 import ./names { Name }
 
 pub fn add_routes(edit router: http.Router<Login>) {
@@ -17,9 +17,6 @@ pub fn add_routes(edit router: http.Router<Login>) {
   router.change("PUT /cases/:case_id/members/:account_id", set_member)
   router.change("DELETE /cases/:case_id/members/:account_id", remove_member)
 }
-
-// Reads a list's `after` and `limit` from the query string.
-pub type Paging = owned.Wanted<100>
 
 data Case is Json, Row { id: Id<Cases>, title: Text }
 data NewCase is Json { title: Name }

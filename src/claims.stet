@@ -9,7 +9,7 @@ import server/row
 import server/row_ids { Id }
 import server/verbs { Verbs }
 import ./access { Claims, Login, Member, Points }
-import ./cases { Paging }
+import ./entries { Paging }
 import ./evidence { SourceCount }
 import ./names { Name }
 import ./quotas
@@ -36,7 +36,7 @@ fn list_claims(member: Member, edit tx: Tx, paging: Paging) -> Page<Claim> {
 
 fn add_claim(member: Member, edit tx: Tx, new: ClaimInput) -> Created<Claim> {
   claims = access.editable_claims(member)
-  quotas.check_room_for_claim(edit tx, member)
+  quotas.check_room(edit tx, member, :claims)
   Created(
     row.required(
       tx.execute_one<Claim>(
@@ -64,14 +64,14 @@ data Point is Json, Row { id: Id<Points>, claim_id: Int, text: Text, sources_wan
 data PointInput is Json { text: Name, sources_wanted: SourceCount }
 
 fn list_points(member: Member, edit tx: Tx, id: Int, paging: Paging) -> Page<Point> {
-  _ = error.found(tx.find<Claim>(access.claims(member), id))
+  entries.check_exists(edit tx, access.claims(member), id)
   tx.page<Point>(access.points(member).where("claim_id = {id}"), "id", paging.page())
 }
 
 fn add_point(member: Member, edit tx: Tx, id: Int, new: PointInput) -> Created<Point> {
   points = access.editable_points(member)
-  _ = error.found(tx.find<Claim>(access.claims(member), id))
-  quotas.check_room_for_point(edit tx, member)
+  entries.check_exists(edit tx, access.claims(member), id)
+  quotas.check_room(edit tx, member, :points)
   Created(row.required(tx.execute_one<Point>("""
     insert into {points} (claim_id, text, name_key, sources_wanted)
     values ({id}, {new.text}, {names.key(new.text)}, {new.sources_wanted}) returning *

@@ -8,8 +8,8 @@ import server/row
 import server/row_ids { Id }
 import server/verbs { Verbs }
 import ./access { Documents, Login, Member }
-import ./cases { Paging }
 import ./coverage { Coverage }
+import ./entries { Paging }
 import ./names { Name }
 import ./refusals
 import ./rulings

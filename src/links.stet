@@ -1,14 +1,13 @@
 // The routes that link a passage to a point, as supporting it or contradicting it.
-import error
 import json { Json }
 import sql { Row }
 import server/db { Page, Tx }
 import server/http
 import server/verbs { Verbs }
 import ./access { Login, Member }
-import ./cases { Paging }
 import ./coverage { Coverage, Place }
 import ./database
+import ./entries { Paging }
 import ./evidence { Stance }
 import ./quotas
 import ./rulings
@@ -44,12 +43,8 @@ fn LinkRow.under(self, granted: Coverage) -> LinkedPassage {
   LinkedPassage { ..@passage, is_excluded: @passage.is_excluded or granted.covers(place) }
 }
 
-fn check_point(edit tx: Tx, member: Member, id: Int) {
-  _ = error.found(tx.one<Int>("select id from {access.points(member)} where id = {id}"))
-}
-
 fn list_links(member: Member, edit tx: Tx, id: Int, paging: Paging) -> Page<LinkedPassage> {
-  check_point(edit tx, member, id)
+  entries.check_exists(edit tx, access.points(member), id)
   database.expect_large_joins(edit tx)
   linked: sql.Rows<LinkRow> = """
     select link.passage_id, link.stance, witness.name as witness, document.title as document,
@@ -76,9 +71,9 @@ fn set_link(member: Member, edit tx: Tx, id: Int, passage_id: Int, new: LinkInpu
   )
   if changed > 0 { return }
 
-  check_point(edit tx, member, id)
-  _ = error.found(tx.one<Int>("select id from {access.passages(member)} where id = {passage_id}"))
-  quotas.check_room_for_link(edit tx, member)
+  entries.check_exists(edit tx, access.points(member), id)
+  entries.check_exists(edit tx, access.passages(member), passage_id)
+  quotas.check_room(edit tx, member, :links)
   tx.execute(
     "insert into {links} (point_id, passage_id, stance) values ({id}, {passage_id}, {new.stance})"
   )

@@ -9,7 +9,7 @@ import server/row
 import server/row_ids { Id }
 import server/verbs { Verbs }
 import ./access { Login, Member, Motions }
-import ./cases { Paging }
+import ./entries { Paging }
 import ./names { Name }
 import ./quotas
 import ./rulings { MotionRow, Status, TargetFields }
@@ -53,7 +53,7 @@ fn list_motions(member: Member, edit tx: Tx, paging: Paging) -> Page<Motion> {
 fn add_motion(member: Member, edit tx: Tx, new: MotionInput) -> Created<Motion> {
   motions = access.editable_motions(member)
   check_targets(edit tx, member, new.targets)
-  quotas.check_room_for_motion(edit tx, member)
+  quotas.check_room(edit tx, member, :motions)
   added = row.required(tx.execute_one<MotionRow>("""
     insert into {motions} (title, name_key, status)
     values ({new.title}, {names.key(new.title)}, {new.status}) returning *

@@ -8,8 +8,8 @@ import server/row
 import server/row_ids { Id }
 import server/verbs { Verbs }
 import ./access { Login, Member, Passages }
-import ./cases { Paging }
 import ./coverage { Place }
+import ./entries { Paging }
 import ./evidence { PageNumber }
 import ./rulings
 
@@ -83,22 +83,18 @@ fn PassageInput.place_after(self, before: Place) -> Place? {
   Place { ..before, witness_id: @witness_id, first_page: @first_page, last_page }
 }
 
-fn check_document(edit tx: Tx, member: Member, id: Int) {
-  _ = error.found(tx.one<Int>("select id from {access.documents(member)} where id = {id}"))
-}
-
 fn check_witness(edit tx: Tx, member: Member, id: Int) {
   found = tx.one<Int>("select id from {access.witnesses(member)} where id = {id}")
   _ = error.check_field("witness_id", found, "isn't a witness in this case")
 }
 
 fn list_passages(member: Member, edit tx: Tx, id: Int, paging: Paging) -> Page<Passage> {
-  check_document(edit tx, member, id)
+  entries.check_exists(edit tx, access.documents(member), id)
   tx.page<Passage>(access.passages(member).where("document_id = {id}"), "id", paging.page())
 }
 
 fn add_passage(member: Member, edit tx: Tx, id: Int, new: PassageInput) -> Created<Passage> {
-  check_document(edit tx, member, id)
+  entries.check_exists(edit tx, access.documents(member), id)
   check_witness(edit tx, member, new.witness_id)
   new.check_page_order()
   last_page = new.last_page else new.first_page

@@ -8,7 +8,7 @@ import server/row
 import server/row_ids { Id }
 import server/verbs { Verbs }
 import ./access { Login, Member, Witnesses }
-import ./cases { Paging }
+import ./entries { Paging }
 import ./names { Name }
 import ./rulings
 
@@ -54,7 +54,7 @@ fn delete_witness(member: Member, edit tx: Tx, id: Int) {
 // would refuse the whole merge.
 fn merge_witness(member: Member, edit tx: Tx, id: Int, merge: MergeInput) -> Witness {
   witnesses = access.witnesses(member)
-  _ = error.found(tx.find<Witness>(witnesses, id))
+  entries.check_exists(edit tx, witnesses, id)
   found = tx.find<Witness>(witnesses.where("id <> {id}"), merge.into_witness_id)
   kept = error.check_field("into_witness_id", found, "isn't another witness in this case")
 
