@@ -277,11 +277,11 @@ pub fn passages(member: Member) -> sql.Writable<Passages> { Passages.writable(me
 pub fn links(member: Member) -> sql.Writable<Links> { Links.writable(member.case) }
 
 // A statement on these can't reach an excluded document, or exclude one, whichever route sends it.
+// The database checks that as it runs, so it holds even if a handler misjudges a document.
 pub fn admitted_documents(member: Member) -> sql.Writable<Documents> {
   Documents.writable(member.case).restrict_to("""
     not is_excluded and not exists (
-      select 1 from {targets_of(member, granted_motions(member))}
-      where target.document_id = document.id and target.first_page is null)
+      select 1 from {granted_on_whole_documents(member)} where target.document_id = document.id)
     """)
 }
 
@@ -326,6 +326,14 @@ pub fn granted_motions(member: Member) -> sql.Rows<Motions> {
 // The subquery is an array so that it's run once, whatever Postgres's statistics say.
 pub fn targets_of(member: Member, chosen: sql.Rows<Motions>) -> sql.Rows<Targets> {
   targets(member).where("motion_id = any(array(select motion.id from {chosen}))")
+}
+
+// Returns the targets by which a granted motion excludes a whole document. This is the database's
+// form of that rule. Handlers go by `Coverage.has_whole_document`, and the two stay apart because
+// `admitted_documents` uses this one to check them.
+pub fn granted_on_whole_documents(member: Member) -> sql.Rows<Targets> {
+  targets_of(member, granted_motions(member))
+    .where("document_id is not null and first_page is null")
 }
 
 pub fn editable_motions(member: Member) -> sql.Writable<Motions> {

@@ -11,9 +11,9 @@ import server/verbs { Verbs }
 import ./access { Login, Member }
 import ./case_file
 import ./coverage { Coverage }
-import ./documents
 import ./english { Line }
 import ./evidence { Claim }
+import ./exclusions
 import ./findings
 import ./report { Report }
 import ./rulings
@@ -65,8 +65,9 @@ fn topic_of(claims: [Claim], subject: Line) -> Line {
 fn read_if_excluded(member: Member, request: http.Request, id: Int) -> http.Response {
   claim never uses Db.write  // Asking changes nothing.
 
-  (document, claims) =
-    db.snapshot(tx => (documents.find(edit tx, member, id), case_file.load(edit tx, member)))
+  (document, claims) = db.snapshot(
+    tx => (exclusions.find_document(edit tx, member, id), case_file.load(edit tx, member))
+  )
 
   saved_title = english.on_one_line(document.title)
   title = english.inside_sentence(saved_title)

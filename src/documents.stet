@@ -1,15 +1,14 @@
 // The routes for documents. A title that's already in use is refused by the database, with 409.
 import error
 import json { Json }
-import sql { Row }
+import sql
 import server/db { Page, Tx }
 import server/http { Created }
 import server/row
-import server/row_ids { Id }
 import server/verbs { Verbs }
 import ./access { Documents, Login, Member }
-import ./coverage { Coverage }
 import ./entries { Paging }
+import ./exclusions { Document, DocumentRow }
 import ./names { Name }
 import ./refusals
 import ./rulings
@@ -23,30 +22,20 @@ pub fn add_routes(edit router: http.Router<Login>) {
   router.change("DELETE /cases/:case_id/documents/:id/exclusion", readmit)
 }
 
-pub data Document is Json, Row { id: Id<Documents>, title: Text, is_excluded: Bool }
 data DocumentInput is Json { title: Name }
 
-// A row only has the document's own exclusion. This adds that of a granted motion.
-fn Document.under(self, granted: Coverage) -> Document {
-  Document { ..self, is_excluded: @is_excluded or granted.has_whole_document(@id.value) }
-}
-
-pub fn find(edit tx: Tx, member: Member, id: Int) -> Document {
-  error.found(tx.find<Document>(access.documents(member), id))
-    .under(rulings.granted(edit tx, member))
-}
-
 fn list_documents(member: Member, edit tx: Tx, paging: Paging) -> Page<Document> {
-  page = tx.page<Document>(access.documents(member), "id", paging.page())
+  page = tx.page<DocumentRow>(access.documents(member), "id", paging.page())
   granted = rulings.granted(edit tx, member)
-  Page { items: page.items.map(document => document.under(granted)), next: page.next }
+  Page { items: page.items.map(each => each.to_document(granted)), next: page.next }
 }
 
 fn add_document(member: Member, edit tx: Tx, new: DocumentInput) -> Created<Document> {
-  Created(row.required(tx.execute_one<Document>("""
+  added = row.required(tx.execute_one<DocumentRow>("""
     insert into {access.admitted_documents(member)} (title, name_key) values ({new.title}, {names.key(new.title)})
     returning *
-    """)))
+    """))
+  Created(added.ignoring_motions())  // No motion can target it yet.
 }
 
 fn rename_document(member: Member, edit tx: Tx, id: Int, new: DocumentInput) -> Document {
@@ -55,7 +44,7 @@ fn rename_document(member: Member, edit tx: Tx, id: Int, new: DocumentInput) -> 
   tx.must_change("""
     update {documents} set title = {new.title}, name_key = {names.key(new.title)} where id = {id}
     """)
-  find(edit tx, member, id)
+  exclusions.find_document(edit tx, member, id)
 }
 
 // While the document has passages or a motion targets it, a foreign key refuses this with 409.
@@ -67,7 +56,7 @@ fn delete_document(member: Member, edit tx: Tx, id: Int) {
 // Renaming or deleting an excluded document frees its title, and it could then be entered again as
 // if it had never been excluded. So that takes a lawyer.
 fn changeable_documents(edit tx: Tx, member: Member, id: Int) -> sql.Writable<Documents> {
-  if find(edit tx, member, id).is_excluded {
+  if exclusions.find_document(edit tx, member, id).is_excluded {
     access.excludable_documents(member)
   } else {
     access.admitted_documents(member)
@@ -75,7 +64,8 @@ fn changeable_documents(edit tx: Tx, member: Member, id: Int) -> sql.Writable<Do
 }
 
 fn exclude(member: Member, edit tx: Tx, id: Int) -> Document {
-  set_excluded(edit tx, access.excludable_documents(member), id, true)
+  saved = set_own_exclusion(edit tx, access.excludable_documents(member), id, true)
+  saved.ignoring_motions()  // It's now excluded, whatever they say.
 }
 
 fn readmit(member: Member, edit tx: Tx, id: Int) -> Document {
@@ -84,18 +74,19 @@ fn readmit(member: Member, edit tx: Tx, id: Int) -> Document {
     fail refusals.excluded_by(motion)
   }
 
-  set_excluded(edit tx, documents, id, false)
+  saved = set_own_exclusion(edit tx, documents, id, false)
+  saved.ignoring_motions()  // One that excluded it would have been found above.
 }
 
-fn set_excluded(
+fn set_own_exclusion(
   edit tx: Tx,
   documents: sql.Writable<Documents>,
   id: Int,
-  is_excluded: Bool,
-) -> Document {
+  has_own_exclusion: Bool,
+) -> DocumentRow {
   error.found(
-    tx.execute_one<Document>(
-      "update {documents} set is_excluded = {is_excluded} where id = {id} returning *"
+    tx.execute_one<DocumentRow>(
+      "update {documents} set is_excluded = {has_own_exclusion} where id = {id} returning *"
     )
   )
 }

@@ -11,12 +11,18 @@ pub Stance is Row
 // A witness, a document, a point or a claim, with the words that a finding calls it by.
 pub data Named { id: Int, name: Line }
 
+pub fn named(id: Int, saved_name: Str) -> Named {
+  claim result.id == id
+
+  Named { id, name: english.on_one_line(saved_name) }
+}
+
 // A passage, as it bears on one point.
 pub data Link {
   stance: Stance,
   witness: Named,
   document: Named,
-  is_excluded: Bool,
+  is_excluded: Bool,  // by its document's own exclusion, or by a motion
   first_page: Int,
   last_page: Int,
 }

@@ -1,14 +1,13 @@
 // The routes that link a passage to a point, as supporting it or contradicting it.
 import json { Json }
-import sql { Row }
 import server/db { Page, Tx }
 import server/http
 import server/verbs { Verbs }
 import ./access { Login, Member }
-import ./coverage { Coverage, Place }
-import ./database
+import ./coverage { Coverage }
 import ./entries { Paging }
 import ./evidence { Stance }
+import ./exclusions { QuotedLinkRow }
 import ./quotas
 import ./rulings
 
@@ -18,7 +17,7 @@ pub fn add_routes(edit router: http.Router<Login>) {
   router.change("DELETE /cases/:case_id/points/:id/links/:passage_id", delete_link)
 }
 
-data LinkedPassage is Json, Row {
+data LinkedPassage is Json {
   passage_id: Int,
   stance: Stance,
   witness: Text,
@@ -29,36 +28,26 @@ data LinkedPassage is Json, Row {
   text: Text,
 }
 
-// As it's read, `passage` is only excluded if the lawyer has excluded its document.
-data LinkRow is Row { passage: LinkedPassage, witness_id: Int, document_id: Int }
-
-fn LinkRow.under(self, granted: Coverage) -> LinkedPassage {
-  place = Place {
-    witness_id: @witness_id,
-    document_id: @document_id,
-    first_page: @passage.first_page,
-    last_page: @passage.last_page,
+// Unlike a report, this shows the names exactly as they're saved.
+fn shown(row: QuotedLinkRow, granted: Coverage) -> LinkedPassage {
+  LinkedPassage {
+    passage_id: row.passage_id,
+    stance: row.link.stance,
+    witness: row.link.witness,
+    document: row.link.document,
+    is_excluded: row.link.is_excluded(granted),
+    first_page: row.link.first_page,
+    last_page: row.link.last_page,
+    text: row.text,
   }
-
-  LinkedPassage { ..@passage, is_excluded: @passage.is_excluded or granted.covers(place) }
 }
 
 fn list_links(member: Member, edit tx: Tx, id: Int, paging: Paging) -> Page<LinkedPassage> {
   entries.check_exists(edit tx, access.points(member), id)
-  database.expect_large_joins(edit tx)
-  linked: sql.Rows<LinkRow> = """
-    select link.passage_id, link.stance, witness.name as witness, document.title as document,
-      document.is_excluded, passage.first_page, passage.last_page, passage.text,
-      passage.witness_id, passage.document_id
-    from {access.links(member)}
-    join {access.passages(member)} on passage.id = link.passage_id
-    join {access.witnesses(member)} on witness.id = passage.witness_id
-    join {access.documents(member)} on document.id = passage.document_id
-    where link.point_id = {id}
-    """
-  page = tx.page<LinkRow>(linked, "passage_id", paging.page())
+  linked = exclusions.joined_links(edit tx, member).where("point_id = {id}")
+  page = tx.page<QuotedLinkRow>(linked, "passage_id", paging.page())
   granted = rulings.granted(edit tx, member)
-  Page { items: page.items.map(row => row.under(granted)), next: page.next }
+  Page { items: page.items.map(row => shown(row, granted)), next: page.next }
 }
 
 data LinkInput is Json { stance: Stance }

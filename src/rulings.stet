@@ -8,7 +8,6 @@ import server/db { Tx }
 import server/row_ids { Id }
 import ./access { Member, Motions }
 import ./coverage { Coverage, Pages, Target }
-import ./english
 import ./evidence { Named, PageNumber }
 
 pub type Status = pending | granted | denied
@@ -38,7 +37,7 @@ pub fn TargetFields.target(self) -> Target? {
 
 pub data MotionRow is Row { id: Id<Motions>, title: Text, status: Status }
 
-fn MotionRow.named(self) -> Named { Named { id: @id.value, name: english.on_one_line(@title) } }
+fn MotionRow.named(self) -> Named { evidence.named(@id.value, @title) }
 
 pub fn granted(edit tx: Tx, member: Member) -> Coverage {
   covered_by(edit tx, member, access.granted_motions(member))
@@ -63,10 +62,10 @@ fn covered_by(edit tx: Tx, member: Member, motions: sql.Rows<Motions>) -> Covera
 
 // Returns the earliest-added granted motion that targets the whole of this document.
 pub fn first_to_exclude(edit tx: Tx, member: Member, document_id: Int) -> Named? {
-  whole = access.targets(member).where("document_id = {document_id} and first_page is null")
+  excluding = access.granted_on_whole_documents(member).where("document_id = {document_id}")
   found = try tx.one<MotionRow>("""
-    select * from {access.granted_motions(member)}
-    where id = any(array(select target.motion_id from {whole})) order by id limit 1
+    select * from {access.motions(member)}
+    where id = (select min(target.motion_id) from {excluding})
     """)
   found.named()
 }
