@@ -12,6 +12,8 @@ import server/owned
 import server/row_ids { Id }
 import server/tables
 import server/verbs
+import ./coverage { Coverage, Place, is_covered }
+import ./exclusions { Document }
 
 // ## Accounts
 
@@ -146,18 +148,13 @@ pub Member is verbs.Caller<Login> {
 }
 
 fn Member.as_lawyer(self) -> owned.TenantOf<Case> {
+  claim succeeds == (@role == :lawyer)
+
   if @role is not :lawyer {
     fail error.forbidden("Only a lawyer on this case may do that.")
   }
 
   @case
-}
-
-// For a write that any member may make, except to the rows that a ruling is about.
-pub fn check_lawyer(member: Member) {
-  claim succeeds == (member.role == :lawyer)
-
-  _ = member.as_lawyer()
 }
 
 pub fn members(member: Member) -> sql.Rows<Members> { Members.readable(member.case) }
@@ -348,6 +345,54 @@ pub fn editable_targets(member: Member) -> sql.Writable<Targets> {
   Targets.writable(member.as_lawyer())
 }
 
+// ## What a ruling leaves to a lawyer
+// Any member may make these changes, unless that could get evidence past an exclusion or change a
+// motion. A paralegal then gets 403.
+
+// Renaming a barred witness frees their name, and they could then be entered again as if they had
+// never been barred.
+pub fn witnesses_to_rename(member: Member, id: Int, granted: Coverage) -> sql.Writable<Witnesses> {
+  claim succeeds == (member.role == :lawyer or not granted.targets.has(:witness(id)))
+
+  Witnesses.writable(if granted.has_witness(id) { member.as_lawyer() } else { member.case })
+}
+
+// Renaming a document frees its title in the same way, even if only some of its pages are struck.
+pub fn documents_to_rename(
+  member: Member,
+  document: Document,
+  granted: Coverage,
+) -> sql.Writable<Documents> {
+  spec is_named = any target in granted.targets {
+    target == :document(document.id.value)
+      or (target is :pages(range) and range.document_id == document.id.value)
+  }
+
+  claim succeeds == (member.role == :lawyer or not (document.is_excluded or is_named))
+
+  if document.is_excluded or granted.has_part_of_document(document.id.value) {
+    excludable_documents(member)
+  } else {
+    admitted_documents(member)
+  }
+}
+
+// So does deleting it. Struck pages need no test here, since nobody can delete what a motion
+// targets.
+pub fn documents_to_delete(member: Member, document: Document) -> sql.Writable<Documents> {
+  claim succeeds == (member.role == :lawyer or not document.is_excluded)
+
+  if document.is_excluded { excludable_documents(member) } else { admitted_documents(member) }
+}
+
+// Another witness or other pages could get a passage past a granted motion. It stays in its
+// document, so it can't get past that document's own exclusion.
+pub fn passages_to_move(member: Member, from: Place, granted: Coverage) -> sql.Writable<Passages> {
+  claim succeeds == (member.role == :lawyer or not is_covered(from, granted.targets))
+
+  Passages.writable(if granted.covers(from) { member.as_lawyer() } else { member.case })
+}
+
 // Has every motion that targets the duplicate target the kept witness instead. A motion against
 // either will then cover the passages of both, so if there's one, the merge takes a lawyer.
 pub fn move_targets(edit tx: Tx, member: Member, duplicate_id: Int, kept_id: Int) {
@@ -359,9 +404,8 @@ pub fn move_targets(edit tx: Tx, member: Member, duplicate_id: Int, kept_id: Int
   }
 
   if is_targeted(edit tx, member, duplicate_id) or is_targeted(edit tx, member, kept_id) {
-    tx.execute(
-      "update {editable_targets(member)} set witness_id = {kept_id} where witness_id = {duplicate_id}"
-    )
+    saved = editable_targets(member)  // This is what refuses a paralegal.
+    tx.execute("update {saved} set witness_id = {kept_id} where witness_id = {duplicate_id}")
   }
 }
 

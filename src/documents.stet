@@ -39,28 +39,20 @@ fn add_document(member: Member, edit tx: Tx, new: DocumentInput) -> Created<Docu
 }
 
 fn rename_document(member: Member, edit tx: Tx, id: Int, new: DocumentInput) -> Document {
-  if rulings.granted(edit tx, member).has_part_of_document(id) { access.check_lawyer(member) }
-  documents = changeable_documents(edit tx, member, id)
-  tx.must_change("""
-    update {documents} set title = {new.title}, name_key = {names.key(new.title)} where id = {id}
-    """)
-  exclusions.find_document(edit tx, member, id)
+  before = error.found(tx.find<DocumentRow>(access.documents(member), id))
+  granted = rulings.granted(edit tx, member)
+  documents = access.documents_to_rename(member, before.to_document(granted), granted)
+  after = error.found(tx.execute_one<DocumentRow>("""
+    update {documents} set title = {new.title}, name_key = {names.key(new.title)}
+    where id = {id} returning *
+    """))
+  after.to_document(granted)
 }
 
 // While the document has passages or a motion targets it, a foreign key refuses this with 409.
 fn delete_document(member: Member, edit tx: Tx, id: Int) {
-  documents = changeable_documents(edit tx, member, id)
+  documents = access.documents_to_delete(member, exclusions.find_document(edit tx, member, id))
   tx.must_change("delete from {documents} where id = {id}")
-}
-
-// Renaming or deleting an excluded document frees its title, and it could then be entered again as
-// if it had never been excluded. So that takes a lawyer.
-fn changeable_documents(edit tx: Tx, member: Member, id: Int) -> sql.Writable<Documents> {
-  if exclusions.find_document(edit tx, member, id).is_excluded {
-    access.excludable_documents(member)
-  } else {
-    access.admitted_documents(member)
-  }
 }
 
 fn exclude(member: Member, edit tx: Tx, id: Int) -> Document {

@@ -16,7 +16,7 @@ import ./rulings
 pub fn add_routes(edit router: http.Router<Login>) {
   router.query("GET /cases/:case_id/documents/:id/passages", list_passages)
   router.change("POST /cases/:case_id/documents/:id/passages", add_passage)
-  router.change("PUT /cases/:case_id/passages/:id", replace_passage)
+  router.change("PUT /cases/:case_id/passages/:id", amend_passage)
   router.change("DELETE /cases/:case_id/passages/:id", delete_passage)
 }
 
@@ -83,6 +83,15 @@ fn PassageInput.place_after(self, before: Place) -> Place? {
   Place { ..before, witness_id: @witness_id, first_page: @first_page, last_page }
 }
 
+// Whether this edit gives another witness or another page, even if it can't be placed.
+fn PassageInput.asks_to_move(self, before: Place) -> Bool {
+  claim result == (@place_after(before) != before)
+
+  @witness_id != before.witness_id
+    or @first_page != before.first_page
+    or (@last_page is some(page) and page != before.last_page)
+}
+
 fn check_witness(edit tx: Tx, member: Member, id: Int) {
   found = tx.one<Int>("select id from {access.witnesses(member)} where id = {id}")
   _ = error.check_field("witness_id", found, "isn't a witness in this case")
@@ -105,21 +114,26 @@ fn add_passage(member: Member, edit tx: Tx, id: Int, new: PassageInput) -> Creat
     """)))
 }
 
-// A passage stays in its document, so an edit can't get it past that document's exclusion. Another
-// witness or other pages could get it past a granted motion, so those take a lawyer.
-fn replace_passage(member: Member, edit tx: Tx, id: Int, new: PassageInput) -> Passage {
+fn amend_passage(member: Member, edit tx: Tx, id: Int, new: PassageInput) -> Passage {
   check_witness(edit tx, member, new.witness_id)
   new.check_page_order()
   before = error.found(tx.one<Place>("select * from {access.passages(member)} where id = {id}"))
-  after = new.place_after(before)
-  if after != before and rulings.granted(edit tx, member).covers(before) {
-    access.check_lawyer(member)
+
+  // Someone who may not move the passage gets 403 before she's asked for a missing last page, since
+  // sending one wouldn't help her.
+  passages = if new.asks_to_move(before) {
+    access.passages_to_move(member, before, rulings.granted(edit tx, member))
+  } else {
+    access.passages(member)
   }
 
-  place =
-    error.check_field("last_page", after, "is needed to move a passage that has several pages")
+  place = error.check_field(
+    "last_page",
+    new.place_after(before),
+    "is needed to move a passage that has several pages",
+  )
   error.found(tx.execute_one<Passage>("""
-    update {access.passages(member)}
+    update {passages}
     set witness_id = {place.witness_id}, first_page = {place.first_page},
       last_page = {place.last_page}, text = {new.text}
     where id = {id} returning *

@@ -35,12 +35,10 @@ fn add_witness(member: Member, edit tx: Tx, new: WitnessInput) -> Created<Witnes
     """)))
 }
 
-// Renaming a barred witness frees their name, and they could then be entered again as if they had
-// never been barred. So that takes a lawyer.
 fn rename_witness(member: Member, edit tx: Tx, id: Int, new: WitnessInput) -> Witness {
-  if rulings.granted(edit tx, member).has_witness(id) { access.check_lawyer(member) }
+  witnesses = access.witnesses_to_rename(member, id, rulings.granted(edit tx, member))
   error.found(tx.execute_one<Witness>("""
-    update {access.witnesses(member)} set name = {new.name}, name_key = {names.key(new.name)}
+    update {witnesses} set name = {new.name}, name_key = {names.key(new.name)}
     where id = {id} returning *
     """))
 }
