@@ -15,6 +15,7 @@ import ./english { Line }
 import ./evidence { Claim }
 import ./exclusions
 import ./findings
+import ./names
 import ./report { Report }
 import ./rulings
 import ./sentences
@@ -70,7 +71,7 @@ fn read_if_excluded(member: Member, request: http.Request, id: Int) -> http.Resp
   )
 
   saved_title = english.on_one_line(document.title)
-  title = english.inside_sentence(saved_title)
+  title = names.inside_sentence(saved_title)
   topic: Line = if document.is_excluded {
     "because {title} is already excluded"
   } else {

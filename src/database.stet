@@ -50,6 +50,8 @@ pub Migrations is db.Schema {
       "exists (select 1 from case_member where case_id = case_file.id and role = 'lawyer')",
       message: "A case has to keep at least one lawyer.",
     ),
+    // The unique keys on name_key, here and in the next step, only catch equal keys. The rest of
+    // that rule is under "Which names are the same".
     db.step(
       "create_claim",
       """
@@ -72,6 +74,7 @@ pub Migrations is db.Schema {
           unique (case_id, claim_id, name_key))
         """,
     ),
+    // `is_excluded` is only the document's own exclusion (src/exclusions.stet).
     db.step(
       "create_witness_and_document",
       """
@@ -125,10 +128,17 @@ pub Migrations is db.Schema {
         create index link_by_passage on link (case_id, passage_id)
         """,
     ),
-    // This does most of the work of compared_name, below. A name_key (src/names.stet) is in lower
-    // case, with one space for each run of spacing, full stops and commas. This takes off its
-    // closing punctuation, straightens its apostrophes, and drops each space that isn't between two
-    // digits. Those are Unicode 17's digits, listed because what \d matches depends on the locale.
+
+    // ## Which names are the same
+    // src/names.stet describes the whole rule. It was built in two rounds, and the second replaced
+    // part of the first. What's in force is `bare_name`, `compared_name`, the function in
+    // "refuse_same_compared_name", the four triggers that call it, and the four indexes by compared
+    // name. Each other step is marked as superseded.
+
+    // A name_key is in lower case, with one space for each run of spacing, full stops and commas.
+    // This takes off its closing punctuation, straightens its apostrophes, and drops each space
+    // that isn't between two digits. Those are Unicode 17's digits, listed because what \d matches
+    // depends on the locale.
     db.step(
       "create_bare_name",
       """
@@ -165,9 +175,7 @@ pub Migrations is db.Schema {
         end $$
         """,
     ),
-    // This works like a unique key on bare names, and is refused in the same way, with 409. But it
-    // only judges a name that's new or changed, since a saved case may hold the same one twice. It
-    // relies on a case's writes taking turns (src/main.stet).
+    // Superseded by "refuse_same_compared_name".
     db.step(
       "create_refuse_same_name",
       """
@@ -191,10 +199,12 @@ pub Migrations is db.Schema {
         end $$
         """,
     ),
+    // Superseded by "index_witness_by_compared_name".
     db.step(
       "index_witness_by_bare_name",
       "create index concurrently if not exists witness_by_bare_name on witness (case_id, bare_name(name_key))",
     ),
+    // A trigger's arguments are the column that says which list a name is in, and the name's own.
     db.step(
       "refuse_same_witness_name",
       """
@@ -202,6 +212,7 @@ pub Migrations is db.Schema {
         for each row execute function refuse_same_name('case_id', 'name')
         """,
     ),
+    // Superseded by "index_document_by_compared_name".
     db.step(
       "index_document_by_bare_name",
       "create index concurrently if not exists document_by_bare_name on document (case_id, bare_name(name_key))",
@@ -213,6 +224,7 @@ pub Migrations is db.Schema {
         for each row execute function refuse_same_name('case_id', 'title')
         """,
     ),
+    // Superseded by "index_claim_by_compared_name".
     db.step(
       "index_claim_by_bare_name",
       "create index concurrently if not exists claim_by_bare_name on claim (case_id, bare_name(name_key))",
@@ -224,6 +236,7 @@ pub Migrations is db.Schema {
         for each row execute function refuse_same_name('case_id', 'title')
         """,
     ),
+    // Superseded by "index_point_by_compared_name".
     db.step(
       "index_point_by_bare_name",
       "create index concurrently if not exists point_by_bare_name on point (claim_id, bare_name(name_key))",
@@ -261,6 +274,10 @@ pub Migrations is db.Schema {
       "index_point_by_compared_name",
       "create index concurrently if not exists point_by_compared_name on point (claim_id, compared_name(name_key))",
     ),
+    // This is the function that the four triggers now call. It works like a unique key on compared
+    // names, and is refused in the same way, with 409. But it only judges a name that's new or
+    // changed, since a case from before this rule may hold the same one twice, and a unique index
+    // couldn't be built on that. It relies on a case's writes taking turns (src/main.stet).
     db.step(
       "refuse_same_compared_name",
       """
@@ -284,6 +301,7 @@ pub Migrations is db.Schema {
         end $$
         """,
     ),
+    // These drop the four superseded indexes.
     db.step("drop_witness_by_bare_name", "drop index concurrently if exists witness_by_bare_name"),
     db.step(
       "drop_document_by_bare_name",
@@ -291,6 +309,11 @@ pub Migrations is db.Schema {
     ),
     db.step("drop_claim_by_bare_name", "drop index concurrently if exists claim_by_bare_name"),
     db.step("drop_point_by_bare_name", "drop index concurrently if exists point_by_bare_name"),
+
+    // ## Motions
+    // Their titles are compared as other names are, but by a unique index and not the trigger. This
+    // table came after that rule, so it has never held a title twice.
+    //
     // An older build would count the evidence that a granted motion excludes, so it must not start.
     db.step(
       "create_motion",

@@ -58,20 +58,6 @@ expect list(["a"]) == "a"
   and list(["a", "b"]) == "a and b"
   and list(["a", "b", "c"]) == "a, b and c"
 
-// Returns a name without its closing punctuation, at which a voice would end the sentence early.
-// Names that differ only in that are the same, so `bare_name` in src/database.stet drops it too.
-pub fn inside_sentence(name: Str) -> Str {
-  claim if not name.has('\n') { not result.has('\n') }
-
-  (kept, _) = unicode.split_suffix_where(
-    unicode.trim(name),
-    c => c.is_space() or unicode.is_default_ignorable(c) or c is '.' | '!' | '?' | ',' | ';' | ':',
-  )
-  kept
-}
-
-expect inside_sentence(each("Dr. Roe", " Dr. Roe. ", "Dr. Roe ?!")) == "Dr. Roe"
-
 test "only what can end a line is read as a space" {
   for code in 0..0x110000 {
     c = Char.of(u32(code)) else continue

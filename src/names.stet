@@ -1,4 +1,23 @@
-// The texts that people type and that findings read aloud.
+// The rule for names, which are the texts that people type and that findings read aloud.
+//
+// `Name` says what may be typed, and `inside_sentence` says how it's read out. Two names in one
+// list can't be the same, and that's decided in these steps:
+//
+// 1. `key`, below, evens out case, accent encodings, invisible characters and runs of spacing, full
+//    stops and commas. Its result is saved with the name, as `name_key`.
+// 2. The SQL function `bare_name` drops a key's closing punctuation and its spaces, except between
+//    two digits, and straightens its apostrophes.
+// 3. The SQL function `compared_name` calls that, and also makes one letter of i, I, ı and İ. Two
+//    names are the same if their compared names are equal.
+// 4. The database refuses the second with 409, by the trigger `refuse_same_name`, or for a motion
+//    by a unique index.
+//
+// The last three are in src/database.stet, under "Which names are the same". Saved keys are never
+// recomputed, so to change the rule, add a migration there and leave `key` as it is.
+
+// Every report goes through `inside_sentence`, so this has its guards proved.
+must only panic explicitly
+
 import unicode
 
 // A line break would split a finding in two. This is tested before the rest of a name's rules,
@@ -24,12 +43,7 @@ fn has_sound(c: Char) -> Bool {
 expect is_speakable("Dr. Zoë O'Neil") and is_speakable("王伟") and is_speakable("7")
 expect Name.of(each("", " ", "...", "a\nb", "a\rb", "a\u{85}b", "a\u{2028}b", "a\u{0}")) is none
 
-// Returns the name_key that is saved with a name. It evens out case, accent encodings and invisible
-// characters, and has one space for each run of spacing, full stops and commas.
-//
-// Names with different keys can still be the same name. The database decides that, by
-// `compared_name` in src/database.stet, and refuses the second. Saved keys are never recomputed, so
-// a change to which names are the same belongs there.
+// Returns the name_key that is saved with a name. Names with different keys can still be the same.
 pub fn key(name: Str) -> Text {
   var visible = ""
   for c in name.chars {
@@ -47,3 +61,17 @@ expect key(each("Dr. Ann Lee", " dr  ann\u{a0}LEE. ", "Dr.Ann Lee", "Dr Ann L\u{
   == "dr ann lee"
 
 expect key("Exhibit 1.1") != key("Exhibit 11")
+
+// Returns a name without its closing punctuation, at which a voice would end the sentence early.
+// Names that differ only in that are the same, so `bare_name` has to drop it too.
+pub fn inside_sentence(name: Str) -> Str {
+  claim if not name.has('\n') { not result.has('\n') }
+
+  (kept, _) = unicode.split_suffix_where(
+    unicode.trim(name),
+    c => c.is_space() or unicode.is_default_ignorable(c) or c is '.' | '!' | '?' | ',' | ';' | ':',
+  )
+  kept
+}
+
+expect inside_sentence(each("Dr. Roe", " Dr. Roe. ", "Dr. Roe ?!")) == "Dr. Roe"

@@ -9,7 +9,6 @@ import server/scenarios { Reply }
 import server/test_db
 import ./bodies { barring, motion_json, name_json, passage_json, point_json }
 import ./database
-import ./english
 import ./helpers { Desk, add_account, admin, expect_refusal, open_case, test_keys, with_server }
 import ./main
 
@@ -433,7 +432,7 @@ test "an ending makes another name only if findings read it out" {
       c = Char.of(u32(code)) else continue
       if c.is_unsafe_to_print() { continue }
       name = "Ana Ortiz{c}"
-      if english.inside_sentence(name) == "Ana Ortiz" {
+      if inside_sentence(name) == "Ana Ortiz" {
         expect lawyer.post("/witnesses", name_json("name", name)).status() == 409
       } else if code < 128 and not c.is_digit() and not unicode.is_letter(c) {
         expect lawyer.post("/witnesses", name_json("name", name)).status() == 201

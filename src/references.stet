@@ -2,6 +2,7 @@
 import json { Json }
 import ./english { Line }
 import ./evidence { Link }
+import ./names
 
 // A run of pages in one document.
 pub data Reference is Json { document_id: Int, document: Line, first_page: Int, last_page: Int }
@@ -114,5 +115,5 @@ fn spoken_for_one_document(runs: [Reference]) -> Text {
     "{run.first_page} to {run.last_page}"
   })
 
-  "{noun} {english.list(pages)} of {english.inside_sentence(runs[0].document)}"
+  "{noun} {english.list(pages)} of {names.inside_sentence(runs[0].document)}"
 }

@@ -2,6 +2,7 @@
 import ./english
 import ./evidence { Link, Named }
 import ./findings { Finding, Reliance, Tally }
+import ./names
 import ./references
 
 pub fn of(finding: Finding) -> Text {
@@ -40,7 +41,7 @@ pub fn of(finding: Finding) -> Text {
 pub fn quoted(subject: Named) -> Text {
   claim not result.has('\n')
 
-  "\"{english.inside_sentence(subject.name)}\""
+  "\"{names.inside_sentence(subject.name)}\""
 }
 
 fn in_claim(finding: Finding, point: Named) -> Text {
@@ -55,7 +56,7 @@ fn only_source(reliance: Reliance) -> Text {
   claim not result.has('\n')
 
   noun = if reliance.points.size == 1 { "point" } else { "points" }
-  witness = english.inside_sentence(reliance.witness.name)
+  witness = names.inside_sentence(reliance.witness.name)
   "one witness, {witness}, for the {noun} {english.list(reliance.points.map(quoted))}"
 }
 
@@ -64,5 +65,5 @@ fn witnesses(links: [Link]) -> Text {
   claim not result.has('\n')
 
   distinct_witnesses = Set.of(links.map(link => link.witness))
-  english.list(distinct_witnesses.map(witness => copy english.inside_sentence(witness.name)))
+  english.list(distinct_witnesses.map(witness => copy names.inside_sentence(witness.name)))
 }
