@@ -3,7 +3,9 @@
 and edit it. No request may be slow, whatever Postgres knows about the size of the case.
 
 By itself it tries stale statistics, from before the case was opened, which mislead Postgres most.
-slow/largest_case.sh also has it try missing and fresh ones."""
+slow/largest_case.sh also has it try missing and fresh ones.
+
+Each check begins with `set_case`, which undoes whatever came before, so any of them can run alone."""
 import json
 import os
 import subprocess
@@ -11,6 +13,7 @@ import sys
 import time
 import urllib.error
 import urllib.request
+from dataclasses import dataclass, replace
 
 TOKEN = "the-admin-token-for-this-script"
 CLAIMS, POINTS, LINKS = 200, 2_000, 20_000
@@ -33,6 +36,7 @@ def call(method, path, body=None, accept="application/json"):
 def expect_status(wanted, method, path, body=None):
     status, text = call(method, path, body)
     assert status == wanted, (method, path, status, text[:200])
+    return text
 
 
 # Generic plans keep the foreign keys of these bulk writes quick to check when statistics are stale.
@@ -90,31 +94,96 @@ def gather_statistics_on_older_cases():
     gather_statistics()
 
 
-# This goes straight to the database, since so many requests would take minutes. Each name is 200
-# characters of up to four bytes, and each link has a witness and a document of its own. Each
-# passage's page is a target of one denied motion.
-def fill_case():
+@dataclass(frozen=True)
+class Shape:
+    """How a full case's entries are tied together. Each field is SQL, in which n is the entry's own
+    number, counting from 1. That's also its id, and link n is to passage n.
+
+    Passage n is on page 2n, so the odd pages are empty. Target n is in motion n % MOTIONS + 1."""
+
+    claim_of_point: str = f"n % {CLAIMS} + 1"
+    sources_wanted: str = f"{LINKS // POINTS}"
+    document_of_passage: str = "n"
+    witness_of_passage: str = "n"
+    point_of_link: str = f"n % {POINTS} + 1"
+    stance: str = "'supports'"
+    ruling: str = "'denied'"
+    document_of_target: str = "n"
+    page_of_target: str = "2 * n"
+    witness_of_target: str = "null"
+
+
+# Each link has a witness and a document of its own, and each point has just the sources that it
+# wants. Each passage's page is a target of one denied motion.
+SPREAD_OUT = Shape()
+
+# Every link is on one point, and every passage and target is in one document, so each could be
+# tried with each. The motions are granted, but they strike only empty pages.
+BUSY_POINT, BUSY_DOCUMENT = 1, 1
+BUSY_CLAIM = BUSY_POINT % CLAIMS + 1
+CROWDED = Shape(
+    point_of_link=f"{BUSY_POINT}",
+    document_of_passage=f"{BUSY_DOCUMENT}",
+    document_of_target=f"{BUSY_DOCUMENT}",
+    page_of_target="2 * n + 1",
+    ruling="'granted'",
+)
+
+
+def rows_of(shape):
+    """Returns each table's name, size, key and other columns, with the SQL for each column. A table
+    comes after those that it refers to. Each name is 200 characters of up to four bytes."""
+    by_id, name, name_key = {"id": "n"}, r"rpad(n::text, 200, U&'\+020000')", "n::text"
+    target_page = f"({shape.page_of_target})::int"
+    return [
+        ("claim", CLAIMS, by_id, {"title": name, "name_key": name_key}),
+        ("point", POINTS, by_id, {
+            "claim_id": shape.claim_of_point, "sources_wanted": shape.sources_wanted,
+            "text": name, "name_key": name_key,
+        }),
+        ("witness", LINKS, by_id, {"name": name, "name_key": name_key}),
+        ("document", LINKS, by_id, {"title": name, "name_key": name_key, "is_excluded": "false"}),
+        ("passage", LINKS, by_id, {
+            "document_id": shape.document_of_passage, "witness_id": shape.witness_of_passage,
+            "first_page": "2 * n", "last_page": "2 * n", "text": "'I saw it.'",
+        }),
+        ("link", LINKS, {"point_id": shape.point_of_link, "passage_id": "n"}, {"stance": shape.stance}),
+        ("motion", MOTIONS, by_id, {"status": shape.ruling, "title": name, "name_key": name_key}),
+        ("target", MOTIONS * TARGETS, {"motion_id": f"n % {MOTIONS} + 1", "position": "n"}, {
+            "document_id": f"({shape.document_of_target})::bigint",
+            "first_page": target_page, "last_page": target_page,
+            "witness_id": f"({shape.witness_of_target})::bigint",
+        }),
+    ]
+
+
+def set_case(shape, **changes):
+    """Makes case 1 hold exactly these rows. This goes straight to the database, since so many
+    requests would take minutes, and only writes the rows that differ."""
+    writes, deletions = [], []
+    for table, size, key, rest in rows_of(replace(shape, **changes)):
+        keys, columns = ", ".join(key), ", ".join(key | rest)
+        wanted = f"from generate_series(1, {size}) n"
+        saved = f"from {table} where case_id = 1"
+        writes.append(f"""
+            insert into {table} (case_id, {columns})
+            select 1, * from (select {", ".join((key | rest).values())} {wanted} except select {columns} {saved}) differing
+            order by 2
+            on conflict (case_id, {keys}) do update set {", ".join(f"{each} = excluded.{each}" for each in rest)};
+            """)
+        deletions.append(f"""
+            delete {saved} and ({keys}) in (select {keys} {saved} except select {", ".join(key.values())} {wanted});
+            """)
+    sql("set enable_nestloop = off; set work_mem = '64MB';" + "".join(writes + deletions[::-1]))
+
+
+def open_case():
     expect_status(201, "POST", "/cases", {"title": "Lee v Acme"})
-    name = r"rpad(n::text, 200, U&'\+020000'), n::text"
-    sql(f"""
-        insert into claim (case_id, title, name_key) select 1, {name} from generate_series(1, {CLAIMS}) n;
-        insert into point (case_id, claim_id, sources_wanted, text, name_key)
-          select 1, n % {CLAIMS} + 1, 10, {name} from generate_series(1, {POINTS}) n;
-        insert into witness (case_id, name, name_key) select 1, {name} from generate_series(1, {LINKS}) n;
-        insert into document (case_id, title, name_key) select 1, {name} from generate_series(1, {LINKS}) n;
-        insert into passage (case_id, document_id, witness_id, first_page, last_page, text)
-          select 1, n, n, 2 * n, 2 * n, 'I saw it.' from generate_series(1, {LINKS}) n;
-        insert into link (case_id, point_id, passage_id, stance)
-          select 1, n % {POINTS} + 1, n, 'supports' from generate_series(1, {LINKS}) n;
-        insert into motion (case_id, status, title, name_key)
-          select 1, 'denied', {name} from generate_series(1, {MOTIONS}) n;
-        insert into target (case_id, motion_id, position, document_id, first_page, last_page)
-          select 1, n % {MOTIONS} + 1, n, n, 2 * n, 2 * n from generate_series(1, {MOTIONS * TARGETS}) n;
-        """)
 
-
-def set_motions(status):
-    sql(f"update motion set status = '{status}' where case_id = 1")
+    # The entries that checks add get ids beyond those that set_case uses.
+    for table in ["claim", "point", "witness", "document", "passage", "motion"]:
+        sql(f"alter sequence {table}_id_seq restart with {LINKS + 1}")
+    set_case(SPREAD_OUT)
 
 
 def expect_findings(count, report):
@@ -132,10 +201,12 @@ def expect_findings(count, report):
 
 
 def check_limits():
+    set_case(SPREAD_OUT)
     expect_status(409, "POST", "/cases/1/claims", {"title": "One more"})
     expect_status(409, "POST", "/cases/1/claims/1/points", {"text": "One more", "sources_wanted": 1})
-    expect_status(409, "PUT", "/cases/1/points/1/links/1", {"stance": "supports"})
-    expect_status(204, "PUT", "/cases/1/points/2/links/1", {"stance": "supports"})  # It's there already.
+    linked_point, other_point = 1 % POINTS + 1, 1  # for passage 1
+    expect_status(409, "PUT", f"/cases/1/points/{other_point}/links/1", {"stance": "supports"})
+    expect_status(204, "PUT", f"/cases/1/points/{linked_point}/links/1", {"stance": "supports"})
     motion = {"title": "One more", "status": "denied", "targets": [{"witness_id": 1}]}
     expect_status(409, "POST", "/cases/1/motions", motion)
 
@@ -146,144 +217,158 @@ def check_limits():
     expect_status(409, "POST", "/cases/1/witnesses", {"name": "\U00020000" * 100})
     expect_status(400, "POST", "/cases/1/witnesses", {"name": "a" * 201})
 
+    # This is nearly the largest body, and only its last character is one that no name may hold.
+    refusal = expect_status(400, "POST", "/cases/1/witnesses", {"name": "a" * 130_000 + "\t"})
+    assert "control character" in refusal, refusal[:200]
+
+
+def check_motions():
+    # The links of each claim are the targets of one motion, so every claim would fail.
+    set_case(SPREAD_OUT)
+    expect_findings(1 + POINTS // CLAIMS, "motions/1/if-granted")
+    set_case(SPREAD_OUT, ruling="'pending'")
+    expect_findings(CLAIMS + POINTS, "worst-case")
+
+    # This makes the most findings, since each point is also left with one witness.
+    sparing_one_link_each = replace(SPREAD_OUT, page_of_target=f"case when n <= {POINTS} then 1 else 2 * n end")
+    set_case(sparing_one_link_each, ruling="'pending'")
+    expect_findings(CLAIMS + 2 * POINTS, "worst-case")
+
+    set_case(sparing_one_link_each, ruling="'granted'")
+    expect_findings(2 * POINTS, "gaps")
+    expect_findings(POINTS, "chart")
+    expect_findings(1, "documents/1/if-excluded")
+
+
+def check_reports():
+    set_case(SPREAD_OUT)
+    expect_findings(0, "gaps")
+    expect_findings(POINTS, "chart")
+    expect_findings(2, "documents/1/if-excluded")
+
+    # This makes the most findings: one for each link, and one for each point.
+    set_case(SPREAD_OUT, stance="'contradicts'")
+    expect_findings(LINKS + POINTS, "gaps")
+    expect_findings(LINKS + POINTS, "chart")
+
+
+# One witness has every link, on one point, so a finding cites every document.
+def check_longest_findings():
+    one_source = replace(SPREAD_OUT, point_of_link=f"{BUSY_POINT}", witness_of_passage="1")
+    set_case(one_source)
+    expect_findings(POINTS + 1, "gaps")
+    expect_findings(0, "documents/1/if-excluded")
+
+    # With that point alone in claim 1, and content with its one source, both would fail.
+    alone = f"case when n = {BUSY_POINT} then 1 else n % {CLAIMS - 1} + 2 end"
+    set_case(one_source, claim_of_point=alone, sources_wanted="1", ruling="'pending'")
+    expect_findings(2, "worst-case")
+
+
+def check_motions_on_one_document():
+    set_case(CROWDED, ruling="'pending'", page_of_target="2 * n")
+    expect_findings(1, "worst-case")
+    expect_findings(0, "motions/1/if-granted")
+
+    set_case(CROWDED, ruling="'pending'")
+    expect_findings(0, "worst-case")
+    set_case(CROWDED)
+    expect_findings(POINTS - 1, "gaps")
+    expect_findings(1, f"documents/{BUSY_DOCUMENT}/if-excluded")
+
+
+def check_lists():
+    set_case(CROWDED)
+    for entries in [
+        "motions", "claims", f"claims/{BUSY_CLAIM}/points", "witnesses", "documents",
+        f"documents/{BUSY_DOCUMENT}/passages", f"points/{BUSY_POINT}/links",
+    ]:
+        expect_status(200, "GET", f"/cases/1/{entries}")
+
 
 def check_renames():
+    set_case(CROWDED)
     longest, respelled = "\U00020001 " * 100, "\U00020001" * 100
     for entries, field, rest in [
         ("witnesses", "name", {}),
         ("documents", "title", {}),
         ("claims", "title", {}),
         ("points", "text", {"sources_wanted": 10}),
-        ("motions", "title", {"status": "granted", "targets": [{"document_id": 3}] * TARGETS}),
+        ("motions", "title", {"status": "granted", "targets": [{"document_id": BUSY_DOCUMENT}] * TARGETS}),
     ]:
         other = CLAIMS + 1 if entries == "points" else 2  # It's in the same list as entry 1.
         expect_status(200, "PUT", f"/cases/1/{entries}/1", {field: longest, **rest})
         expect_status(409, "PUT", f"/cases/1/{entries}/{other}", {field: respelled, **rest})
 
 
-def check_motions():
-    # The links of each claim are the targets of one motion, so every claim would fail.
-    expect_findings(1 + POINTS // CLAIMS, "motions/1/if-granted")
-    set_motions("pending")
-    expect_findings(CLAIMS + POINTS, "worst-case")
+def check_exclusions():
+    set_case(CROWDED)
+    ruled_out = BUSY_DOCUMENT + 1
+    expect_status(200, "PUT", "/cases/1/motions/1", {"targets": [{"document_id": ruled_out}] * TARGETS})
+    expect_status(200, "PUT", f"/cases/1/documents/{ruled_out}/exclusion")
+    expect_status(409, "DELETE", f"/cases/1/documents/{ruled_out}/exclusion")
 
-    # This makes the most findings, since each point is also left with one witness.
-    sql(f"update target set first_page = 1, last_page = 1 where case_id = 1 and position <= {POINTS}")
-    expect_findings(CLAIMS + 2 * POINTS, "worst-case")
-
-    set_motions("granted")
-    expect_findings(2 * POINTS, "gaps")
-    expect_findings(POINTS, "chart")
-    expect_findings(1, "documents/1/if-excluded")
-    set_motions("denied")
+    # Every other target is in this document, but is only a page of it.
+    expect_status(200, "DELETE", f"/cases/1/documents/{BUSY_DOCUMENT}/exclusion")
 
 
-def check_reports():
-    expect_findings(0, "gaps")
-    expect_findings(POINTS, "chart")
-    expect_findings(2, "documents/1/if-excluded")
-
-    # This makes the most findings: one for each link, and one for each point.
-    sql("update link set stance = 'contradicts' where case_id = 1")
-    expect_findings(LINKS + POINTS, "gaps")
-    expect_findings(LINKS + POINTS, "chart")
-
-    # This makes the longest finding, which cites every document.
-    sql("update link set stance = 'supports', point_id = 1 where case_id = 1")
-    sql("update passage set witness_id = 1 where case_id = 1")
-    expect_findings(POINTS + 1, "gaps")
-    expect_findings(0, "documents/1/if-excluded")
-
-
-# With point 1 alone in its claim, both would fail, and each finding cites every document.
-def check_longest_losses():
-    sql("update point set claim_id = 3 where claim_id = 2 and id <> 1")
-    sql("update point set sources_wanted = 1 where id = 1")
-    sql("update target set first_page = 2 * position, last_page = 2 * position where case_id = 1")
-    set_motions("pending")
-    expect_findings(2, "worst-case")
-    sql(f"update point set claim_id = 2 where case_id = 1 and id % {CLAIMS} = 1")
-
-
-# With every link on one point, and every range in one document, each could be tried with each.
-def check_motions_on_one_document():
-    sql(f"update passage set document_id = 1, witness_id = id where case_id = 1 and id <= {LINKS}")
-    sql("update target set document_id = 1, first_page = 2 * position, last_page = 2 * position where case_id = 1")
-    set_motions("pending")
-    expect_findings(1, "worst-case")
-    expect_findings(0, "motions/1/if-granted")
-
-    sql("update target set first_page = first_page + 1, last_page = last_page + 1 where case_id = 1")
-    expect_findings(0, "worst-case")
-    set_motions("granted")
-    expect_findings(POINTS - 1, "gaps")
-    expect_findings(1, "documents/1/if-excluded")
-
-
-def check_rulings():
-    expect_status(200, "PUT", "/cases/1/passages/2", {"witness_id": 1, "first_page": 3, "text": "I saw it."})
-    expect_status(200, "PUT", "/cases/1/documents/3/exclusion")
-    expect_status(409, "DELETE", "/cases/1/documents/3/exclusion")
-    expect_status(200, "DELETE", "/cases/1/documents/1/exclusion")
-    expect_status(204, "DELETE", "/cases/1/motions/2")
-    pages = {"document_id": 1, "first_page": 999_999_998, "last_page": 999_999_999}
+def check_motion_edits():
+    set_case(CROWDED)
+    expect_status(204, "DELETE", f"/cases/1/motions/{MOTIONS}")  # This makes room for the next.
+    pages = {"document_id": BUSY_DOCUMENT, "first_page": 999_999_998, "last_page": 999_999_999}
     motion = {"title": "\U00020002" * 200, "status": "granted", "targets": [pages] * TARGETS}
     expect_status(201, "POST", "/cases/1/motions", motion)
 
+    whole = {"document_id": BUSY_DOCUMENT}
+    for change in [{"status": "denied"}, {"title": "\U00020003" * 200}, {"targets": [whole] * TARGETS}]:
+        amended = json.loads(expect_status(200, "PUT", "/cases/1/motions/1", change))
+        assert len(amended["targets"]) == TARGETS and amended["status"] == "denied", change.keys()
 
-def check_small_edits():
-    for change in [{"status": "denied"}, {"title": "\U00020003" * 200}, {"targets": [{"document_id": 1}] * TARGETS}]:
-        status, text = call("PUT", "/cases/1/motions/3", change)
-        assert status == 200 and len(json.loads(text)["targets"]) == TARGETS, (status, text[:200])
-    assert json.loads(text)["status"] == "denied"
+
+def check_passage_edits():
+    set_case(CROWDED)
+    path, struck_page = "/cases/1/passages/1", 3
+    expect_status(200, "PUT", path, {"witness_id": 1, "first_page": struck_page, "text": "I saw it."})
 
     passage = {"witness_id": 1, "first_page": 1, "text": "\U00020000" * 10_000}
-    expect_status(200, "PUT", "/cases/1/passages/4", {**passage, "last_page": 999_999_999})
-    status, text = call("PUT", "/cases/1/passages/4", passage)
-    assert status == 200 and json.loads(text)["last_page"] == 999_999_999, (status, text[:200])
-    expect_status(400, "PUT", "/cases/1/passages/4", {**passage, "first_page": 2})
-
-    # This is nearly the largest body, and only its last character is one that no name may hold.
-    status, text = call("POST", "/cases/1/witnesses", {"name": "a" * 130_000 + "\t"})
-    assert status == 400 and "control character" in text, (status, text[:200])
-
-
-def check_lists():
-    for entries in ["motions", "claims", "claims/2/points", "witnesses", "documents", "documents/1/passages", "points/1/links"]:
-        expect_status(200, "GET", f"/cases/1/{entries}")
+    expect_status(200, "PUT", path, {**passage, "last_page": 999_999_999})
+    assert json.loads(expect_status(200, "PUT", path, passage))["last_page"] == 999_999_999
+    expect_status(400, "PUT", path, {**passage, "first_page": 2})
 
 
 def check_deletions():
-    # The last of these has point 1, and so takes every link with it.
-    for entry in ["points/1/links/3", "passages/2", "witnesses/2", "documents/2", "points/2", "claims/1", "claims/2"]:
+    set_case(CROWDED)
+    spare = 2  # Witness 2 has only passage 2, and document 2 and point 2 have nothing.
+    for entry in [
+        f"points/{BUSY_POINT}/links/1",
+        f"passages/{spare}", f"witnesses/{spare}", f"documents/{spare}", f"points/{spare}",
+        f"claims/{CLAIMS}",
+        f"claims/{BUSY_CLAIM}",  # This takes every link with it.
+    ]:
         expect_status(204, "DELETE", f"/cases/1/{entry}")
 
 
-# Each duplicate has every passage. Witness 3 has every target, and is in turn neither of the pair,
-# the one who is kept and the duplicate. The witness who is kept in the end was added last.
+# Each duplicate has every passage. The barred witness has every target, and is in turn neither of
+# the pair, the one who is kept and the duplicate.
 def check_merges():
-    sql("update passage set witness_id = 4 where case_id = 1")
-    sql("update target set document_id = null, first_page = null, last_page = null, witness_id = 3 where case_id = 1")
-    for duplicate, kept in [(4, 5), (5, 3), (3, LINKS)]:
+    quoted, bystander, barred, added_last = 1, 2, 3, LINKS
+    set_case(
+        CROWDED, witness_of_passage=f"{quoted}",
+        document_of_target="null", page_of_target="null", witness_of_target=f"{barred}",
+    )
+    for duplicate, kept in [(quoted, bystander), (bystander, barred), (barred, added_last)]:
         started = time.monotonic()
         expect_status(200, "POST", f"/cases/1/witnesses/{duplicate}/merge", {"into_witness_id": kept})
         print(f"merge in {time.monotonic() - started:.2f} s")
     expect_findings(POINTS, "gaps")  # The kept witness is now barred, so no point has support.
 
 
-def check_case():
-    check_limits()
-    check_motions()
-    check_reports()  # This leaves every link on point 1.
-    check_longest_losses()
-    check_motions_on_one_document()  # This leaves every motion granted.
-    check_lists()
-    check_renames()
-    check_rulings()
-    check_small_edits()
-    check_merges()
-    check_deletions()
-
+# Any order works. This one keeps like shapes together, which leaves set_case the least to write.
+CHECKS = [
+    check_limits, check_motions, check_reports, check_longest_findings, check_motions_on_one_document,
+    check_lists, check_renames, check_exclusions, check_motion_edits, check_passage_edits, check_deletions,
+    check_merges,
+]
 
 server = subprocess.Popen([os.environ["PROGRAM"]], env={**os.environ, "ADMIN_TOKEN": TOKEN})
 try:
@@ -295,10 +380,11 @@ try:
         empty_database()
         if statistics == "stale":
             gather_statistics_on_older_cases()
-        fill_case()
+        open_case()
         if statistics == "fresh":
             gather_statistics()
-        check_case()
+        for check in CHECKS:
+            check()
 finally:
     server.terminate()
     server.wait()
