@@ -8,6 +8,7 @@ import ./rulings
 
 data ClaimRow is Row { id: Int, title: Text }
 data PointRow is Row { id: Int, claim_id: Int, text: Text, sources_wanted: SourceCount }
+data LinkOnPoint is Row { point_id: Int, link: LinkRow }
 
 // Returns the claims and their points in the order that they were added. Call this in a snapshot,
 // so that the reads agree even while others are editing the case.
@@ -38,9 +39,7 @@ fn points_by_claim(edit tx: Tx, member: Member) -> Map<Int, List<Point>> {
 
 fn links_by_point(edit tx: Tx, member: Member) -> Map<Int, List<Link>> {
   joined = exclusions.joined_links(edit tx, member)
-
-  // This leaves out the passages' text, which no report uses.
-  rows = tx.all<LinkRow>("""
+  rows = tx.all<LinkOnPoint>("""
     select point_id, stance, witness_id, witness, document_id, document, has_own_exclusion,
       first_page, last_page
     from {joined} joined order by document_id, first_page, passage_id
@@ -49,7 +48,7 @@ fn links_by_point(edit tx: Tx, member: Member) -> Map<Int, List<Link>> {
   granted = rulings.granted(edit tx, member)
   var links = Map<Int, List<Link>>()
   for row in rows {
-    links.get_or_insert(row.point_id, []).push(row.to_link(granted))
+    links.get_or_insert(row.point_id, []).push(row.link.to_link(granted))
   }
 
   links

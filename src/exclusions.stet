@@ -41,7 +41,6 @@ pub fn find_document(edit tx: Tx, member: Member, id: Int) -> Document {
 // ## Links
 
 pub data LinkRow is Row {
-  point_id: Int,
   stance: Stance,
   witness_id: Int,
   witness: Text,
@@ -82,10 +81,11 @@ pub fn LinkRow.to_link(self, granted: Coverage) -> Link {
   }
 }
 
-pub data QuotedLinkRow is Row { link: LinkRow, passage_id: Int, text: Text }
+pub data JoinedLink is Row { link: LinkRow, point_id: Int, passage_id: Int, text: Text }
 
 // Returns the case's links, each with its passage, witness and document, for a statement to read.
-pub fn joined_links(edit tx: Tx, member: Member) -> sql.Rows<QuotedLinkRow> {
+// Take only the columns that you need, since Postgres carries each through a sort of every link.
+pub fn joined_links(edit tx: Tx, member: Member) -> sql.Rows<JoinedLink> {
   database.expect_large_joins(edit tx)
   """
     select link.point_id, link.stance, passage.witness_id, witness.name as witness,

@@ -1,5 +1,6 @@
 // The routes that link a passage to a point, as supporting it or contradicting it.
 import json { Json }
+import sql { Row }
 import server/db { Page, Tx }
 import server/http
 import server/verbs { Verbs }
@@ -7,7 +8,7 @@ import ./access { Login, Member }
 import ./coverage { Coverage }
 import ./entries { Paging }
 import ./evidence { Stance }
-import ./exclusions { QuotedLinkRow }
+import ./exclusions { LinkRow }
 import ./quotas
 import ./rulings
 
@@ -28,8 +29,10 @@ data LinkedPassage is Json {
   text: Text,
 }
 
+data QuotedLink is Row { link: LinkRow, passage_id: Int, text: Text }
+
 // Unlike a report, this shows the names exactly as they're saved.
-fn shown(row: QuotedLinkRow, granted: Coverage) -> LinkedPassage {
+fn shown(row: QuotedLink, granted: Coverage) -> LinkedPassage {
   LinkedPassage {
     passage_id: row.passage_id,
     stance: row.link.stance,
@@ -45,7 +48,7 @@ fn shown(row: QuotedLinkRow, granted: Coverage) -> LinkedPassage {
 fn list_links(member: Member, edit tx: Tx, id: Int, paging: Paging) -> Page<LinkedPassage> {
   entries.check_exists(edit tx, access.points(member), id)
   linked = exclusions.joined_links(edit tx, member).where("point_id = {id}")
-  page = tx.page<QuotedLinkRow>(linked, "passage_id", paging.page())
+  page = tx.page<QuotedLink>(linked, "passage_id", paging.page())
   granted = rulings.granted(edit tx, member)
   Page { items: page.items.map(row => shown(row, granted)), next: page.next }
 }
